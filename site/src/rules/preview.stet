@@ -1,0 +1,71 @@
+// What a set of changes would do, once every site that's going to topple has toppled.
+import ./cascade { is_inevitable, is_stable, settle }
+import ./network { Change, Network, with_changes }
+import ./routing { Route, Traffic, route_traffic }
+
+// None stands for being unserved.
+pub data Jump { key provider: Size, from: Size?, to: Size? }
+
+pub data Preview {
+  routes: List<Route>,
+  waves: List<List<Size>>,
+  traffic: Traffic,
+  jumps: List<Jump>,
+}
+
+pub fn preview(network: Network, changes: [Change]) -> Preview {
+  spec providers = network.conditions.providers
+  claim is_stable(network.conditions, result.routes)
+  claim is_inevitable(network.conditions, result.routes, with_changes(network.routes, changes))
+  claim result.traffic == route_traffic(providers, result.routes)
+  claim result.jumps == jumps_between(network.traffic().landings, result.traffic.landings)
+
+  ending = settle(network.conditions, with_changes(network.routes, changes))
+  traffic = route_traffic(network.conditions.providers, ending.routes)
+  jumps = jumps_between(network.traffic().landings, traffic.landings)
+  Preview { routes: ending.routes, waves: ending.waves, traffic, jumps }
+}
+
+// Lists every provider that moves, and no other.
+pub fn jumps_between(before: [Size?], after: [Size?]) -> List<Jump> {
+  require before.size == after.size
+  claim every jump in result {
+    jump.provider < before.size
+      and jump.from == before[jump.provider]
+      and jump.to == after[jump.provider]
+      and jump.from != jump.to
+  }
+
+  claim every provider in 0..before.size {
+    if before[provider] != after[provider] {
+      result.has(Jump { provider, from: before[provider], to: after[provider] })
+    }
+  }
+
+  var jumps = List<Jump>()
+  for provider, from in before {
+    to = after[provider]
+    if from != to { jumps.push(Jump { provider, from, to }) }
+  }
+
+  jumps
+}
+
+// The brief's third rule. Make the changes for real, and run the network for any number of steps
+// with demand unchanged. If it has settled by then, it's exactly as the preview said it would be.
+pub fn preview_comes_true(start: Network, changes: [Change], steps: Size) -> Bool {
+  claim result
+
+  promised = preview(start, changes)
+  var network = copy start
+  network.apply(changes)
+  for _ in 0..steps {
+    invariant identical(network.conditions, start.conditions)
+    invariant is_inevitable(start.conditions, network.routes, with_changes(start.routes, changes))
+
+    network.step()
+  }
+
+  not network.is_settled()
+    or (network.routes == promised.routes and network.traffic() == promised.traffic)
+}
