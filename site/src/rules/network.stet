@@ -19,6 +19,8 @@ pub fn with_changes(routes: [Route], changes: [Change]) -> List<Route> {
     if changes.all(change => change.site != site) { result[site] == routes[site] }
   }
 
+  claim every site in 0..routes.size { result[site] != :toppled or routes[site] == :toppled }
+
   var changed: List<Route> = routes
   for change in changes {
     if change.site < changed.size { changed[change.site] = change.route }

@@ -1,0 +1,68 @@
+// The suggestions that the console makes.
+import ./cascade { follows }
+import ./network { Change, Network, with_changes }
+import ./preview { preview }
+import ./routing { route_traffic }
+import ./safety { does_no_harm, is_safe, lost }
+import ./search { most_changes }
+
+const most_suggestions = 3
+
+// A relief loses less traffic. A restoration tidies up, and is offered once none is being lost.
+pub type Purpose = relief | restoration
+
+pub data Suggestion { purpose: Purpose, changes: List<Change> }
+
+pub fn suggest(network: Network) -> List<Suggestion> {
+  claim every suggestion in result { is_sound(network, suggestion) }
+
+  is_losing = lost(network.conditions, network.traffic()) > 0
+  purpose = if is_losing { Purpose.relief } else { Purpose.restoration }
+  proposals = if is_losing { search.reliefs(network) } else { search.restorations(network) }
+
+  var suggestions = List<Suggestion>()
+  for changes in proposals {
+    invariant every suggestion in suggestions { is_sound(network, suggestion) }
+
+    if suggestions.size == most_suggestions { break }
+    if suggestions.any(better => better.changes.all(change => changes.has(change))) { continue }
+    if not (1 <= changes.size <= most_changes) or not is_safe(network, changes) { continue }
+    if purpose == :relief and not loses_less(network, changes) { continue }
+    suggestions.push(Suggestion { purpose, changes })
+  }
+
+  suggestions
+}
+
+pub spec fn is_sound(network: Network, suggestion: Suggestion) -> Bool {
+  changes = suggestion.changes
+  1 <= changes.size <= 3
+    and does_no_harm(network.conditions, network.routes, with_changes(network.routes, changes))
+    and (suggestion.purpose == :restoration or loses_less(network, changes))
+}
+
+fn loses_less(network: Network, changes: [Change]) -> Bool {
+  conditions = network.conditions
+  after = route_traffic(conditions.providers, with_changes(network.routes, changes))
+  lost(conditions, after) < lost(conditions, network.traffic())
+}
+
+// The brief's second rule, as an operator would see it. Take any suggestion, and any site that's
+// within its capacity. In the preview, which is the settled result, nothing more has toppled, and
+// that site is still within its capacity.
+pub fn healthy_site_stays_healthy(network: Network, pick: Size, site: Size) -> Bool {
+  claim result
+
+  suggestions = suggest(network)
+  suggestion = suggestions.get(pick) else return true
+  capacity = network.conditions.capacities.get(site) else return true
+  if network.traffic().loads[site] > capacity { return true }
+
+  settled = preview(network, suggestion.changes)
+  spec changed = with_changes(network.routes, suggestion.changes)
+  prove follows(changed, changed)
+  prove settled.routes == changed
+  prove every change in suggestion.changes { change.route != :toppled }
+  settled.traffic.loads[site] <= capacity
+    and (settled.routes[site] != :toppled or network.routes[site] == :toppled)
+}

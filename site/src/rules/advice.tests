@@ -1,0 +1,68 @@
+import ./cascade { Conditions }
+import ./examples { network_of, random_network, row_of_sites }
+import ./network { Choice }
+import ./routing { Provider }
+
+// Site 0 has a provider of 30 that's almost as near to site 1, beside one of 80 that isn't.
+fn crowded(neighbor_load: Int) -> Network {
+  Network(Conditions {
+    providers: [
+      Provider { demand: 80, delays: [0, 50, none] },
+      Provider { demand: 30, delays: [10, 15, 60] },
+      Provider { demand: neighbor_load, delays: [50, 10, 15] },
+    ],
+    capacities: [100, 100, 100],
+  })
+}
+
+fn changes_suggested(network: Network) -> List<List<Change>> {
+  suggest(network).map(suggestion => suggestion.changes)
+}
+
+test "the gentlest change that works is suggested" {
+  expect changes_suggested(crowded(70)) == [[Change { site: 0, route: :plus_10 }]]
+}
+
+test "a neighbor with no room is left alone, unless it can pass a provider on" {
+  expect changes_suggested(crowded(71))
+    == [[Change { site: 0, route: :plus_20 }, Change { site: 1, route: :plus_10 }]]
+}
+
+test "nothing is suggested when every change would do harm, or nothing is wrong" {
+  expect suggest(Network(row_of_sites([110, 90, 90, 90]))).is_empty()
+  expect suggest(Network(row_of_sites([100, 90, 90, 90]))).is_empty()
+}
+
+test "a route is restored only once its site has room to spare" {
+  routes: List<routing.Route> = [:withdrawn, :normal, :normal, :normal]
+  expect suggest(network_of(row_of_sites([91, 0, 0, 0]), routes)).is_empty()
+  expect suggest(network_of(row_of_sites([90, 0, 0, 0]), routes))
+    == [Suggestion { purpose: :restoration, changes: [Change { site: 0, route: :normal }] }]
+}
+
+// The proofs would hold of a console that never suggested anything, so this covers that side.
+test "there's a suggestion whenever one change would safely help" (seed: u64) {
+  (conditions, routes) = random_network(seed)
+  network = network_of(conditions, routes)
+  for site in 0..5 {
+    for route in search.choices {
+      changes = [Change { site, route }]
+      if is_safe(network, changes) and loses_less(network, changes) {
+        expect not suggest(network).is_empty()
+      }
+    }
+  }
+}
+
+test "following a suggestion for real topples nothing, and swamps no healthy site" (seed: u64) {
+  (conditions, routes) = random_network(seed)
+  start = network_of(conditions, routes)
+  for suggestion in suggest(start) {
+    var network = copy start
+    network.apply(suggestion.changes)
+    for _ in 0..7 { expect network.step().is_empty() }
+    for site, capacity in conditions.capacities {
+      expect start.traffic().loads[site] > capacity or network.traffic().loads[site] <= capacity
+    }
+  }
+}

@@ -1,0 +1,59 @@
+// The check that every suggestion has to pass. The search in advice.stet only proposes.
+import ./cascade { Conditions, is_overwhelming, is_stable }
+import ./network { Change, Network, with_changes }
+import ./routing { Gbps, Route, Traffic, load_at, route_traffic }
+
+// The traffic that's unserved, or that lands at a site with no room for it.
+pub fn lost(conditions: Conditions, traffic: Traffic) -> Int {
+  var total: Int = traffic.unserved
+  for site, load in traffic.loads { total += max(load - conditions.capacities[site], 0) }
+  total
+}
+
+// Nothing will topple, no site gains load that it has no room for, and no provider is cut off.
+pub spec fn does_no_harm(conditions: Conditions, before: [Route], after: [Route]) -> Bool {
+  providers = conditions.providers
+  is_stable(conditions, after)
+    and (every site, capacity in conditions.capacities {
+      load_at(providers, after, site) <= max(capacity, load_at(providers, before, site))
+    })
+    and every provider in providers {
+      provider.landing(before) is none or provider.landing(after) is not none
+    }
+}
+
+pub fn is_safe(network: Network, changes: [Change]) -> Bool {
+  claim result
+    == does_no_harm(network.conditions, network.routes, with_changes(network.routes, changes))
+
+  before = network.traffic()
+  after = route_traffic(network.conditions.providers, with_changes(network.routes, changes))
+  has_room(network.conditions.capacities, before.loads, after.loads)
+    and serves_as_many(before.landings, after.landings)
+}
+
+fn has_room(capacities: [Gbps], before: [Gbps], after: [Gbps]) -> Bool {
+  require before.size == capacities.size and after.size == capacities.size
+  claim result == every site, capacity in capacities {
+    after[site] <= max(capacity, before[site]) and not is_overwhelming(after[site], capacity)
+  }
+
+  for site, capacity in capacities {
+    if after[site] > max(capacity, before[site]) { return false }
+    if is_overwhelming(after[site], capacity) { return false }
+  }
+
+  true
+}
+
+fn serves_as_many(before: [Size?], after: [Size?]) -> Bool {
+  require before.size == after.size
+  claim result
+    == every provider, landing in before { landing is none or after[provider] is not none }
+
+  for provider, landing in before {
+    if landing is not none and after[provider] is none { return false }
+  }
+
+  true
+}

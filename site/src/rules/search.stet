@@ -1,0 +1,106 @@
+// Looks for small changes that might help. Nothing here is trusted: advice.stet checks it all.
+import ./network { Change, Choice, Network, with_changes }
+import ./routing { Route, Traffic, route_traffic }
+import ./safety { lost }
+
+pub const most_changes = 3
+
+// How many of the best trials of each size are given one more change.
+const beam_width = 24
+
+// A site that's fuller than this has little room for demand to rise.
+const comfortable_percent = 90
+
+// The gentlest comes first.
+pub const choices: List<Choice> = [:normal, :plus_10, :plus_20, :plus_30, :withdrawn]
+
+type Trial { changes: List<Change>, traffic: Traffic, lost: Int, crowding: Int, moved: Int }
+
+fn Trial.new(network: Network, now: Traffic, changes: [Change]) -> Trial {
+  conditions = network.conditions
+  traffic = route_traffic(conditions.providers, with_changes(network.routes, changes))
+  var crowding = 0, moved = 0
+  for site, load in traffic.loads { crowding += over_comfort(load, conditions.capacities[site]) }
+  for id, provider in conditions.providers {
+    if traffic.landings[id] != now.landings[id] { moved += provider.demand }
+  }
+
+  Trial { changes, lost: lost(conditions, traffic), traffic, crowding, moved }
+}
+
+fn over_comfort(load: Int, capacity: Int) -> Int {
+  max(load - capacity * comfortable_percent / 100, 0)
+}
+
+// Sets of changes that would lose less traffic, with the best first.
+pub fn reliefs(network: Network) -> List<List<Change>> {
+  now = network.traffic()
+  start = Trial(network, now, [])
+  var frontier: List<Trial> = [start], found = List<Trial>()
+  for _ in 0..most_changes {
+    trials = frontier.flat_map(trial => extensions(network, now, trial))
+    found.append(trials.filter(trial => trial.lost < start.lost))
+    frontier = trials.filter(trial => trial.lost > 0)
+    frontier.sort_by(trial => (trial.lost, trial.moved))
+    frontier.truncate(beam_width)
+  }
+
+  found.sort_by(trial => (trial.lost, trial.changes.size, trial.crowding, trial.moved))
+  without_repeats(found)
+}
+
+// Each way to add one more change to a trial, if it moves anyone.
+fn extensions(network: Network, now: Traffic, trial: Trial) -> List<Trial> {
+  next_changes(network, trial)
+    .map(change => Trial(network, now, copy trial.changes + [change]))
+    .filter(longer => longer.traffic.landings != trial.traffic.landings)
+}
+
+// Of the trials that send everyone to the same places, this keeps the first.
+fn without_repeats(trials: [Trial]) -> List<List<Change>> {
+  var seen = Set<List<Size?>>(), kept = List<List<Change>>()
+  for trial in trials {
+    if not seen.has(trial.traffic.landings) { kept.push(copy trial.changes) }
+    seen.add(copy trial.traffic.landings)
+  }
+
+  kept
+}
+
+// Only two kinds of change can help: pushing traffic off a site that's over its capacity, and
+// drawing it to one that isn't.
+fn next_changes(network: Network, trial: Trial) -> List<Change> {
+  var changes = List<Change>()
+  for site, current in network.routes {
+    if trial.changes.any(change => change.site == site) { continue }
+    is_over = trial.traffic.loads[site] > network.conditions.capacities[site]
+    routes = if is_over { longer_than(current) } else { shorter_than(current) }
+    for route in routes { changes.push(Change { site, route }) }
+  }
+
+  changes
+}
+
+fn longer_than(current: Route) -> List<Choice> {
+  choices.filter(route => Int(route) > Int(current))
+}
+
+fn shorter_than(current: Route) -> List<Choice> {
+  choices.filter(route => Int(route) < Int(current) and route != :withdrawn)
+}
+
+// The sites that could go back to their normal route, and leave every site that gains traffic with
+// room to spare.
+pub fn restorations(network: Network) -> List<List<Change>> {
+  now = network.traffic()
+  var found = List<List<Change>>()
+  for site, route in network.routes {
+    if route == :normal { continue }
+    trial = Trial(network, now, [Change { site, route: :normal }])
+    if over_comfort(trial.traffic.loads[site], network.conditions.capacities[site]) == 0 {
+      found.push(trial.changes)
+    }
+  }
+
+  found
+}
