@@ -1,4 +1,5 @@
 // Looks for small changes that might help. Nothing here is trusted: advice.stet checks it all.
+import ./health { busy_percent }
 import ./network { Change, Choice, Network, with_changes }
 import ./routing { Route, Traffic, route_traffic }
 import ./safety { lost }
@@ -7,9 +8,6 @@ pub const most_changes = 3
 
 // How many of the best trials of each size are given one more change.
 const beam_width = 24
-
-// A site that's fuller than this has little room for demand to rise.
-const comfortable_percent = 90
 
 // The gentlest comes first.
 pub const choices: List<Choice> = [:normal, :plus_10, :plus_20, :plus_30, :withdrawn]
@@ -28,9 +26,7 @@ fn Trial.new(network: Network, now: Traffic, changes: [Change]) -> Trial {
   Trial { changes, lost: lost(conditions, traffic), traffic, crowding, moved }
 }
 
-fn over_comfort(load: Int, capacity: Int) -> Int {
-  max(load - capacity * comfortable_percent / 100, 0)
-}
+fn over_comfort(load: Int, capacity: Int) -> Int { max(load - capacity * busy_percent / 100, 0) }
 
 // Sets of changes that would lose less traffic, with the best first.
 pub fn reliefs(network: Network) -> List<List<Change>> {

@@ -1,0 +1,125 @@
+// One day at the console: the clock, the network, and a record of how it went.
+import ../rules/cascade { Conditions }
+import ../rules/health { Health, health_of }
+import ../rules/network { Change, Network }
+import ../rules/safety { lost }
+import ./atlas { Site }
+import ./daylight { day }
+import ./incidents { Incident, Percent }
+import ./scenarios { Scenario }
+
+pub const step_minutes = 5
+
+// The Gb/s that were asked for and lost during one step.
+pub data Sample { demand: Int, lost: Int, lost_unattended: Int }
+
+pub type Event = began(Incident) | ended(Incident) | worsened(Site, Health) | changed(Change)
+
+pub data Entry { minute: Int, event: Event }
+
+pub type Shift {
+  pub readonly scenario: Scenario,
+  pub readonly incidents: List<Incident>,
+  // The share of each site's capacity that the operator has knocked out, to see what happens.
+  pub readonly drills: List<Percent>,
+  pub readonly minute: Int,
+  pub readonly network: Network,
+  // The same network on the same day, with nobody at the console.
+  unattended: Network,
+  pub readonly samples: List<Sample> = [],
+  pub readonly log: List<Entry> = [],
+}
+
+pub fn Shift.new(scenario: Scenario, seed: u64 = 0) -> Shift {
+  (planned, minute) = (scenario.incidents(seed), scenario.start())
+  network = Network(incidents.conditions_at(minute, planned))
+  drills = List.filled(Site.all.size, Percent(0))
+  var shift = Shift { scenario, incidents: planned, drills, minute, network, unattended: network }
+  shift.note_incidents()
+  _ = shift.note_alarms(List.filled(Site.all.size, Health.healthy))
+  shift
+}
+
+pub fn Shift.is_over(self) -> Bool { @minute >= @scenario.start() + day }
+
+// Moves the day on by one step. Returns true if that set off an alarm.
+pub fn Shift.advance(edit self) -> ignorable Bool {
+  if @is_over() { return false }
+
+  before = health_of(@network)
+  @samples.push(Sample {
+    demand: @network.conditions.providers.sum(provider => provider.demand),
+    lost: lost(@network.conditions, @network.traffic()),
+    lost_unattended: lost(@unattended.conditions, @unattended.traffic()),
+  })
+
+  @network.step()
+  @unattended.step()
+  @minute += step_minutes
+  @face_conditions()
+  @note_incidents()
+  @note_alarms(before)
+}
+
+// Lets the fuses burn for one step while the day stands still. Returns true if that set off an
+// alarm.
+pub fn Shift.step_in_place(edit self) -> ignorable Bool {
+  claim identical(@network.conditions, old @network.conditions) and @minute == old @minute
+
+  before = health_of(@network)
+  @network.step()
+  @note_alarms(before)
+}
+
+pub fn Shift.apply(edit self, changes: [Change]) {
+  before = health_of(@network)
+  @network.apply(changes)
+  for change in changes { @note(:changed(change)) }
+  _ = @note_alarms(before)
+}
+
+pub fn Shift.drill(edit self, site: Site, knocked_out: Percent) {
+  @drills[Int(site)] = knocked_out
+  @face_conditions()
+}
+
+fn Shift.face_conditions(edit self) {
+  conditions = @conditions_at(@minute, @incidents)
+  @network.face(conditions)
+  @unattended.face(conditions)
+}
+
+fn Shift.conditions_at(self, minute: Int, planned: [Incident]) -> Conditions {
+  drills = Site.all.map(site => Incident {
+    site,
+    trouble: :outage(@drills[Int(site)]),
+    from: minute,
+    until: minute + 1,
+    cause: "A drill",
+  })
+
+  incidents.conditions_at(minute, planned + drills)
+}
+
+fn Shift.note(edit self, event: Event) { @log.push(Entry { minute: @minute, event }) }
+
+fn Shift.note_incidents(edit self) {
+  for incident in copy @incidents {
+    if incident.from == @minute { @note(:began(incident)) }
+    if incident.until == @minute { @note(:ended(incident)) }
+  }
+}
+
+// Logs each site that's in more trouble than it was, and returns whether there are any.
+fn Shift.note_alarms(edit self, before: [Health]) -> Bool {
+  var has_alarm = false
+  for site, health in health_of(@network) {
+    was = before[site]
+    if health.is_alarming() and health != was and (was == :toppled or Int(health) > Int(was)) {
+      @note(:worsened(Site.all[site], health))
+      has_alarm = true
+    }
+  }
+
+  has_alarm
+}

@@ -1,0 +1,57 @@
+import ../rules/advice { suggest }
+
+const brandmoor = Int(Site.brandmoor)
+
+fn followed_advice(scenario: Scenario) -> Shift {
+  var shift = Shift(scenario)
+  while not shift.is_over() {
+    if suggest(shift.network).first() is some(best) { shift.apply(best.changes) }
+    shift.advance()
+  }
+
+  shift
+}
+
+test "left alone, Brandmoor topples after half an hour" {
+  var shift = Shift(:first_night)
+  for _ in 0..5 { expect not shift.advance() }
+  expect shift.advance()
+  expect shift.log.has(Entry { minute: 90, event: :worsened(:brandmoor, :toppled) })
+}
+
+test "following the suggestions gets through the first night without losing anything" {
+  shift = followed_advice(:first_night)
+  expect shift.samples.size == 288
+  expect shift.samples.sum(sample => sample.lost) == 0
+}
+
+test "on the harder days, the suggestions save at least nine tenths of what would be lost" {
+  scenario = each(Scenario.cup_final, Scenario.bad_firmware, Scenario.storm_season)
+  samples = followed_advice(scenario).samples
+  expect samples.sum(sample => sample.lost) * 10 < samples.sum(sample => sample.lost_unattended)
+}
+
+test "doing nothing loses just what the unattended network does, drills included" {
+  var shift = Shift(:first_night)
+  shift.drill(:karsk, 90)
+  for _ in 0..40 { shift.advance() }
+  expect shift.samples.all(sample => sample.lost == sample.lost_unattended and sample.lost > 0)
+}
+
+test "a shift that's over goes no further" {
+  var shift = Shift(:quiet_day)
+  for _ in 0..300 { shift.advance() }
+  expect shift.minute == 39 * 60 and shift.samples.size == 288 and shift.log.is_empty()
+}
+
+test "sites topple while the day stands still, and nothing is scored" {
+  var shift = Shift(:first_night)
+  for _ in 0..6 { shift.step_in_place() }
+  expect shift.network.routes[brandmoor] == :toppled and shift.samples.is_empty()
+}
+
+test "every surprise begins within its shift, at a site of its own" (seed: u64) {
+  planned = Scenario.surprise.incidents(seed)
+  expect Set.of(planned.map(incident => incident.site)).size == 6
+  expect planned.all(incident => 9 * 60 <= incident.from < 33 * 60)
+}
