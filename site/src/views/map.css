@@ -35,6 +35,13 @@
 .is-overwhelmed .disc { fill: #6d1220; }
 .is-overwhelmed .gauge { filter: drop-shadow(0 0 7px var(--alarm)); }
 
+@media (prefers-reduced-motion: no-preference) {
+  .packets { animation: travel 0.8s linear infinite paused; }
+  .ticking .packets { animation-play-state: running; }
+}
+
+@keyframes travel { to { stroke-dashoffset: -14; } }
+
 @media (max-width: 700px) {
   .body { scale: 1.7; }
 }

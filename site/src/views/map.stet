@@ -10,7 +10,7 @@ import ./sky { Sky }
 pub view WorldMap() {
   live shown = console.now
 
-  <section class="map" aria-label="Map">
+  <section class="map" class.ticking={console.is_ticking} aria-label="Map">
     <Zoomable label="World map" most={4.0}>
       <div class="layers">
         // The land is a picture of its own, so that the moving traffic doesn't have it repainted.

@@ -42,6 +42,21 @@ pub fn Shift.new(scenario: Scenario, seed: u64 = 0) -> Shift {
 
 pub fn Shift.is_over(self) -> Bool { @minute >= @scenario.start() + day }
 
+// The shares of the day's traffic so far that have been served, with the operator and without.
+pub fn Shift.served(self) -> Text { @share_served(@samples.sum(sample => sample.lost)) }
+
+pub fn Shift.served_unattended(self) -> Text {
+  @share_served(@samples.sum(sample => sample.lost_unattended))
+}
+
+// This rounds down, so that it reads 100% only if nothing at all was lost.
+fn Shift.share_served(self, missed: Int) -> Text {
+  if missed == 0 { return "100%" }
+  demand = @samples.sum(sample => sample.demand)
+  hundredths = (demand - missed) * 10_000 / demand
+  "{hundredths / 100}.{(hundredths % 100).zero_pad(2)}%"
+}
+
 // Moves the day on by one step. Returns true if that set off an alarm.
 pub fn Shift.advance(edit self) -> ignorable Bool {
   if @is_over() { return false }

@@ -44,6 +44,13 @@ pub fn Snapshot.new(conditions: Conditions, routes: [Route]) -> Snapshot {
 
 pub fn Snapshot.of(self, site: Site) -> SiteReading { @sites[Int(site)] }
 
+// The site that's furthest over its capacity, if any is.
+pub fn Snapshot.most_urgent(self) -> SiteReading? {
+  @sites
+    .filter(reading => reading.load > reading.capacity)
+    .max_by(reading => reading.percent() else Int.max_value())
+}
+
 pub fn site_at(landing: Size?) -> Site? { landing.map(id => Site.all[id]) }
 
 pub fn landing_text(site: Site?) -> Str { site?.title else "Unserved" }

@@ -1,0 +1,17 @@
+import test_tabs { css, open_tab, wait }
+
+test "the figures and the chart count what Brandmoor has no room for" with test_tabs {
+  tab = open_tab("/")
+  expect tab.texts(css("#demand, #lost, #served")) == ["3,365 Gb/s", "138 Gb/s", "100%"]
+  tab.click("Run")
+  wait(600ms)
+
+  // 138 of 3,365 is 4.101%, which is just under 2 of the chart's 48 units.
+  expect tab.texts(css("#served")) == ["95.89%"]
+  expect tab.attribute(css(".area"), "d") == "M0 0V2h1V48H0z"
+}
+
+test "the outline has a step for each sample" {
+  samples = [0, 50, 100].map(lost => Sample { demand: 100, lost, lost_unattended: 0 })
+  expect outline(samples, sample => sample.lost) == "M0 0V0h1V24h1V48h1"
+}
