@@ -1,5 +1,8 @@
 import widgets/tooltips { Tooltips }
+import ./console
 import ./views/map { WorldMap }
+import ./views/preview_panel { PreviewPanel }
+import ./views/site_panel { SitePanel }
 import ./views/toolbar { Toolbar }
 import ./views/vitals { Vitals }
 
@@ -7,8 +10,11 @@ view Page() {
   <div class="console dark">
     <Toolbar/>
     <main>
-      <div class="stage"><WorldMap/></div>
-      <aside><Vitals/></aside>
+      <div class="stage"><WorldMap/><SitePanel/></div>
+      <aside>
+        <Vitals/>
+        if console.forecast is some(forecast) { <PreviewPanel forecast={forecast}/> }
+      </aside>
     </main>
     <Tooltips/>
   </div>

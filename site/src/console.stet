@@ -1,5 +1,8 @@
 // The console's state, and everything that an operator can do to it.
+import ./rules/network { Change, Choice }
+import ./rules/routing { Route }
 import ./world/atlas { Site }
+import ./world/forecast { Forecast }
 import ./world/shift { Shift }
 import ./world/snapshot { Snapshot }
 
@@ -12,8 +15,24 @@ pub var pace = Pace.alarmed
 pub var is_fast = false
 pub var is_demand_held = false
 
+// The changes that are being previewed, with at most one for each site.
+pub var draft: List<Change> = []
+
+// How many of the preview's waves the map has played.
+pub var waves_shown: Size = 0
+
 pub live now = Snapshot(@shift.network.conditions, @shift.network.routes)
-pub live is_ticking = @pace == :running and not @shift.is_over()
+
+pub live forecast: Forecast? = if @draft.is_empty() {
+  none
+} else {
+  Forecast(@shift.network, @draft)
+}
+
+pub live pictured = if @forecast is some(ahead) { ahead.after(@waves_shown) } else { @now }
+
+// Demand waits for a preview, so what's applied is always what was shown.
+pub live is_ticking = @pace == :running and @draft.is_empty() and not @shift.is_over()
 
 task keep_time {
   run while @is_ticking
@@ -39,3 +58,48 @@ pub fn toggle_fast() { @is_fast = not @is_fast }
 pub fn toggle_hold() { @is_demand_held = not @is_demand_held }
 
 pub fn select(site: Site) { @selected = site }
+
+// The route that a site would have once the draft was applied.
+pub fn drafted_route(site: Site) -> Route {
+  change = @draft.first_where(change => change.site == Int(site)) else return @now.of(site).route
+  change.route
+}
+
+pub fn choose(site: Site, route: Choice) {
+  var changes = @draft.filter(change => change.site != Int(site))
+  if route != @now.of(site).route { changes.push(Change { site: Int(site), route }) }
+  propose(changes)
+}
+
+pub fn propose(changes: [Change]) {
+  if @shift.is_over() { return }
+  @draft = changes
+  @waves_shown = 0
+  play_waves()
+}
+
+pub fn discard() { propose([]) }
+
+// The day goes on by itself if the changes have dealt with the alarm, and stops if they haven't.
+pub fn apply() {
+  if @draft.is_empty() { return }
+  @shift.apply(@draft)
+  discard()
+  if @pace != :paused {
+    @pace = if @now.most_urgent() is none { :running } else { :alarmed }
+  }
+}
+
+action play_waves() {
+  restart if running
+
+  while @waves_shown < (@forecast?.waves.size else 0) {
+    await sleep(if @waves_shown == 0 { 1600ms } else { 900ms })
+    @waves_shown += 1
+  }
+}
+
+pub fn show_waves(count: Size) {
+  play_waves.stop()
+  @waves_shown = count
+}

@@ -15,6 +15,15 @@
 .flow-line .packets { stroke: white; stroke-opacity: 0.85; stroke-width: 2; stroke-dasharray: 0 14; }
 .cross { stroke-width: 2; }
 
+.name { fill: #dfe7ff; font-size: 13px; text-anchor: middle; paint-order: stroke; stroke: #070b16; stroke-width: 3; stroke-linejoin: round; }
+
+.previewing { border-color: var(--primary-text); }
+.previewing .territory:not(.jumped), .previewing .flow-line:not(.jumped) { opacity: 0.45; }
+.jumped:not(.unserved) .cells { fill-opacity: 0.6; }
+.jumped:not(.unserved) .border { stroke: white; stroke-opacity: 0.8; stroke-width: 1.5; }
+.jumped .pipe { stroke-opacity: 0.95; }
+.caption { position: absolute; bottom: 10px; left: 10px; margin: 0; padding: 4px 12px; border-radius: 99px; background: var(--primary); color: var(--primary-foreground); font-weight: 600; }
+
 .marker { pointer-events: auto; cursor: pointer; outline: none; text-anchor: middle; --tone: currentColor; }
 .marker.is-over { --tone: var(--over); }
 .marker.is-overwhelmed, .marker.is-toppled { --tone: var(--alarm); }
@@ -37,7 +46,7 @@
 
 @media (prefers-reduced-motion: no-preference) {
   .packets { animation: travel 0.8s linear infinite paused; }
-  .ticking .packets { animation-play-state: running; }
+  .ticking .packets, .jumped .packets { animation-play-state: running; }
 }
 
 @keyframes travel { to { stroke-dashoffset: -14; } }

@@ -3,14 +3,21 @@ import extra/zoomable { Zoomable }
 import ../console
 import ../rules/routing
 import ../world/atlas { Point, Site }
+import ../world/incidents { homes }
 import ../world/snapshot { IspReading, SiteReading }
 import ../world/terrain { territories }
+import ./parts { color_of }
 import ./sky { Sky }
 
 pub view WorldMap() {
-  live shown = console.now
+  live shown = console.pictured
 
-  <section class="map" class.ticking={console.is_ticking} aria-label="Map">
+  <section
+    class="map"
+    class.ticking={console.is_ticking}
+    class.previewing={console.forecast is not none}
+    aria-label="Map"
+  >
     <Zoomable label="World map" most={4.0}>
       <div class="layers">
         // The land is a picture of its own, so that the moving traffic doesn't have it repainted.
@@ -25,17 +32,47 @@ pub view WorldMap() {
           aria-label="Sites"
         >
           for reading in @shown.isps { <Flow reading={reading}/> }
+          for reading in @shown.isps {
+            if is_named(reading) { <Name reading={reading}/> }
+          }
           for reading in @shown.sites { <Marker reading={reading}/> }
         </svg>
       </div>
     </Zoomable>
+    if console.forecast is some(forecast) { <p class="caption">{caption(forecast.waves.size)}</p> }
   </section>
+}
+
+fn caption(waves: Size) -> Text {
+  if console.waves_shown >= waves { return "Preview: the settled result" }
+  if console.waves_shown == 0 { return "Preview: straight after the change" }
+  "Preview: after wave {console.waves_shown} of {waves}"
+}
+
+fn has_jumped(reading: IspReading) -> Bool {
+  reading.site != console.now.isps[Int(reading.isp)].site
+}
+
+// Naming every provider would hide the map, so only those of interest are named.
+fn is_named(reading: IspReading) -> Bool {
+  if console.forecast is none { return reading.site == console.selected }
+  has_jumped(reading) and console.waves_shown == 0
+}
+
+view Name(reading: IspReading) {
+  isp = reading.isp
+  is_north = isp.y < homes[Int(isp)].y
+
+  <text class="name" x={isp.x} y={isp.y + (if is_north { -10 } else { 19 })}>
+    {isp.title}
+  </text>
 }
 
 view Territory(reading: IspReading) {
   <g
     id="land-{reading.isp.name}"
     class="territory"
+    class.jumped={has_jumped(reading)}
     class.unserved={reading.site is none}
     style.color={color_of(reading.site)}
     data-tip={describe(reading)}
@@ -56,12 +93,15 @@ fn describe(reading: IspReading) -> Text {
   "{reading.isp.title}: {reading.demand} Gb/s to {site.title}"
 }
 
-pub fn color_of(site: Site?) -> Literal { site?.color else "#ff5d6c" }
-
 view Flow(reading: IspReading) {
   (x, y) = (reading.isp.x, reading.isp.y)
 
-  <g id="flow-{reading.isp.name}" class="flow-line" style.color={color_of(reading.site)}>
+  <g
+    id="flow-{reading.isp.name}"
+    class="flow-line"
+    class.jumped={has_jumped(reading)}
+    style.color={color_of(reading.site)}
+  >
     if reading.site is some(site) {
       path = arc(reading.isp.place(), site.place())
       <path class="pipe" d={path} stroke-width={1.0 + F64(reading.demand) / 28.0}/>

@@ -6,5 +6,5 @@ h1 :global(svg) { color: var(--primary-text); }
 
 .clock { display: flex; align-items: center; gap: 10px; }
 time { font-size: 24px; font-weight: 700; font-variant-numeric: tabular-nums; }
-#pace { min-width: 130px; color: var(--muted-foreground); }
+#pace { min-width: 145px; color: var(--muted-foreground); }
 #pace.alarmed { color: var(--over); }

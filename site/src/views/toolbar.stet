@@ -11,7 +11,11 @@ pub view Toolbar() {
       <span id="pace" class.alarmed={console.pace == :alarmed}>{pace_text()}</span>
     </div>
     <div class="row">
-      <button class="run" disabled={console.shift.is_over()} on.click={console.toggle_running()}>
+      <button
+        class="run"
+        disabled={console.shift.is_over() or console.forecast is not none}
+        on.click={console.toggle_running()}
+      >
         if console.pace == :running {
           <Icon name={icons.pause}/>
           "Pause"
@@ -39,6 +43,7 @@ pub view Toolbar() {
 
 fn pace_text() -> Str {
   if console.shift.is_over() { return "Shift over" }
+  if console.forecast is not none { return "Waiting on the preview" }
   match console.pace {
     :paused => "Paused"
     :alarmed => "Stopped by an alarm"

@@ -16,7 +16,8 @@ pub fn Incident.is_active(self, minute: Int) -> Bool { @from <= minute < @until 
 
 const delays: List<List<u16?>> = Isp.all.map(isp => Site.all.map(site => atlas.delay(isp, site)))
 
-const homes: List<Site> = Isp.all.map(isp => {
+// The site where each provider lands while every route is normal.
+pub const homes: List<Site> = Isp.all.map(isp => {
   Site.all.min_by(site => atlas.delay(isp, site) else u16.max_value()) else panic("no sites")
 })
 

@@ -7,6 +7,8 @@ import ./atlas { Isp, Site }
 
 pub data SiteReading { key site: Site, route: Route, load: Int, capacity: Int, health: Health }
 
+pub fn SiteReading.is_over(self) -> Bool { @load > @capacity }
+
 // This rounds up, so that a site that's over its capacity never reads as 100%.
 pub fn SiteReading.percent(self) -> Int? {
   if @capacity == 0 { none } else { (@load * 100).ceil_div(@capacity) }
@@ -47,7 +49,7 @@ pub fn Snapshot.of(self, site: Site) -> SiteReading { @sites[Int(site)] }
 // The site that's furthest over its capacity, if any is.
 pub fn Snapshot.most_urgent(self) -> SiteReading? {
   @sites
-    .filter(reading => reading.load > reading.capacity)
+    .filter(reading => reading.is_over())
     .max_by(reading => reading.percent() else Int.max_value())
 }
 

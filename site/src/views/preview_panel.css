@@ -1,0 +1,20 @@
+#preview { display: grid; gap: 10px; border-color: var(--primary-text); }
+.heading { display: flex; align-items: center; gap: 6px; }
+#preview h2 { margin-right: auto; }
+#preview h3 { margin-top: 4px; }
+
+ul, ol { display: grid; gap: 5px; margin: 0; padding: 0; list-style: none; }
+ul:empty { display: none; }
+li, .figures { display: flex; align-items: center; justify-content: space-between; gap: 8px; margin: 0; }
+small { color: var(--muted-foreground); white-space: nowrap; }
+#changes { gap: 0; font-weight: 600; }
+#moves { max-height: 190px; overflow-y: auto; font-size: 13px; }
+#moves li > :last-child { white-space: nowrap; }
+#loads li { display: grid; grid-template-columns: 92px 1fr 132px; }
+.shift { font-size: 13px; text-align: right; white-space: nowrap; font-variant-numeric: tabular-nums; }
+
+#waves { display: flex; flex-wrap: wrap; gap: 4px; }
+#waves li { gap: 4px; }
+#waves li:not(:last-child)::after { content: "›"; color: var(--muted-foreground); }
+#waves button { height: auto; min-height: 26px; padding: 2px 8px; font-size: 12px; white-space: normal; }
+#waves button[aria-pressed="true"] { border-color: var(--alarm); background: var(--destructive-soft); color: white; }

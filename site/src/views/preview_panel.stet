@@ -1,0 +1,115 @@
+// What the drafted changes would do, with the buttons to apply or discard them.
+import icons { Icon }
+import ../console
+import ../world/forecast { Forecast, Move, Wave }
+import ../world/words { change_text }
+import ./parts { LoadBar, SiteName }
+
+pub view PreviewPanel(forecast: Forecast) {
+  live verdict = forecast.verdict()
+
+  <section id="preview" class="panel" aria-label="Preview">
+    <div class="heading">
+      <h2>"Preview"</h2>
+      <button class="ghost" on.click={console.discard()}>"Discard"</button>
+      <button
+        class={if @verdict.tone == :danger { "danger" } else { "primary" }}
+        on.click={console.apply()}
+      >
+        "Apply"
+      </button>
+    </div>
+    <Changes/>
+    <p
+      id="verdict"
+      class="alert"
+      class.success={@verdict.tone == :success}
+      class.warning={@verdict.tone == :warning}
+      class.danger={@verdict.tone == :danger}
+      role="status"
+    >
+      {@verdict.text}
+    </p>
+    <p id="loss" class="figures">
+      "Traffic lost "
+      <b>"{forecast.now.lost.with_commas()} → {forecast.settled.lost.with_commas()} Gb/s"</b>
+    </p>
+    if not forecast.waves.is_empty() { <Waves waves={forecast.waves}/> }
+    <Moves moves={forecast.moves}/>
+    <Loads forecast={forecast}/>
+  </section>
+}
+
+view Changes() {
+  <ul id="changes">
+    for change in console.draft key change.site {
+      text = change_text(change, console.shift.network.routes[change.site])
+      <li>
+        {text}
+        <button
+          class="ghost icon small"
+          aria-label="Leave out: {text}"
+          on.click={console.propose(console.draft.filter(other => other != change))}
+        >
+          <Icon name={icons.x}/>
+        </button>
+      </li>
+    }
+  </ul>
+}
+
+view Waves(waves: List<Wave>) {
+  <h3>"The cascade"</h3>
+  <ol id="waves">
+    for index, wave in waves key index {
+      <li>
+        <button aria-pressed={console.waves_shown == index} on.click={console.show_waves(index)}>
+          {wave.falling.map(reading => "{reading.site.title} {reading.fullness()}").join(", ")}
+        </button>
+      </li>
+    }
+    <li>
+      <button
+        aria-pressed={console.waves_shown >= waves.size}
+        on.click={console.show_waves(waves.size)}
+      >
+        "Settled"
+      </button>
+    </li>
+  </ol>
+}
+
+view Moves(moves: List<Move>) {
+  <h3>"Who jumps where"</h3>
+  if moves.is_empty() {
+    <p class="muted">"Nobody. Every provider stays where it is."</p>
+  }
+  <ul id="moves">
+    for move in moves {
+      <li>
+        <span>{move.isp.title} " " <small>"{move.demand} Gb/s"</small></span>
+        " "
+        <span><SiteName site={move.from}/> " → " <SiteName site={move.to}/></span>
+      </li>
+    }
+  </ul>
+}
+
+view Loads(forecast: Forecast) {
+  live changed = forecast.settled.sites.filter(after => {
+    before = forecast.now.of(after.site)
+    after.load != before.load or after.health != before.health
+  })
+
+  if not @changed.is_empty() { <h3>"Sites, once settled"</h3> }
+  <ul id="loads">
+    for after in @changed {
+      <li>
+        <SiteName site={after.site}/>
+        <LoadBar reading={after}/>
+        " "
+        <span class="shift">"{forecast.now.of(after.site).fullness()} → {after.fullness()}"</span>
+      </li>
+    }
+  </ul>
+}

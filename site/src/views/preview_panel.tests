@@ -1,0 +1,82 @@
+import test_tabs { css, open_tab, wait }
+
+with test_tabs
+
+test "a longer route is previewed, and then does just what was shown" {
+  tab = open_tab("/")
+  tab.click("+10 ms")
+  expect tab.texts(css("#changes li")) == ["Make Brandmoor look 10 ms further"]
+  expect tab.texts(css("#verdict")) == ["Every provider is served, and every site has room."]
+  expect tab.texts(css("#loss b")) == ["138 → 0 Gb/s"]
+  expect tab.texts(css("#moves li"))
+    == ["Lakeland 77 Gb/s Brandmoor → Halcyon", "Ironbridge 107 Gb/s Brandmoor → Solano"]
+  expect tab.texts(css("#loads li"))
+    == ["Halcyon 62% → 76%", "Brandmoor 141% → 87%", "Solano 67% → 89%"]
+  expect tab.texts(css(".name")) == ["Lakeland", "Ironbridge"]
+  expect tab.texts(css("#site-load")) == ["479 of 341 Gb/s"]
+
+  promised = tab.texts(css(".figure"))
+  tab.click("Apply")
+  expect tab.count(css("#preview")) == 0 and tab.texts(css(".figure")) == promised
+  expect tab.texts(css("#site-load")) == ["295 of 341 Gb/s"]
+  expect tab.texts(css("#visitors li"))
+    == ["Beacon 137 Gb/s or else Norhaven", "Harborlight 158 Gb/s or else Solano"]
+  expect tab.texts(css("#pace")) == ["Running"]
+}
+
+test "a withdrawal's cascade plays out on the map, and really ends as it did there" {
+  tab = open_tab("/")
+  tab.click("Withdraw")
+  expect tab.texts(css("#waves li"))[0] == "Solano 122%"
+  expect tab.texts(css("#verdict")) == ["11 sites would topple. 46 providers would be unserved."]
+  expect tab.texts(css(".caption")) == ["Preview: straight after the change"]
+  expect tab.texts(css("#site-solano .figure")) == ["122%"]
+  wait(15s)
+  expect tab.texts(css(".caption")) == ["Preview: the settled result"]
+  promised = tab.texts(css(".figure"))
+
+  tab.click("Hold demand")
+  tab.click("Apply")
+  expect tab.texts(css("#pace")) == ["Stopped by an alarm"]
+    and tab.texts(css(".figure")) != promised
+  while tab.texts(css("#pace")) != ["Settled"] {
+    tab.click("Run")
+    wait(4s)
+  }
+
+  expect tab.texts(css(".figure")) == promised and tab.texts(css("#lost")) == ["3,365 Gb/s"]
+}
+
+test "choosing a wave stops the map there" {
+  tab = open_tab("/")
+  tab.click("Withdraw")
+  wait(3s)
+  tab.click("Solano 122%")
+  wait(15s)
+  expect tab.texts(css(".caption")) == ["Preview: straight after the change"]
+}
+
+test "the clock waits for a preview, and a discarded one changes nothing" {
+  tab = open_tab("/")
+  tab.click("Run")
+  tab.click("Withdraw")
+  wait(20s)
+  expect tab.texts(css(".clock time")) == ["01:00"] and tab.is_disabled("Pause")
+  tab.click("Discard")
+  expect tab.texts(css("#site-brandmoor .figure")) == ["141%"]
+  wait(600ms)
+  expect tab.texts(css(".clock time")) == ["01:05"]
+}
+
+test "a draft can hold several sites, and choosing the current route takes one out" {
+  tab = open_tab("/")
+  tab.click("+20 ms")
+  tab.click("+10 ms")
+  tab.click(css("#site-karsk"))
+  tab.click("Withdraw")
+  expect tab.texts(css("#changes li")) == ["Make Brandmoor look 10 ms further", "Withdraw Karsk"]
+  tab.click("Normal")
+  expect tab.count(css("#changes li")) == 1
+  tab.click("Leave out: Make Brandmoor look 10 ms further")
+  expect tab.count(css("#preview")) == 0
+}

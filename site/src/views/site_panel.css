@@ -1,0 +1,16 @@
+#site { display: grid; grid-template-columns: 350px repeat(auto-fit, minmax(240px, 1fr)); gap: 16px 28px; }
+.part { display: flex; flex-direction: column; gap: 9px; min-width: 0; }
+.heading { display: flex; align-items: center; gap: 8px; }
+#site-load { margin-left: auto; white-space: nowrap; font-variant-numeric: tabular-nums; }
+
+.segmented { display: flex; width: 100%; }
+.segmented button { flex: 1 1 auto; padding-inline: 4px; }
+.segmented button[aria-pressed="true"] { background: var(--accent); color: white; }
+.segmented button[aria-pressed="true"]:not(.current) { background: var(--primary); color: var(--primary-foreground); }
+.current { text-decoration: underline 2px var(--primary-text); text-underline-offset: 5px; }
+
+ul { display: grid; gap: 4px; max-height: 140px; margin: 0; padding: 0; overflow-y: auto; list-style: none; }
+li { display: grid; grid-template-columns: 1fr auto 104px; gap: 10px; align-items: baseline; margin: 0; white-space: nowrap; }
+li b { overflow: hidden; font-weight: 500; text-overflow: ellipsis; }
+li span { font-variant-numeric: tabular-nums; }
+li small { color: var(--muted-foreground); }

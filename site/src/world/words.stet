@@ -1,0 +1,44 @@
+// How routes, changes and lists of sites are put to the operator.
+import ../rules/network { Change }
+import ../rules/routing { Route }
+import ./atlas { Site }
+
+pub table route_label(route: Route) -> Str {
+  :normal    => "Normal"
+  :plus_10   => "+10 ms"
+  :plus_20   => "+20 ms"
+  :plus_30   => "+30 ms"
+  :withdrawn => "Withdrawn"
+  :toppled   => "Toppled"
+}
+
+pub fn change_text(change: Change, current: Route) -> Text {
+  title = Site.all[change.site].title
+  padding = routing.padding(change.route) else return "Withdraw {title}"
+  verb = if current == :toppled { "Restart" } else { "Advertise" }
+  if padding == 0 {
+    if current == :toppled { "Restart {title}" } else { "Put {title} back to normal" }
+  } else if current is :toppled | :withdrawn {
+    "{verb} {title}, looking {padding} ms further"
+  } else {
+    "Make {title} look {padding} ms further"
+  }
+}
+
+// More than three sites are only counted.
+pub fn listed(sites: [Site]) -> Text {
+  match sites {
+    [only] => only.title
+    [first, second] => "{first.title} and {second.title}"
+    [first, second, third] => "{first.title}, {second.title} and {third.title}"
+    else => "{sites.size} sites"
+  }
+}
+
+expect change_text(Change { site: 6, route: :plus_20 }, :plus_10) == "Make Karsk look 20 ms further"
+expect change_text(Change { site: 6, route: :normal }, :withdrawn) == "Put Karsk back to normal"
+
+expect change_text(Change { site: 6, route: :plus_10 }, :toppled)
+  == "Restart Karsk, looking 10 ms further"
+
+expect listed([:karsk, :lumen, :oriel]) == "Karsk, Lumen and Oriel"
