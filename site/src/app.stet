@@ -1,5 +1,6 @@
 import widgets/tooltips { Tooltips }
 import ./console
+import ./views/advice_panel { AdvicePanel }
 import ./views/map { WorldMap }
 import ./views/preview_panel { PreviewPanel }
 import ./views/site_panel { SitePanel }
@@ -13,7 +14,11 @@ view Page() {
       <div class="stage"><WorldMap/><SitePanel/></div>
       <aside>
         <Vitals/>
-        if console.forecast is some(forecast) { <PreviewPanel forecast={forecast}/> }
+        if console.forecast is some(forecast) {
+          <PreviewPanel forecast={forecast}/>
+        } else {
+          <AdvicePanel/>
+        }
       </aside>
     </main>
     <Tooltips/>

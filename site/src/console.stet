@@ -1,4 +1,5 @@
 // The console's state, and everything that an operator can do to it.
+import ./rules/advice { suggest }
 import ./rules/network { Change, Choice }
 import ./rules/routing { Route }
 import ./world/atlas { Site }
@@ -14,6 +15,7 @@ pub var selected = Site.brandmoor
 pub var pace = Pace.alarmed
 pub var is_fast = false
 pub var is_demand_held = false
+pub var is_autopilot_on = false
 
 // The changes that are being previewed, with at most one for each site.
 pub var draft: List<Change> = []
@@ -22,6 +24,8 @@ pub var draft: List<Change> = []
 pub var waves_shown: Size = 0
 
 pub live now = Snapshot(@shift.network.conditions, @shift.network.routes)
+
+pub live suggestions = suggest(@shift.network)
 
 pub live forecast: Forecast? = if @draft.is_empty() {
   none
@@ -39,9 +43,15 @@ task keep_time {
 
   loop {
     await sleep(if @is_fast { 100ms } else { 500ms })
-    has_alarm = if @is_demand_held { @shift.step_in_place() } else { @shift.advance() }
-    if has_alarm { sound_alarm() }
+    tick()
   }
+}
+
+fn tick() {
+  if @is_autopilot_on and @suggestions.first() is some(best) { @shift.apply(best.changes) }
+  has_alarm = if @is_demand_held { @shift.step_in_place() } else { @shift.advance() }
+  is_in_hand = @is_autopilot_on and @suggestions.any(suggestion => suggestion.purpose == :relief)
+  if has_alarm and not is_in_hand { sound_alarm() }
 }
 
 fn sound_alarm() {
@@ -56,6 +66,11 @@ pub fn toggle_running() {
 pub fn toggle_fast() { @is_fast = not @is_fast }
 
 pub fn toggle_hold() { @is_demand_held = not @is_demand_held }
+
+pub fn set_autopilot(is_on: Bool) {
+  @is_autopilot_on = is_on
+  if is_on and @pace == :alarmed and not @suggestions.is_empty() { @pace = :running }
+}
 
 pub fn select(site: Site) { @selected = site }
 
@@ -76,6 +91,12 @@ pub fn propose(changes: [Change]) {
   @draft = changes
   @waves_shown = 0
   play_waves()
+}
+
+// After a wide cascade, any few sites that came back alone would be crushed at once.
+pub fn propose_all_normal() {
+  unusual = @now.sites.filter(reading => reading.route != :normal)
+  propose(unusual.map(reading => Change { site: Int(reading.site), route: :normal }))
 }
 
 pub fn discard() { propose([]) }

@@ -2,7 +2,7 @@
 import extra/zoomable { Zoomable }
 import ../console
 import ../rules/routing
-import ../world/atlas { Point, Site }
+import ../world/atlas { Isp, Point }
 import ../world/incidents { homes }
 import ../world/snapshot { IspReading, SiteReading }
 import ../world/terrain { territories }
@@ -33,7 +33,7 @@ pub view WorldMap() {
         >
           for reading in @shown.isps { <Flow reading={reading}/> }
           for reading in @shown.isps {
-            if is_named(reading) { <Name reading={reading}/> }
+            if is_named(reading) { <Name isp={reading.isp}/> }
           }
           for reading in @shown.sites { <Marker reading={reading}/> }
         </svg>
@@ -59,11 +59,12 @@ fn is_named(reading: IspReading) -> Bool {
   has_jumped(reading) and console.waves_shown == 0
 }
 
-view Name(reading: IspReading) {
-  isp = reading.isp
-  is_north = isp.y < homes[Int(isp)].y
+// A name leans away from the nearest site, to keep clear of that site's own.
+view Name(isp: Isp) {
+  home = homes[Int(isp)]
+  x = isp.x + ((isp.x - home.x) / 2).clamp(-26, 26)
 
-  <text class="name" x={isp.x} y={isp.y + (if is_north { -10 } else { 19 })}>
+  <text class="name" x={x} y={isp.y + (if isp.y < home.y { -10 } else { 19 })}>
     {isp.title}
   </text>
 }

@@ -1,7 +1,7 @@
 // One day at the console: the clock, the network, and a record of how it went.
 import ../rules/cascade { Conditions }
 import ../rules/health { Health, health_of }
-import ../rules/network { Change, Network }
+import ../rules/network { Change, Network, fuse_steps }
 import ../rules/safety { lost }
 import ./atlas { Site }
 import ./daylight { day }
@@ -41,6 +41,11 @@ pub fn Shift.new(scenario: Scenario, seed: u64 = 0) -> Shift {
 }
 
 pub fn Shift.is_over(self) -> Bool { @minute >= @scenario.start() + day }
+
+// How long a site that's overwhelmed has before it topples.
+pub fn Shift.minutes_left(self, site: Site) -> Int {
+  (fuse_steps - @network.strains[Int(site)]) * step_minutes
+}
 
 // The shares of the day's traffic so far that have been served, with the operator and without.
 pub fn Shift.served(self) -> Text { @share_served(@samples.sum(sample => sample.lost)) }

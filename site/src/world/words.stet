@@ -2,6 +2,7 @@
 import ../rules/network { Change }
 import ../rules/routing { Route }
 import ./atlas { Site }
+import ./incidents { Incident }
 
 pub table route_label(route: Route) -> Str {
   :normal    => "Normal"
@@ -22,6 +23,13 @@ pub fn change_text(change: Change, current: Route) -> Text {
     "{verb} {title}, looking {padding} ms further"
   } else {
     "Make {title} look {padding} ms further"
+  }
+}
+
+pub fn incident_text(incident: Incident) -> Text {
+  match incident.trouble {
+    :outage(lost) => "{incident.cause}, and {incident.site.title} loses {lost}% of its capacity."
+    :surge(extra) => "{incident.cause}, and demand round {incident.site.title} is up {extra}%."
   }
 }
 

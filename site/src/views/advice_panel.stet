@@ -1,0 +1,111 @@
+// What's wrong, what will happen if nobody acts, and the console's suggestions.
+import ../console
+import ../rules/advice { Suggestion }
+import ../world/forecast { Forecast }
+import ../world/snapshot { SiteReading, landing_text }
+import ../world/words { change_text, incident_text, listed }
+
+pub view AdvicePanel() {
+  <section id="advice" class="panel" aria-label="Advice">
+    <Situation/>
+    <h3>"Suggestions"</h3>
+    for index, suggestion in console.suggestions key index {
+      <Suggested suggestion={suggestion} number={index + 1}/>
+    }
+    if console.suggestions.is_empty() { <p id="no-advice" class="muted">{why_no_advice()}</p> }
+    if console.now.sites.count(reading => reading.route != :normal) > 1 {
+      <button on.click={console.propose_all_normal()}>"Preview every site back to normal"</button>
+    }
+    <label class="autopilot">
+      <input
+        type="checkbox"
+        role="switch"
+        checked={console.is_autopilot_on}
+        on.change={console.set_autopilot(checked)}
+      />
+      "Follow the first suggestion automatically"
+    </label>
+  </section>
+}
+
+view Situation() {
+  live doomed = Forecast(console.shift.network, []).fallen()
+  live toppled = console.now.sites.filter(it => it.health == :toppled).map(it => it.site)
+  live unserved = console.now.isps.count(reading => reading.site is none)
+
+  <h2>{headline()}</h2>
+  for index, incident in console.shift.incidents key index {
+    if incident.is_active(console.shift.minute) {
+      <p class="incident muted">{incident_text(incident)}</p>
+    }
+  }
+  <ul id="troubles" aria-live="polite">
+    for reading in console.now.sites {
+      if reading.is_over() {
+        <li class.warning={reading.health == :over}>{trouble_text(reading)}</li>
+      }
+    }
+    if @doomed.size > 1 { <li>"Left alone, {listed(@doomed)} will topple."</li> }
+    if not @toppled.is_empty() { <li>"{listed(@toppled)} toppled, and can be restarted."</li> }
+    if @unserved > 0 {
+      <li>"{@unserved.with_noun("provider is", "providers are")} unserved."</li>
+    }
+  </ul>
+}
+
+fn headline() -> Text {
+  if console.now.most_urgent() is some(reading) { return "{reading.site.title} needs relief" }
+  if console.now.lost > 0 { "Traffic has nowhere to land" } else { "All traffic is being served" }
+}
+
+fn trouble_text(reading: SiteReading) -> Text {
+  title = reading.site.title
+  if reading.health == :over {
+    return "{title} is at {reading.fullness()}, and is dropping {reading.load - reading.capacity} Gb/s."
+  }
+
+  state = if reading.capacity == 0 { "has no capacity" } else { "is at {reading.fullness()}" }
+  "{title} {state}, and topples in {console.shift.minutes_left(reading.site)} minutes."
+}
+
+fn why_no_advice() -> Str {
+  if console.now.lost == 0 {
+    return "Nothing needs changing. Pick any site to try a route of your own."
+  }
+
+  "The console found no small change that helps and is safe for every healthy site. You may have to choose who suffers."
+}
+
+view Suggested(suggestion: Suggestion, number: Int) {
+  live forecast = Forecast(console.shift.network, suggestion.changes)
+
+  <div class="suggestion">
+    <div>
+      for change in suggestion.changes key change.site {
+        <b>{change_text(change, console.shift.network.routes[change.site])}</b>
+      }
+      <small>{effect_text(@forecast)}</small>
+    </div>
+    <button
+      class="small"
+      class.primary={number == 1 and suggestion.purpose == :relief}
+      aria-label="Preview suggestion {number}"
+      on.click={console.propose(suggestion.changes)}
+    >
+      "Preview"
+    </button>
+  </div>
+}
+
+fn effect_text(forecast: Forecast) -> Text {
+  moves = forecast.moves
+  moved = if 1 <= moves.size <= 2 {
+    moves.map(move => "{move.isp.title} to {landing_text(move.to)}").join(" and ")
+  } else {
+    moves.size.with_noun("provider", "providers")
+  }
+
+  saved = forecast.now.lost - forecast.settled.lost
+  if saved == 0 { return "Moves {moved}." }
+  "Moves {moved}, saving {if forecast.settled.lost == 0 { "all " } else { "" }}{saved.with_commas()} Gb/s."
+}

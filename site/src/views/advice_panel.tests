@@ -1,0 +1,57 @@
+import test_tabs { css, open_tab, wait }
+
+with test_tabs
+
+test "the console says what's wrong, and counts down to the fall" {
+  tab = open_tab("/")
+  expect tab.texts(css("#advice h2")) == ["Brandmoor needs relief"]
+  expect tab.texts(css(".incident"))
+    == ["A row of racks overheats, and Brandmoor loses 45% of its capacity."]
+  expect tab.texts(css("#troubles li"))
+    == ["Brandmoor is at 141%, and topples in 30 minutes.", "Left alone, 12 sites will topple."]
+
+  tab.click("Hold demand")
+  tab.click("Run")
+  wait(2600ms)
+  expect tab.texts(css("#troubles li"))[0] == "Brandmoor is at 141%, and topples in 5 minutes."
+  wait(500ms)
+  expect tab.texts(css("#troubles li")).has("Brandmoor toppled, and can be restarted.")
+}
+
+test "a suggestion does what it says" {
+  tab = open_tab("/")
+  expect tab.texts(css(".suggestion b"))[0] == "Make Brandmoor look 10 ms further"
+  expect tab.texts(css(".suggestion small"))[0]
+    == "Moves Lakeland to Halcyon and Ironbridge to Solano, saving all 138 Gb/s."
+  tab.click("Preview suggestion 1")
+  tab.click("Apply")
+  expect tab.texts(css("#advice h2")) == ["All traffic is being served"]
+  expect tab.has_text(css("#no-advice"), "Nothing needs changing")
+}
+
+test "after every site has toppled, they can all be brought back together" {
+  tab = open_tab("/")
+  tab.click("Hold demand")
+  while tab.texts(css("#pace")) != ["Settled"] {
+    tab.click("Run")
+    wait(4s)
+  }
+
+  expect tab.texts(css("#troubles li"))
+    == ["12 sites toppled, and can be restarted.", "46 providers are unserved."]
+  tab.click("Preview every site back to normal")
+  tab.click(css("#site-brandmoor"))
+  tab.click("+10 ms")
+  expect tab.count(css("#changes li")) == 12
+  tab.click("Apply")
+  expect tab.texts(css("#lost")) == ["0 Gb/s"]
+}
+
+test "the autopilot relieves Brandmoor, and restores it when the racks are mended" {
+  tab = open_tab("/")
+  tab.click("Follow the first suggestion automatically")
+  wait(1s)
+  expect tab.texts(css("#site-brandmoor .padding")) == ["+10"]
+  wait(35s)
+  expect tab.count(css(".padding")) == 0 and tab.texts(css("#served")) == ["100%"]
+}
