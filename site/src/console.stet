@@ -4,6 +4,7 @@ import ./rules/network { Change, Choice }
 import ./rules/routing { Route }
 import ./world/atlas { Site }
 import ./world/forecast { Forecast }
+import ./world/incidents { Percent }
 import ./world/shift { Shift }
 import ./world/snapshot { Snapshot }
 
@@ -70,6 +71,10 @@ pub fn toggle_hold() { @is_demand_held = not @is_demand_held }
 pub fn set_autopilot(is_on: Bool) {
   @is_autopilot_on = is_on
   if is_on and @pace == :alarmed and not @suggestions.is_empty() { @pace = :running }
+}
+
+pub fn drill(site: Site, knocked_out: Percent) {
+  if @shift.drill(site, knocked_out) and @pace == :running { @pace = :alarmed }
 }
 
 pub fn select(site: Site) { @selected = site }

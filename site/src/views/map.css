@@ -36,6 +36,7 @@
 .gauge { fill: none; stroke: var(--tone); stroke-width: 5; rotate: -90deg; transition: stroke-dasharray 0.3s; }
 .figure { fill: white; font-size: 13px; font-weight: 700; font-variant-numeric: tabular-nums; }
 .title { fill: white; font-size: 15px; font-weight: 600; paint-order: stroke; stroke: #070b16; stroke-width: 4; stroke-linejoin: round; }
+.damage { fill: var(--over); stroke: #070b16; stroke-width: 3; paint-order: stroke; }
 .tag { fill: white; }
 .padding { fill: #070b16; font-size: 12.5px; font-weight: 700; }
 .is-busy .figure, .is-over .figure, .is-withdrawn .figure, .is-toppled .figure { fill: var(--over); }

@@ -142,6 +142,9 @@ view Marker(reading: SiteReading) {
       <circle class="gauge" r="21" pathLength="100" stroke-dasharray="{gauge(reading)} 100"/>
       <text class="figure" y="4.5">{figure(reading)}</text>
       <text class="title" y="42">{site.title}</text>
+      if reading.capacity < site.capacity {
+        <path class="damage" d="M-24-33l-9 13h6l-3 10l10-14h-6z"/>
+      }
       if routing.padding(reading.route) is some(padding) and padding > 0 {
         <rect class="tag" x="11" y="-31" width="34" height="18" rx="9"/>
         <text class="padding" x="28" y="-17.5">"+{padding}"</text>

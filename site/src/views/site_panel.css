@@ -3,6 +3,7 @@
 .heading { display: flex; align-items: center; gap: 8px; }
 #site-load { margin-left: auto; white-space: nowrap; font-variant-numeric: tabular-nums; }
 
+#site h3:not(:first-child) { margin-top: 6px; }
 .segmented { display: flex; width: 100%; }
 .segmented button { flex: 1 1 auto; padding-inline: 4px; }
 .segmented button[aria-pressed="true"] { background: var(--accent); color: white; }
@@ -14,3 +15,7 @@ li { display: grid; grid-template-columns: 1fr auto 104px; gap: 10px; align-item
 li b { overflow: hidden; font-weight: 500; text-overflow: ellipsis; }
 li span { font-variant-numeric: tabular-nums; }
 li small { color: var(--muted-foreground); }
+
+.drill { display: grid; grid-template-columns: auto 1fr 36px; gap: 10px; align-items: center; margin-top: 4px; }
+.drill label, .drill span { color: var(--muted-foreground); font-weight: 400; text-align: right; }
+.drill input { width: 100%; min-width: 0; }

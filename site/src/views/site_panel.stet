@@ -1,8 +1,10 @@
 // The selected site: how it's doing, who lands there, and the route that it advertises.
 import ../console
 import ../rules/search { choices }
+import ../world/atlas { Site }
 import ../world/snapshot { IspReading, SiteReading, landing_text }
 import ../world/words { route_label }
+import ./outlook_chart { OutlookChart }
 import ./parts { HealthBadge, LoadBar, SiteName }
 
 pub view SitePanel() {
@@ -17,7 +19,9 @@ pub view SitePanel() {
       </div>
       <LoadBar reading={@reading}/>
       <RoutePicker reading={@reading}/>
+      <Drill site={@reading.site} key={@reading.site}/>
     </div>
+    <OutlookChart/>
     <Visitors visitors={console.now.isps.filter(isp => isp.site == console.selected)}/>
   </section>
 }
@@ -37,6 +41,25 @@ view RoutePicker(reading: SiteReading) {
         if route == :withdrawn { "Withdraw" } else { {route_label(route)} }
       </button>
     }
+  </div>
+}
+
+view Drill(site: Site) {
+  live knocked_out = console.shift.drills[Int(site)]
+
+  <div class="drill">
+    <label for="drill">"Knock out capacity"</label>
+    <input
+      id="drill"
+      type="range"
+      min="0"
+      max="100"
+      step="5"
+      disabled={console.shift.is_over()}
+      value={@knocked_out}
+      on.input={console.drill(site, value)}
+    />
+    <span>"{@knocked_out}%"</span>
   </div>
 }
 

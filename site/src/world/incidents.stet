@@ -32,7 +32,7 @@ pub fn conditions_at(minute: Int, incidents: [Incident]) -> Conditions {
   }
 }
 
-fn demand(isp: Isp, minute: Int, active: [Incident]) -> Gbps {
+pub fn demand(isp: Isp, minute: Int, active: [Incident]) -> Gbps {
   var gbps = usual_demand(isp, minute)
   for incident in active {
     if incident.site == homes[Int(isp)] and incident.trouble is :surge(extra) {

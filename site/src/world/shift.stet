@@ -1,5 +1,4 @@
 // One day at the console: the clock, the network, and a record of how it went.
-import ../rules/cascade { Conditions }
 import ../rules/health { Health, health_of }
 import ../rules/network { Change, Network, fuse_steps }
 import ../rules/safety { lost }
@@ -98,27 +97,26 @@ pub fn Shift.apply(edit self, changes: [Change]) {
   _ = @note_alarms(before)
 }
 
-pub fn Shift.drill(edit self, site: Site, knocked_out: Percent) {
+// Returns true if that set off an alarm.
+pub fn Shift.drill(edit self, site: Site, knocked_out: Percent) -> ignorable Bool {
+  before = health_of(@network)
   @drills[Int(site)] = knocked_out
   @face_conditions()
+  @note_alarms(before)
 }
 
 fn Shift.face_conditions(edit self) {
-  conditions = @conditions_at(@minute, @incidents)
-  @network.face(conditions)
-  @unattended.face(conditions)
-}
-
-fn Shift.conditions_at(self, minute: Int, planned: [Incident]) -> Conditions {
   drills = Site.all.map(site => Incident {
     site,
     trouble: :outage(@drills[Int(site)]),
-    from: minute,
-    until: minute + 1,
+    from: @minute,
+    until: @minute + 1,
     cause: "A drill",
   })
 
-  incidents.conditions_at(minute, planned + drills)
+  conditions = incidents.conditions_at(@minute, @incidents + drills)
+  @network.face(conditions)
+  @unattended.face(conditions)
 }
 
 fn Shift.note(edit self, event: Event) { @log.push(Entry { minute: @minute, event }) }

@@ -1,0 +1,40 @@
+import test_tabs { css, open_tab }
+
+with test_tabs
+
+test "the outlook follows the selected site, and then the preview" {
+  tab = open_tab("/")
+  expect tab.texts(css("#outlook")) == ["Over capacity until 05:25"]
+
+  // The chart's top is a tenth above the peak of 490, so 479 and 341 are this far down it.
+  expect (tab.attribute(css(".present"), "d") else "").starts_with("M 0 11.3 ")
+  expect tab.attribute(css(".capacity"), "d") == "M0 36.9H144"
+  tab.click("+10 ms")
+  expect tab.texts(css("#outlook")) == ["With the preview: has room throughout"]
+  expect (tab.attribute(css(".drafted"), "d") else "").starts_with("M 0 45.4 ")
+}
+
+test "a drill takes capacity from one site, and gives it back" {
+  tab = open_tab("/")
+  tab.click(css("#land-taiga"))
+  tab.type("Knock out capacity", "70")
+  expect tab.texts(css("#site-load")) == ["202 of 192 Gb/s"]
+  expect tab.texts(css("#troubles li")).has("Karsk is at 106%, and is dropping 10 Gb/s.")
+  expect tab.count(css("#site-karsk .damage")) == 1
+
+  tab.press_in(css("#site-oriel"), "enter")
+  expect tab.value("Knock out capacity") == "0"
+  tab.click(css("#site-karsk"))
+  tab.type("Knock out capacity", "100")
+  expect tab.texts(css("#troubles li")).has("Karsk has no capacity, and topples in 30 minutes.")
+  tab.type("Knock out capacity", "0")
+  expect tab.texts(css("#site-load")) == ["202 of 640 Gb/s"]
+}
+
+test "a drill during a preview changes the preview" {
+  tab = open_tab("/")
+  tab.click("Preview suggestion 1")
+  tab.click(css("#site-solano"))
+  tab.type("Knock out capacity", "20")
+  expect tab.texts(css("#verdict")) == ["Solano would be pushed over capacity."]
+}

@@ -1,0 +1,31 @@
+// A site's load over the coming hours, if the routes and the incidents stayed as they are.
+import ./atlas { Site }
+import ./daylight { clock_text }
+import ./incidents { demand }
+import ./shift { Shift, step_minutes }
+import ./snapshot { Snapshot }
+
+pub const hours_ahead = 12
+
+// `loads` has one for now, and one for each step after that.
+pub data Outlook { from: Int, capacity: Int, loads: List<Int> }
+
+// It knows nothing of incidents that are still to come, or of when the present ones will end.
+pub fn Outlook.new(shift: Shift, snapshot: Snapshot, site: Site) -> Outlook {
+  active = shift.incidents.filter(incident => incident.is_active(shift.minute))
+  visitors = snapshot.isps.filter(reading => reading.site == site)
+  loads = List.filled_by(hours_ahead * 60 / step_minutes + 1, step => {
+    visitors.sum(visitor => demand(visitor.isp, shift.minute + step * step_minutes, active))
+  })
+
+  Outlook { from: shift.minute, capacity: snapshot.of(site).capacity, loads }
+}
+
+pub fn Outlook.summary(self) -> Text {
+  fills = @loads.find_where(load => load > @capacity) else return "Has room throughout"
+  if fills > 0 { return "Runs out of room at {@time_of(fills)}" }
+  clears = @loads.find_where(load => load <= @capacity) else return "Over capacity throughout"
+  "Over capacity until {@time_of(clears)}"
+}
+
+fn Outlook.time_of(self, step: Int) -> Text { clock_text(@from + step * step_minutes) }
