@@ -4,6 +4,7 @@ import ./views/advice_panel { AdvicePanel }
 import ./views/map { WorldMap }
 import ./views/preview_panel { PreviewPanel }
 import ./views/site_panel { SitePanel }
+import ./views/tables { Tables }
 import ./views/toolbar { Toolbar }
 import ./views/vitals { Vitals }
 
@@ -11,7 +12,7 @@ view Page() {
   <div class="console dark">
     <Toolbar/>
     <main>
-      <div class="stage"><WorldMap/><SitePanel/></div>
+      <div class="stage"><WorldMap/><SitePanel/><Tables/></div>
       <aside>
         <Vitals/>
         if console.forecast is some(forecast) {

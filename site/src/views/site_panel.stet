@@ -10,7 +10,7 @@ import ./parts { HealthBadge, LoadBar, SiteName }
 pub view SitePanel() {
   live reading = console.now.of(console.selected)
 
-  <section id="site" class="panel" aria-label="Selected site">
+  <section id="site" class="panel" aria-label="Selected site" tabindex="-1">
     <div class="part">
       <div class="heading">
         <h2><SiteName site={@reading.site}/></h2>
