@@ -5,15 +5,19 @@ import ./rules/routing { Route }
 import ./world/atlas { Site }
 import ./world/forecast { Forecast }
 import ./world/incidents { Percent }
+import ./world/scenarios { Scenario }
 import ./world/shift { Shift }
 import ./world/snapshot { Snapshot }
 
 // An alarm stops the clock, so that there's time to think.
 pub type Pace = paused | alarmed | running
 
+pub type Overlay = shifts
+
 pub var shift = Shift(:first_night)
 pub var selected = Site.brandmoor
 pub var pace = Pace.alarmed
+pub var overlay: Overlay? = none
 pub var is_fast = false
 pub var is_demand_held = false
 pub var is_autopilot_on = false
@@ -37,7 +41,8 @@ pub live forecast: Forecast? = if @draft.is_empty() {
 pub live pictured = if @forecast is some(ahead) { ahead.after(@waves_shown) } else { @now }
 
 // Demand waits for a preview, so what's applied is always what was shown.
-pub live is_ticking = @pace == :running and @draft.is_empty() and not @shift.is_over()
+pub live is_ticking =
+  @pace == :running and @draft.is_empty() and @overlay is none and not @shift.is_over()
 
 task keep_time {
   run while @is_ticking
@@ -59,6 +64,19 @@ fn sound_alarm() {
   @pace = :alarmed
   if @now.most_urgent() is some(reading) { @selected = reading.site }
 }
+
+pub fn start(scenario: Scenario) {
+  @shift = Shift(scenario, u64(Random.below(1 << 32)))
+  discard()
+  close()
+  @is_demand_held = false
+  @pace = :running
+  if @now.most_urgent() is not none { sound_alarm() }
+}
+
+pub fn open(overlay: Overlay) { @overlay = overlay }
+
+pub fn close() { @overlay = none }
 
 pub fn toggle_running() {
   @pace = if @pace == :running { :paused } else { :running }

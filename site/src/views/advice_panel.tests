@@ -5,7 +5,7 @@ with test_tabs
 test "the console says what's wrong, and counts down to the fall" {
   tab = open_tab("/")
   expect tab.texts(css("#advice h2")) == ["Brandmoor needs relief"]
-  expect tab.texts(css(".incident"))
+  expect tab.texts(css("#advice .incident"))
     == ["A row of racks overheats, and Brandmoor loses 45% of its capacity."]
   expect tab.texts(css("#troubles li"))
     == ["Brandmoor is at 141%, and topples in 30 minutes.", "Left alone, 12 sites will topple."]

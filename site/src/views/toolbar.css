@@ -1,6 +1,7 @@
 header { display: flex; flex-wrap: wrap; align-items: center; gap: 8px 20px; padding: 10px 0; }
-h1 { display: flex; align-items: center; gap: 10px; margin: 0 auto 0 0; font-size: 19px; }
+h1 { display: flex; align-items: center; gap: 10px; margin: 0; font-size: 19px; }
 h1 :global(svg) { color: var(--primary-text); }
+.shift { margin-right: auto; }
 .row { --gap: 6px; }
 .run { min-width: 90px; }
 

@@ -6,6 +6,14 @@ import ../world/daylight { clock_text }
 pub view Toolbar() {
   <header>
     <h1><Icon name={icons.radio_tower}/>"Where the Traffic Lands"</h1>
+    <button
+      class="shift"
+      aria-label="Shift: {console.shift.scenario.title}"
+      on.click={console.open(:shifts)}
+    >
+      {console.shift.scenario.title}
+      <Icon name={icons.chevron_down}/>
+    </button>
     <div class="clock">
       <time>{clock_text(console.shift.minute)}</time>
       <span id="pace" class.alarmed={console.pace == :alarmed}>{pace_text()}</span>

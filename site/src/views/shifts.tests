@@ -1,0 +1,53 @@
+import test_tabs { becomes_true, css, open_tab, wait }
+
+with test_tabs
+
+test "a whole shift ends in a report, and can be tried again" {
+  set_time_limit(120s)
+  tab = open_tab("/")
+  tab.click("Fast")
+  tab.click("Follow the first suggestion automatically")
+  wait(30s)
+  expect tab.texts(css("#pace")) == ["Shift over"] and tab.is_disabled("Withdraw")
+  expect tab.texts(css(".score b")) == ["100%"]
+  changes = tab.count(css("#log .change"))
+  expect changes > 0 and tab.texts(css("#report dd")) == ["13.58%", "0", "{changes}"]
+
+  tab.click("Try again")
+  expect tab.texts(css(".clock time")) == ["01:00"] and tab.count(css("#log li")) == 2
+}
+
+test "a new shift leaves behind the old one's draft, drill and held demand" {
+  tab = open_tab("/")
+  tab.type("Knock out capacity", "50")
+  tab.click("Hold demand")
+  tab.click("Withdraw")
+  tab.click("Shift: First night")
+  tab.click("Start Quiet day")
+  expect tab.count(css("#preview, dialog, .damage")) == 0
+  expect tab.is_visible("Nothing has happened yet.")
+  wait(600ms)
+  expect tab.texts(css(".clock time")) == ["15:05"]
+}
+
+test "the day waits while a shift is being chosen" {
+  tab = open_tab("/")
+  tab.click("Run")
+  tab.click("Shift: First night")
+  wait(5s)
+  tab.click("Cancel")
+  expect tab.texts(css(".clock time")) == ["01:00"]
+}
+
+test "the log has the newest event first" {
+  tab = open_tab("/")
+  tab.click("Run")
+  wait(1100ms)
+  tab.click("+10 ms")
+  tab.click("Apply")
+  expect tab.texts(css("#log li")) == [
+    "01:10 Route for Brandmoor: +10 ms.",
+    "01:00 Brandmoor is about to topple.",
+    "01:00 A row of racks overheats, and Brandmoor loses 45% of its capacity.",
+  ]
+}
