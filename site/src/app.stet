@@ -1,6 +1,9 @@
+import widgets/shortcuts
 import widgets/tooltips { Tooltips }
 import ./console
+import ./keys
 import ./views/advice_panel { AdvicePanel }
+import ./views/help { Help }
 import ./views/log { Log }
 import ./views/map { WorldMap }
 import ./views/preview_panel { PreviewPanel }
@@ -11,7 +14,12 @@ import ./views/toolbar { Toolbar }
 import ./views/vitals { Vitals }
 
 view Page() {
-  <div class="console dark">
+  var listener = shortcuts.Listener()
+
+  <div
+    class="console dark"
+    on.keydown={if @listener.press(event, keys.commands) is some(chosen) { keys.perform(chosen) }}
+  >
     <Toolbar/>
     <main>
       <div class="stage"><WorldMap/><SitePanel/><Tables/></div>
@@ -28,6 +36,7 @@ view Page() {
       </aside>
     </main>
     if console.overlay == :shifts { <ShiftPicker/> }
+    if console.overlay == :help { <Help/> }
     <Tooltips/>
   </div>
 }

@@ -12,7 +12,7 @@ import ./world/snapshot { Snapshot }
 // An alarm stops the clock, so that there's time to think.
 pub type Pace = paused | alarmed | running
 
-pub type Overlay = shifts
+pub type Overlay = shifts | help
 
 pub var shift = Shift(:first_night)
 pub var selected = Site.brandmoor
@@ -41,8 +41,8 @@ pub live forecast: Forecast? = if @draft.is_empty() {
 pub live pictured = if @forecast is some(ahead) { ahead.after(@waves_shown) } else { @now }
 
 // Demand waits for a preview, so what's applied is always what was shown.
-pub live is_ticking =
-  @pace == :running and @draft.is_empty() and @overlay is none and not @shift.is_over()
+pub live can_run = @draft.is_empty() and not @shift.is_over()
+pub live is_ticking = @can_run and @pace == :running and @overlay is none
 
 task keep_time {
   run while @is_ticking
@@ -79,6 +79,7 @@ pub fn open(overlay: Overlay) { @overlay = overlay }
 pub fn close() { @overlay = none }
 
 pub fn toggle_running() {
+  if not @can_run { return }
   @pace = if @pace == :running { :paused } else { :running }
 }
 

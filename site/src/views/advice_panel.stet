@@ -90,7 +90,10 @@ view Suggested(suggestion: Suggestion, number: Int) {
       class="small"
       class.primary={number == 1 and suggestion.purpose == :relief}
       aria-label="Preview suggestion {number}"
-      on.click={console.propose(suggestion.changes)}
+      on.click={
+        console.propose(suggestion.changes)
+        Window.focus("preview")
+      }
     >
       "Preview"
     </button>

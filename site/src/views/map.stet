@@ -6,6 +6,7 @@ import ../world/atlas { Isp, Point }
 import ../world/incidents { homes }
 import ../world/snapshot { IspReading, SiteReading }
 import ../world/terrain { territories }
+import ./help { Welcome }
 import ./parts { color_of }
 import ./sky { Sky }
 
@@ -39,6 +40,7 @@ pub view WorldMap() {
         </svg>
       </div>
     </Zoomable>
+    <Welcome/>
     if console.forecast is some(forecast) { <p class="caption">{caption(forecast.waves.size)}</p> }
   </section>
 }
@@ -135,6 +137,7 @@ view Marker(reading: SiteReading) {
     aria-pressed={console.selected == site}
     on.click={console.select(site)}
     on.keydown.enter={console.select(site)}
+    on.keydown.space.prevent={console.select(site)}
   >
     <g class="body">
       <circle class="halo" r="28"/>

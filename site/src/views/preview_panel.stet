@@ -8,7 +8,7 @@ import ./parts { LoadBar, SiteName }
 pub view PreviewPanel(forecast: Forecast) {
   live verdict = forecast.verdict()
 
-  <section id="preview" class="panel" aria-label="Preview">
+  <section id="preview" class="panel" aria-label="Preview" tabindex="-1">
     <div class="heading">
       <h2>"Preview"</h2>
       <button class="ghost" on.click={console.discard()}>"Discard"</button>

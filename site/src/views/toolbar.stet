@@ -19,11 +19,7 @@ pub view Toolbar() {
       <span id="pace" class.alarmed={console.pace == :alarmed}>{pace_text()}</span>
     </div>
     <div class="row">
-      <button
-        class="run"
-        disabled={console.shift.is_over() or console.forecast is not none}
-        on.click={console.toggle_running()}
-      >
+      <button class="run" disabled={not console.can_run} on.click={console.toggle_running()}>
         if console.pace == :running {
           <Icon name={icons.pause}/>
           "Pause"
@@ -44,6 +40,14 @@ pub view Toolbar() {
       >
         <Icon name={icons.snowflake}/>
         "Hold demand"
+      </button>
+      <button
+        class="ghost icon"
+        aria-label="How it works"
+        data-tip="How it works"
+        on.click={console.open(:help)}
+      >
+        <Icon name={icons.circle_question_mark}/>
       </button>
     </div>
   </header>

@@ -1,0 +1,37 @@
+import test_tabs { css, open_tab, wait }
+
+with test_tabs
+
+test "an alarm can be dealt with from the keyboard" {
+  tab = open_tab("/")
+  tab.press("k")
+  tab.press("k")
+  expect tab.texts(css("#site h2")) == ["Oriel"]
+  tab.press("w")
+  expect tab.texts(css("#changes li")) == ["Withdraw Oriel"]
+  tab.press("escape")
+  tab.press("s")
+  expect tab.texts(css("#changes li")) == ["Make Brandmoor look 10 ms further"]
+  tab.press("a")
+  tab.press("a")
+  expect tab.count(css("#log .change")) == 1 and tab.texts(css("#lost")) == ["0 Gb/s"]
+}
+
+test "the run key does nothing during a preview, like its button" {
+  tab = open_tab("/")
+  tab.press("w")
+  tab.press("r")
+  tab.press("escape")
+  wait(2s)
+  expect tab.texts(css(".clock time")) == ["01:00"]
+}
+
+test "the welcome leads to a preview, and the help gives the rule for toppling" {
+  tab = open_tab("/")
+  tab.click("What if you withdraw Brandmoor?")
+  expect tab.texts(css("#changes li")) == ["Withdraw Brandmoor"] and tab.count(css(".welcome")) == 0
+  tab.press("?")
+  expect tab.has_text(css("dialog"), "After 30 minutes above 120%")
+  tab.press("escape")
+  expect tab.count(css("dialog")) == 0 and tab.count(css("#preview")) == 1
+}
