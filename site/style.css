@@ -3,7 +3,7 @@
 @palette { color: #5b8cff }
 
 /* A console is always dark, and leans toward the color of its sea. */
-:root, .dark {
+:root.dark {
   color-scheme: dark;
   --font-size: 14px;
   --radius: 8px;
@@ -27,3 +27,15 @@
 .panel h2 { margin: 0; font-size: 16px; }
 .panel h3 { margin: 0; color: var(--muted-foreground); font-size: 11px; letter-spacing: 0.07em; text-transform: uppercase; }
 .panel p { margin: 0; }
+.panel[tabindex="-1"] { outline: none; }
+
+/* In one column, whatever needs a decision comes straight after the map. */
+@media (max-width: 1000px) {
+  .console { padding-inline: 10px; }
+  .console > main { grid-template-columns: minmax(0, 1fr); }
+  .stage, .console aside { display: contents; }
+  .map { order: -3; }
+  #advice, #report { order: -2; }
+  #site { order: -1; }
+  .console:has(#preview) { padding-bottom: 42vh; }
+}

@@ -17,7 +17,7 @@ view Page() {
   var listener = shortcuts.Listener()
 
   <div
-    class="console dark"
+    class="console"
     on.keydown={if @listener.press(event, keys.commands) is some(chosen) { keys.perform(chosen) }}
   >
     <Toolbar/>

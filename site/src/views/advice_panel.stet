@@ -45,7 +45,9 @@ view Situation() {
         <li class.warning={reading.health == :over}>{trouble_text(reading)}</li>
       }
     }
-    if @doomed.size > 1 { <li>"Left alone, {listed(@doomed)} will topple."</li> }
+    if @doomed.size > 1 {
+      <li>"Left alone at this demand, {listed(@doomed)} will topple."</li>
+    }
     if not @toppled.is_empty() { <li>"{listed(@toppled)} toppled, and can be restarted."</li> }
     if @unserved > 0 {
       <li>"{@unserved.with_noun("provider is", "providers are")} unserved."</li>

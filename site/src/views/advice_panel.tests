@@ -7,8 +7,10 @@ test "the console says what's wrong, and counts down to the fall" {
   expect tab.texts(css("#advice h2")) == ["Brandmoor needs relief"]
   expect tab.texts(css("#advice .incident"))
     == ["A row of racks overheats, and Brandmoor loses 45% of its capacity."]
-  expect tab.texts(css("#troubles li"))
-    == ["Brandmoor is at 141%, and topples in 30 minutes.", "Left alone, 12 sites will topple."]
+  expect tab.texts(css("#troubles li")) == [
+    "Brandmoor is at 141%, and topples in 30 minutes.",
+    "Left alone at this demand, 12 sites will topple.",
+  ]
 
   tab.click("Hold demand")
   tab.click("Run")

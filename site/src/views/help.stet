@@ -9,31 +9,39 @@ import ../world/shift { step_minutes }
 
 pub view Help() {
   <Dialog class="help" aria-label="How it works" on.close={console.close()}>
-    <h2>"How it works"</h2>
+    <h2 tabindex="-1" autofocus>"How it works"</h2>
+    <div class="halves">
+      <Explanation/>
+      <shortcuts.Sheet class="keys" commands={commands}/>
+    </div>
+    <footer><button class="primary" on.click={console.close()}>"Close"</button></footer>
+  </Dialog>
+}
+
+view Explanation() {
+  <div>
     <p>
-      <b>"You can't place visitors. "</b>
+      <b>"You can't place visitors"</b>
       "Each patch of land is an internet provider, and it sends all of its traffic to the nearest "
       "site that advertises a route. It lights up in its evening, when demand is highest."
     </p>
     <p>
-      <b>"You can only change routes. "</b>
+      <b>"You can only change routes"</b>
       "Make a site look further away, and the providers at its edge jump to a neighbor. Withdraw it, "
       "and they all do. One that can reach no site is unserved."
     </p>
     <p>
-      <b>"Sites topple. "</b>
+      <b>"Sites topple"</b>
       "A site drops whatever is over its capacity, which is the white mark on its bar. After "
       "{fuse_steps * step_minutes} minutes above {breaking_percent}%, the red mark, it goes down, "
       "and throws its providers onto the next. Choose a route for it to restart it."
     </p>
     <p>
-      <b>"Look before you leap. "</b>
+      <b>"Look before you leap"</b>
       "Every change is previewed first. Turn on Hold demand, and the network settles just as the "
       "preview said. Suggestions are safe at this moment's demand, but the evening keeps moving."
     </p>
-    <shortcuts.Sheet class="keys" commands={commands}/>
-    <footer><button class="primary" on.click={console.close()}>"Close"</button></footer>
-  </Dialog>
+  </div>
 }
 
 pub view Welcome() {

@@ -53,5 +53,9 @@
 @keyframes travel { to { stroke-dashoffset: -14; } }
 
 @media (max-width: 700px) {
-  .body { scale: 1.7; }
+  /* The zoom buttons get a strip of their own, or they'd cover a site. */
+  .layers { padding-bottom: 36px; }
+  .body { scale: 1.9; }
+  .name { display: none; }
+  .caption { bottom: 12px; left: 8px; padding: 2px 10px; font-size: 12px; }
 }

@@ -75,6 +75,7 @@ view Territory(reading: IspReading) {
   <g
     id="land-{reading.isp.name}"
     class="territory"
+    role="presentation"
     class.jumped={has_jumped(reading)}
     class.unserved={reading.site is none}
     style.color={color_of(reading.site)}

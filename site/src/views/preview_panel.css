@@ -18,3 +18,9 @@ small { color: var(--muted-foreground); white-space: nowrap; }
 #waves li:not(:last-child)::after { content: "›"; color: var(--muted-foreground); }
 #waves button { height: auto; min-height: 26px; padding: 2px 8px; font-size: 12px; white-space: normal; }
 #waves button[aria-pressed="true"] { border-color: var(--alarm); background: var(--destructive-soft); color: white; }
+
+/* In one column, the preview rises from the bottom, so that it's in sight from the map and the routes. */
+@media (max-width: 1000px) {
+  #preview { position: fixed; inset: auto 0 0; z-index: 10; max-height: 40vh; overflow-y: auto; border-radius: 14px 14px 0 0; box-shadow: 0 -8px 30px black; }
+  #moves { max-height: none; overflow-y: visible; }
+}

@@ -4,8 +4,8 @@
 .scenario :global(svg) { color: var(--primary-text); }
 .scenario small { grid-column: 1 / -1; color: var(--muted-foreground); }
 
-#report { display: grid; gap: 12px; border-color: var(--success); }
-.score b { display: block; color: var(--success); font-size: 44px; line-height: 1.1; }
+#report { display: grid; gap: 12px; border-color: var(--primary-text); }
+.score b { display: block; color: var(--primary-text); font-size: 44px; line-height: 1.1; }
 dl { display: grid; gap: 6px; margin: 0; }
 dl div { display: flex; justify-content: space-between; }
 dt { color: var(--muted-foreground); font-weight: 400; }

@@ -1,5 +1,6 @@
-.panel { --background: var(--card); padding-top: 6px; }
-.search { margin-bottom: 8px; }
-.fullness { display: grid; grid-template-columns: 1fr 80px; gap: 10px; align-items: center; font-variant-numeric: tabular-nums; }
+.panel { padding-top: 6px; }
+.panel :global(tr), .panel :global(th) { --row-background: var(--card); background: var(--card); }
+.search { margin: 12px 0 4px; }
+.fullness { display: grid; grid-template-columns: 1fr 72px; gap: 8px; align-items: center; font-variant-numeric: tabular-nums; }
 button.link { color: inherit; text-decoration: none; }
 button.link:hover { text-decoration: underline; }

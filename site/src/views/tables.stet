@@ -64,13 +64,13 @@ fn site_row(reading: SiteReading) -> SiteRow {
 
 view SiteTable() {
   live columns = [
-    data_table.column("title", "Site", width: 130),
-    data_table.column("health", "Health", width: 150),
-    data_table.column("route", "Route"),
-    data_table.column("providers", "Providers", numeric: true),
-    data_table.column("load", "Load, Gb/s", numeric: true),
-    data_table.column("capacity", "Capacity, Gb/s", numeric: true),
-    data_table.column("percent", "How full", width: 230),
+    data_table.column("title", "Site", width: 120),
+    data_table.column("health", "Health", width: 135),
+    data_table.column("route", "Route", width: 100),
+    data_table.column("providers", "Providers", width: 100, numeric: true),
+    data_table.column("load", "Load", width: 100, numeric: true),
+    data_table.column("capacity", "Capacity", width: 100, numeric: true),
+    data_table.column("percent", "How full", width: 180),
   ]
   live rows = console.now.sites.map(reading => site_row(reading))
   live table = data_table.table(@rows, row => row.title, @columns, is_paged: false)
@@ -83,6 +83,7 @@ view SiteTable() {
           <SiteName site={row.site}/>
         </button>
         "health" => <HealthBadge health={reading.health}/>
+        "load" | "capacity" => "{@table.cell_text(row, field)} Gb/s"
         "percent" => <span class="fullness"><LoadBar reading={reading}/>{reading.fullness()}</span>
         else => "{@table.cell_text(row, field)}"
       }

@@ -5,7 +5,7 @@ with test_tabs
 test "the table of sites has each one's figures, and leads to its panel" {
   tab = open_tab("/")
   expect tab.texts(css("tbody td"))[7..14]
-    == ["Brandmoor", "About to topple", "Normal", "4", "479", "341", "141%"]
+    == ["Brandmoor", "About to topple", "Normal", "4", "479 Gb/s", "341 Gb/s", "141%"]
   tab.click(css("td button", text: "Zanbar"))
   expect tab.texts(css("#site h2")) == ["Zanbar"] and tab.is_focused(css("#site"))
 }

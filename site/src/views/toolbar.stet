@@ -20,7 +20,7 @@ pub view Toolbar() {
     </div>
     <div class="row">
       <button class="run" disabled={not console.can_run} on.click={console.toggle_running()}>
-        if console.pace == :running {
+        if console.pace == :running and not console.shift.is_over() {
           <Icon name={icons.pause}/>
           "Pause"
         } else {

@@ -8,7 +8,7 @@ pub table Scenario | title: Str     | start_hour: Int | summary: Str {
   first_night      | "First night"  | 1               | "Three sites lose capacity, one at a time."
   cup_final        | "Cup final"    | 11              | "Nothing breaks, but the whole world wants the same stream."
   bad_firmware     | "Bad firmware" | 12              | "A faulty update follows the evening from site to site."
-  storm_season     | "Storm season" | 10              | "Whole sites go dark, and not everyone can be served."
+  storm_season     | "Storm season" | 10              | "Whole sites go dark, and their neighbors have little to spare."
   surprise         | "Surprise me"  | 9               | "Six incidents, which are different every time."
   quiet_day        | "Quiet day"    | 15              | "Nothing goes wrong until you break it yourself."
 }
