@@ -12,6 +12,8 @@ test "the outlook follows the selected site, and then the preview" {
   tab.click("+10 ms")
   expect tab.texts(css("#outlook")) == ["With the preview: has room throughout"]
   expect (tab.attribute(css(".drafted"), "d") else "").starts_with("M 0 45.4 ")
+  tab.click("Withdraw")
+  expect tab.texts(css("#outlook")) == ["With the preview: carries no traffic"]
 }
 
 test "a drill takes capacity from one site, and gives it back" {

@@ -22,6 +22,7 @@ pub fn Outlook.new(shift: Shift, snapshot: Snapshot, site: Site) -> Outlook {
 }
 
 pub fn Outlook.summary(self) -> Text {
+  if @loads.all(load => load == 0) { return "Carries no traffic" }
   fills = @loads.find_where(load => load > @capacity) else return "Has room throughout"
   if fills > 0 { return "Runs out of room at {@time_of(fills)}" }
   clears = @loads.find_where(load => load <= @capacity) else return "Over capacity throughout"
