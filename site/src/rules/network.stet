@@ -20,6 +20,10 @@ pub fn with_changes(routes: [Route], changes: [Change]) -> List<Route> {
   }
 
   claim every site in 0..routes.size { result[site] != :toppled or routes[site] == :toppled }
+  claim every at, change in changes {
+    is_last = every later in at + 1..changes.size { changes[later].site != change.site }
+    if is_last and change.site < routes.size { result[change.site] == change.route }
+  }
 
   var changed: List<Route> = routes
   for change in changes {

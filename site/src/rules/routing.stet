@@ -37,6 +37,11 @@ pub fn Provider.landing(self, routes: [Route]) -> Size? {
       and routes[site] != :toppled
   }
 
+  // Nobody is left unserved while a site that they can reach is advertised.
+  claim every site in 0..min(routes.size, @delays.size) {
+    result is not none or @delays[site] is none or routes[site] is :withdrawn | :toppled
+  }
+
   var nearest: Size? = none, shortest = 0
   for site in 0..routes.size {
     invariant is_nearest(self, routes[..site], nearest)

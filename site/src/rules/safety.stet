@@ -5,6 +5,11 @@ import ./routing { Gbps, Route, Traffic, load_at, route_traffic }
 
 // The traffic that's unserved, or that lands at a site with no room for it.
 pub fn lost(conditions: Conditions, traffic: Traffic) -> Int {
+  require traffic.loads.size == conditions.capacities.size
+  claim result
+    == traffic.unserved + range_list(0, traffic.loads.size)
+      .sum(site => { max(traffic.loads[site] - conditions.capacities[site], 0) })
+
   var total: Int = traffic.unserved
   for site, load in traffic.loads { total += max(load - conditions.capacities[site], 0) }
   total
