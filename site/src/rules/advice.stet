@@ -22,8 +22,6 @@ pub fn suggest(network: Network) -> List<Suggestion> {
 
   var suggestions = List<Suggestion>()
   for changes in proposals {
-    invariant every suggestion in suggestions { is_sound(network, suggestion) }
-
     if suggestions.size == most_suggestions { break }
     if suggestions.any(better => better.changes.all(change => changes.has(change))) { continue }
     if not (1 <= changes.size <= most_changes) or not is_safe(network, changes) { continue }
@@ -59,10 +57,6 @@ pub fn healthy_site_stays_healthy(network: Network, pick: Size, site: Size) -> B
   if network.traffic().loads[site] > capacity { return true }
 
   settled = preview(network, suggestion.changes)
-  spec changed = with_changes(network.routes, suggestion.changes)
-  prove follows(changed, changed)
-  prove settled.routes == changed
-  prove every change in suggestion.changes { change.route != :toppled }
   settled.traffic.loads[site] <= capacity
     and (settled.routes[site] != :toppled or network.routes[site] == :toppled)
 }

@@ -49,6 +49,7 @@ pub fn settle(conditions: Conditions, routes: [Route]) -> Cascade {
 
   var cascade = Cascade { routes, waves: [] }
   loop {
+    // No wave topples a site that any stable ending would have spared.
     invariant is_inevitable(conditions, cascade.routes, routes)
 
     wave = overwhelmed_sites(conditions, cascade.routes)

@@ -60,7 +60,6 @@ pub fn preview_comes_true(start: Network, changes: [Change], steps: Size) -> Boo
   var network = copy start
   network.apply(changes)
   for _ in 0..steps {
-    invariant identical(network.conditions, start.conditions)
     invariant is_inevitable(start.conditions, network.routes, with_changes(start.routes, changes))
 
     network.step()

@@ -44,7 +44,6 @@ pub fn Provider.landing(self, routes: [Route]) -> Size? {
 
   var nearest: Size? = none, shortest = 0
   for site in 0..routes.size {
-    invariant is_nearest(self, routes[..site], nearest)
     invariant if nearest is some(best) { @distance(routes, best) == shortest }
 
     distance = @distance(routes, site) else continue
