@@ -1,4 +1,4 @@
-import test_tabs { css, open_tab }
+import test_tabs { css, open_tab, wait }
 
 with test_tabs
 
@@ -9,6 +9,22 @@ test "the map shows how full each site is, and where each provider lands" {
   expect tab.texts(css("#site-brandmoor .figure")) == ["141%"]
   expect tab.count(css(".marker")) == 12 and tab.count(css(".pipe")) == 46
   expect tab.attribute(css("#land-beacon"), "data-tip") == "Beacon: 137 Gb/s to Brandmoor"
+}
+
+test "a provider's land and line follow it to a new site, and to none" {
+  tab = open_tab("/")
+  (line, land) = (css("#flow-lakeland .pipe"), css("#land-lakeland"))
+  expect (tab.attribute(line, "d") else "").ends_with(" 322 142")
+  tab.click("Withdraw")
+
+  // Halcyon is at 140, 168, and its color is #4cc9f0.
+  expect tab.attribute(line, "d") == "M255 108Q208 157 140 168"
+  expect (tab.attribute(land, "style") else "").contains("rgb(76, 201, 240)")
+  expect tab.count(css(".territory.jumped")) == 4
+
+  wait(15s)
+  expect tab.count(css(".pipe")) == 0 and tab.count(css(".cross")) == 46
+  expect tab.attribute(land, "data-tip") == "Lakeland: 77 Gb/s unserved"
 }
 
 test "the page fits a phone, with the preview's buttons in sight" {

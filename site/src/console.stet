@@ -94,6 +94,9 @@ pub fn set_autopilot(is_on: Bool) {
 
 pub fn drill(site: Site, knocked_out: Percent) {
   if @shift.drill(site, knocked_out) and @pace == :running { @pace = :alarmed }
+
+  // The preview may now have a different cascade, so it plays again from the start.
+  propose(copy @draft)
 }
 
 pub fn select(site: Site) { @selected = site }

@@ -104,7 +104,8 @@ view Suggested(suggestion: Suggestion, number: Int) {
 
 fn effect_text(forecast: Forecast) -> Text {
   moves = forecast.moves
-  moved = if 1 <= moves.size <= 2 {
+  if moves.is_empty() { return "Moves nobody." }
+  moved = if moves.size <= 2 {
     moves.map(move => "{move.isp.title} to {landing_text(move.to)}").join(" and ")
   } else {
     moves.size.with_noun("provider", "providers")

@@ -57,3 +57,16 @@ test "the autopilot relieves Brandmoor, and restores it when the racks are mende
   wait(35s)
   expect tab.count(css(".padding")) == 0 and tab.texts(css("#served")) == ["100%"]
 }
+
+test "when nothing is safe the console says so, and the autopilot leaves the alarm to a person" {
+  tab = open_tab("/")
+  for site in ["halcyon", "solano"] {
+    tab.click(css("#site-{site}"))
+    tab.type("Knock out capacity", "30")
+  }
+
+  expect tab.has_text(css("#no-advice"), "found no small change")
+  tab.click("Follow the first suggestion automatically")
+  wait(2s)
+  expect tab.texts(css("#pace")) == ["Stopped by an alarm"]
+}

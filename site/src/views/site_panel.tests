@@ -1,4 +1,4 @@
-import test_tabs { css, open_tab }
+import test_tabs { css, open_tab, wait }
 
 with test_tabs
 
@@ -39,4 +39,8 @@ test "a drill during a preview changes the preview" {
   tab.click(css("#site-solano"))
   tab.type("Knock out capacity", "20")
   expect tab.texts(css("#verdict")) == ["Solano would be pushed over capacity."]
+  tab.type("Knock out capacity", "80")
+  wait(15s)
+  expect tab.texts(css("#site-solano .figure")) == ["down"]
+  expect tab.texts(css(".caption")) == ["Preview: the settled result"]
 }

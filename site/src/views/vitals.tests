@@ -15,3 +15,12 @@ test "the outline has a step for each sample" {
   samples = [0, 50, 100].map(lost => Sample { demand: 100, lost, lost_unattended: 0 })
   expect outline(samples, sample => sample.lost) == "M0 0V0h1V24h1V48h1"
 }
+
+test "the chart's line shows what would have been lost with nobody at the console" with test_tabs {
+  tab = open_tab("/")
+  tab.click("+10 ms")
+  tab.click("Apply")
+  wait(600ms)
+  expect tab.attribute(css(".area"), "d") == "M0 0V0h1V48H0z"
+  expect tab.attribute(css(".baseline"), "d") == "M0 0V2h1"
+}
