@@ -9,6 +9,23 @@ test "the map shows how full each site is, and where each provider lands" {
   expect tab.texts(css("#site-brandmoor .figure")) == ["141%"]
   expect tab.count(css(".marker")) == 12 and tab.count(css(".pipe")) == 46
   expect tab.attribute(css("#land-beacon"), "data-tip") == "Beacon: 137 Gb/s to Brandmoor"
+  expect tab.attribute(css("#site-tamarind .gauge"), "stroke-dasharray") == "81 100"
+  expect tab.attribute(css("#site-brandmoor .gauge"), "stroke-dasharray") == "100 100"
+
+  // A line is 1 wide, and 1 more for every 28 Gb/s. Mesa sends 84.
+  expect tab.attribute(css("#flow-mesa .pipe"), "stroke-width") == "4"
+
+  // A bar runs to 150%.
+  expect (tab.attribute(css("#site .load-bar span"), "style") else "").contains("94%")
+}
+
+test "the evening's peak moves west by 50 units an hour" {
+  tab = open_tab("/")
+  expect tab.attribute(css(".hour.peak"), "x") == "400"
+  tab.click("+10 ms")
+  tab.click("Apply")
+  wait(6100ms)
+  expect tab.attribute(css(".hour.peak"), "x") == "350"
 }
 
 test "a provider's land and line follow it to a new site, and to none" {

@@ -27,7 +27,7 @@ test "a longer route is previewed, and then does just what was shown" {
 test "a withdrawal's cascade plays out on the map, and really ends as it did there" {
   tab = open_tab("/")
   tab.click("Withdraw")
-  expect tab.texts(css("#waves li"))[0] == "Solano 122%"
+  expect tab.texts(css("#waves li"))[..2] == ["Solano 122%", "Tamarind 129%, Norhaven 121%"]
   expect tab.texts(css("#verdict")) == ["11 sites would topple. 46 providers would be unserved."]
   expect tab.texts(css(".caption")) == ["Preview: straight after the change"]
   expect tab.texts(css("#site-solano .figure")) == ["122%"]

@@ -44,11 +44,11 @@ pub view Report() {
       <div><dt>"With nobody at the console"</dt><dd>{@shift.served_unattended()}</dd></div>
       <div>
         <dt>"Times that a site toppled"</dt>
-        <dd>{@shift.log.count(entry => entry.event is :worsened(_, :toppled))}</dd>
+        <dd>{@shift.falls()}</dd>
       </div>
       <div>
         <dt>"Routes changed"</dt>
-        <dd>{@shift.log.count(entry => entry.event is :changed(_))}</dd>
+        <dd>{@shift.changes_made()}</dd>
       </div>
     </dl>
     <div class="row">

@@ -46,6 +46,10 @@ pub fn Shift.minutes_left(self, site: Site) -> Int {
   (fuse_steps - @network.strains[Int(site)]) * step_minutes
 }
 
+pub fn Shift.falls(self) -> Size { @log.count(entry => entry.event is :worsened(_, :toppled)) }
+
+pub fn Shift.changes_made(self) -> Size { @log.count(entry => entry.event is :changed(_)) }
+
 // The shares of the day's traffic so far that have been served, with the operator and without.
 pub fn Shift.served(self) -> Text { @share_served(@samples.sum(sample => sample.lost)) }
 

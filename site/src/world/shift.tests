@@ -38,6 +38,15 @@ test "doing nothing loses just what the unattended network does, drills included
   expect shift.samples.all(sample => sample.lost == sample.lost_unattended and sample.lost > 0)
 }
 
+test "a site that's restarted into the same overload gets a new fuse, and falls a second time" {
+  var shift = Shift(:first_night)
+  for _ in 0..6 { shift.step_in_place() }
+  shift.apply([Change { site: brandmoor, route: :normal }])
+  expect shift.minutes_left(:brandmoor) == 30
+  for _ in 0..6 { shift.step_in_place() }
+  expect shift.falls() == 2 and shift.changes_made() == 1
+}
+
 test "a shift that's over goes no further" {
   var shift = Shift(:quiet_day)
   for _ in 0..300 { shift.advance() }
