@@ -64,13 +64,13 @@ fn site_row(reading: SiteReading) -> SiteRow {
 
 view SiteTable() {
   live columns = [
-    data_table.column("title", "Site", width: 120),
-    data_table.column("health", "Health", width: 135),
-    data_table.column("route", "Route", width: 100),
+    data_table.column("title", "Site", width: 115),
+    data_table.column("health", "Health", width: 128),
+    data_table.column("route", "Route", width: 92),
     data_table.column("providers", "Providers", width: 100, numeric: true),
-    data_table.column("load", "Load", width: 100, numeric: true),
-    data_table.column("capacity", "Capacity", width: 100, numeric: true),
-    data_table.column("percent", "How full", width: 180),
+    data_table.column("load", "Load", width: 96, numeric: true),
+    data_table.column("capacity", "Capacity", width: 96, numeric: true),
+    data_table.column("percent", "How full", width: 174),
   ]
   live rows = console.now.sites.map(reading => site_row(reading))
   live table = data_table.table(@rows, row => row.title, @columns, is_paged: false)
