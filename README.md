@@ -20,7 +20,7 @@ It's written in Stet, whose pages are experimental. It has only been tried in Ch
 
 The proofs are about the functions in site/src/rules, for any network, and for calls that return. The code that feeds them this world, and turns their answers into the page, is only tested.
 
-**Each provider's traffic lands whole at one reachable site, or is shown as unserved.** It's proved that a provider lands at the site that looks nearest, never at one that's out of reach, withdrawn or toppled, and is unserved only when there's no other. It's proved that the sites' loads and the unserved traffic add up to the demand. That the map and the tables show this is tested.
+**Each provider's traffic lands whole at one reachable site, or is shown as unserved.** It's proved that a provider lands at the site that looks nearest, never at one that's out of reach, withdrawn or toppled, and is unserved only when there's no other. It's proved that the sites' loads and the unserved traffic add up to the demand. How much longer each route looks, and that the map and the tables show all this, are only tested.
 
 **A suggestion never pushes a healthy site over capacity at current demand.** A search proposes changes, and a check decides on each one. It's proved that every suggestion has one to three changes, after which no site is about to topple, no site has gained load that it has no room for, and no provider has been cut off. It's also proved that one offered as a relief loses less traffic. That the console suggests anything at all is only tested: on generated networks, it does whenever a single safe change would help. It can miss a combination of changes.
 
