@@ -20,6 +20,21 @@ pub data Provider { demand: Gbps, delays: List<u16?> }
 
 // How far away a site looks to a provider, or none if its traffic can't go there.
 pub fn Provider.distance(self, routes: [Route], site: Size) -> Int? {
+  // The other claims measure with this function, so these say what it gives without `padding`.
+  claim (result is not none)
+    == (site < min(routes.size, @delays.size)
+      and @delays[site] is not none
+      and routes[site] is not (:withdrawn | :toppled))
+
+  claim if result is some(looks) and @delays[site] is some(real) {
+    looks - real == match routes[site] {
+      :plus_10 => 10
+      :plus_20 => 20
+      :plus_30 => 30
+      else => 0
+    }
+  }
+
   delay = try (try @delays.get(site))
   Int(delay) + (try padding(try routes.get(site)))
 }

@@ -13,6 +13,12 @@ test "a tie goes to the site that's listed first" {
   expect provider.landing([:normal, :plus_10]) == 0
 }
 
+test "a longer route loses a provider at exactly the milliseconds that it's named for" {
+  (route, extra) = each((Route.normal, 0), (:plus_10, 10), (:plus_20, 20), (:plus_30, 30))
+  expect Provider { demand: 1, delays: [5, u16(5 + extra)] }.landing([route, :normal]) == 0
+  expect Provider { demand: 1, delays: [5, u16(4 + extra)] }.landing([route, :normal]) == 1
+}
+
 test "each provider is counted whole, at one site or as unserved" {
   providers = [
     near_first,
