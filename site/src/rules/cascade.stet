@@ -10,6 +10,8 @@ pub const breaking_percent = 120
 pub data Conditions { providers: List<Provider>, capacities: List<Gbps> }
 
 pub fn is_overwhelming(load: Gbps, capacity: Gbps) -> Bool {
+  claim result == (load * 5 > capacity * 6)
+
   i128(load) * 100 > i128(capacity) * breaking_percent
 }
 
@@ -42,19 +44,62 @@ pub spec fn is_inevitable(conditions: Conditions, later: [Route], earlier: [Rout
 // Where a cascade ends, and the sites that topple on the way. Each wave is set off by those before.
 pub data Cascade { routes: List<Route>, waves: List<List<Size>> }
 
+// The routes once the sites in the first `count` waves have toppled.
+pub spec fn after_waves(routes: [Route], waves: [List<Size>], count: Int) -> [Route] {
+  claim result.size == routes.size
+  claim every site in 0..routes.size {
+    result[site] == if is_in_waves(waves, count, site) { :toppled } else { routes[site] }
+  }
+
+  range_list(0, routes.size)
+    .map(site => if is_in_waves(waves, count, site) { Route.toppled } else { routes[site] })
+}
+
+pub spec fn is_in_waves(waves: [List<Size>], count: Int, site: Int) -> Bool {
+  any at, wave in waves {
+    at < count and any fallen in wave { fallen == site }
+  }
+}
+
+// Each wave has some sites: just those that are overwhelmed once the waves before it have fallen.
+pub spec fn are_waves(conditions: Conditions, routes: [Route], waves: [List<Size>]) -> Bool {
+  every at, wave in waves { is_wave(conditions, after_waves(routes, waves, at), wave) }
+}
+
+pub spec fn is_wave(conditions: Conditions, routes: [Route], wave: [Size]) -> Bool {
+  not wave.is_empty()
+    and (every site in wave {
+      site < routes.size and is_overwhelmed(conditions, routes, site)
+    })
+    and every site in 0..routes.size {
+      if is_overwhelmed(conditions, routes, site) { wave.has(site) }
+    }
+}
+
 pub fn settle(conditions: Conditions, routes: [Route]) -> Cascade {
   require routes.size == conditions.capacities.size
   claim is_stable(conditions, result.routes)
   claim is_inevitable(conditions, result.routes, routes)
+  claim are_waves(conditions, routes, result.waves)
+  claim result.routes == after_waves(routes, result.waves, result.waves.size)
+  claim result.waves.size <= routes.size
+  claim terminates
 
   var cascade = Cascade { routes, waves: [] }
   loop {
     // No wave topples a site that any stable ending would have spared.
     invariant is_inevitable(conditions, cascade.routes, routes)
+    invariant are_waves(conditions, routes, cascade.waves)
+    invariant cascade.routes == after_waves(routes, cascade.waves, cascade.waves.size)
+    invariant cascade.waves.size + standing(cascade.routes) <= routes.size
+    decreases standing(cascade.routes)
 
     wave = overwhelmed_sites(conditions, cascade.routes)
     if wave.is_empty() { return cascade }
+    spec before = cascade.routes
     topple(conditions, edit cascade.routes, wave)
+    proof fewer_stand(cascade.routes, before, wave[0])
+    proof one_more_wave(conditions, routes, cascade.waves, wave)
     cascade.waves.push(wave)
   }
 }

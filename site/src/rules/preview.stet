@@ -1,5 +1,5 @@
 // What a set of changes would do, once every site that's going to topple has toppled.
-import ./cascade { is_inevitable, is_stable, settle }
+import ./cascade { after_waves, are_waves, is_inevitable, is_stable, settle }
 import ./network { Change, Network, with_changes }
 import ./routing { Route, Traffic, route_traffic }
 
@@ -15,10 +15,25 @@ pub data Preview {
 
 pub fn preview(network: Network, changes: [Change]) -> Preview {
   spec providers = network.conditions.providers
+  spec changed = with_changes(network.routes, changes)
   claim is_stable(network.conditions, result.routes)
-  claim is_inevitable(network.conditions, result.routes, with_changes(network.routes, changes))
+  claim is_inevitable(network.conditions, result.routes, changed)
+  claim are_waves(network.conditions, changed, result.waves)
+  claim result.routes == after_waves(changed, result.waves, result.waves.size)
+  claim result.waves.size <= changed.size
   claim result.traffic == route_traffic(providers, result.routes)
   claim result.jumps == jumps_between(network.traffic().landings, result.traffic.landings)
+
+  // No site falls unannounced, none is announced and then spared, and none is in two waves.
+  claim every site in 0..changed.size {
+    (result.routes[site] != changed[site]) == any wave in result.waves { wave.has(site) }
+  }
+
+  claim every at, wave in result.waves {
+    every earlier in 0..at {
+      every site in wave { not result.waves[earlier].has(site) }
+    }
+  }
 
   ending = settle(network.conditions, with_changes(network.routes, changes))
   traffic = route_traffic(network.conditions.providers, ending.routes)

@@ -27,3 +27,31 @@ proof fn toppling_is_inevitable(conditions: Conditions, later: [Route], earlier:
     }
   }
 }
+
+// The measure by which a cascade is known to end.
+spec fn standing(routes: [Route]) -> Int { routes.count(route => route != :toppled) }
+
+proof fn fewer_stand(later: [Route], earlier: [Route], site: Size) {
+  require follows(later, earlier) and site < later.size and later[site] != earlier[site]
+  claim standing(later) < standing(earlier)
+}
+
+// A new wave leaves the earlier ones as they were.
+proof fn one_more_wave(
+  conditions: Conditions,
+  routes: [Route],
+  waves: [List<Size>],
+  wave: List<Size>,
+) {
+  require are_waves(conditions, routes, waves)
+  require is_wave(conditions, after_waves(routes, waves, waves.size), wave)
+  claim are_waves(conditions, routes, waves + [wave])
+  claim every site in 0..routes.size {
+    is_in_waves(waves + [wave], waves.size + 1, site)
+      == (wave.has(site) or is_in_waves(waves, waves.size, site))
+  }
+
+  prove every count in 0..=waves.size {
+    after_waves(routes, waves + [wave], count) == after_waves(routes, waves, count)
+  }
+}
