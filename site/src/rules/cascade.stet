@@ -67,7 +67,8 @@ pub spec fn are_waves(conditions: Conditions, routes: [Route], waves: [List<Size
 }
 
 pub spec fn is_wave(conditions: Conditions, routes: [Route], wave: [Size]) -> Bool {
-  not wave.is_empty()
+  routes.size <= Size.max_items()  // A proof's lists have no limit, and the code's do.
+    and not wave.is_empty()
     and (every site in wave {
       site < routes.size and is_overwhelmed(conditions, routes, site)
     })

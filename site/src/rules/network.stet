@@ -1,8 +1,11 @@
 // The running network. Unlike `settle`, it takes its time: each site topples on its own fuse.
 import ./cascade {
-  Conditions, follows, is_inevitable, is_overwhelmed, is_stable, overwhelmed_sites,
+  Conditions, after_waves, are_waves, follows, is_inevitable, is_overwhelmed, is_stable,
+  overwhelmed_sites,
 }
-import ./routing { Route, Traffic, route_traffic }
+import ./routing { Route, Traffic, load_at, route_traffic }
+
+part proofs/network
 
 // An overwhelmed site lasts for this many steps in a row.
 pub const fuse_steps = 6
@@ -40,14 +43,29 @@ pub type Network {
   pub readonly strains: List<Int>,
 }
   claim @routes.size == @conditions.capacities.size and @strains.size == @routes.size
+  claim every strain in @strains { 0 <= strain < fuse_steps }
 
 pub fn Network.new(conditions: Conditions) -> Network {
+  claim identical(result.conditions, conditions)
+  claim every route in result.routes { route == :normal }
+  claim every strain in result.strains { strain == 0 }
+
   sites = conditions.capacities.size
   Network { conditions, routes: List.filled(sites, Route.normal), strains: List.filled(sites, 0) }
 }
 
 // Nothing stores where traffic lands, so it can never be out of step with the routes.
-pub fn Network.traffic(self) -> Traffic { route_traffic(@conditions.providers, @routes) }
+pub fn Network.traffic(self) -> Traffic {
+  claim result.landings.size == @conditions.providers.size and result.loads.size == @routes.size
+  claim every id, provider in @conditions.providers {
+    result.landings[id] == provider.landing(@routes)
+  }
+
+  claim every site, load in result.loads { load == load_at(@conditions.providers, @routes, site) }
+  claim result.unserved == load_at(@conditions.providers, @routes, none)
+
+  route_traffic(@conditions.providers, @routes)
+}
 
 pub fn Network.is_settled(self) -> Bool {
   claim result == is_stable(@conditions, @routes)
@@ -57,13 +75,14 @@ pub fn Network.is_settled(self) -> Bool {
 
 pub fn Network.face(edit self, conditions: Conditions) {
   require conditions.capacities.size == @routes.size
+  claim identical(self, Network { ..old self, conditions })
 
   @conditions = conditions
 }
 
 pub fn Network.apply(edit self, changes: [Change]) {
   claim @routes == with_changes(old @routes, changes)
-  claim identical(@conditions, old @conditions)
+  claim identical(@conditions, old @conditions) and @strains == old @strains
 
   @routes = with_changes(@routes, changes)
 }
@@ -71,18 +90,8 @@ pub fn Network.apply(edit self, changes: [Change]) {
 // Burns the fuse of each overwhelmed site, and returns the sites that topple.
 pub fn Network.step(edit self) -> ignorable List<Size> {
   claim identical(@conditions, old @conditions)
-  claim is_inevitable(@conditions, @routes, old @routes)
-
-  // A site topples exactly when it has been overwhelmed for its whole fuse.
-  claim every site in 0..@routes.size {
-    is_burning = is_overwhelmed(@conditions, old @routes, site)
-    strain = if is_burning { (old @strains)[site] + 1 } else { 0 }
-    if strain >= fuse_steps {
-      @routes[site] == :toppled and @strains[site] == 0 and result.has(site)
-    } else {
-      @routes[site] == (old @routes)[site] and @strains[site] == strain and not result.has(site)
-    }
-  }
+  claim is_one_step(self, old self)
+  claim every site in 0..@routes.size { result.has(site) == (@routes[site] != (old @routes)[site]) }
 
   overwhelmed = overwhelmed_sites(@conditions, @routes)
   var fallen = List<Size>()
@@ -96,4 +105,19 @@ pub fn Network.step(edit self) -> ignorable List<Size> {
 
   cascade.topple(@conditions, edit @routes, fallen)
   fallen
+}
+
+// A site topples exactly when it has been overwhelmed for its whole fuse. This leaves out the
+// conditions that `later` faces, since the day may have moved on.
+pub spec fn is_one_step(later: Network, earlier: Network) -> Bool {
+  is_inevitable(earlier.conditions, later.routes, earlier.routes)
+    and every site in 0..later.routes.size {
+      is_burning = is_overwhelmed(earlier.conditions, earlier.routes, site)
+      strain = if is_burning { earlier.strains[site] + 1 } else { 0 }
+      if strain >= fuse_steps {
+        later.routes[site] == :toppled and later.strains[site] == 0
+      } else {
+        later.routes[site] == earlier.routes[site] and later.strains[site] == strain
+      }
+    }
 }

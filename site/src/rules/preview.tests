@@ -15,7 +15,14 @@ test "a longer route that's still the nearest moves nobody" {
   expect preview(network, [Change { site: 0, route: :plus_10 }]).jumps.is_empty()
 }
 
-// The proof covers a network that has settled. This checks that it always does settle.
+test "three waves can take the whole of three fuses, as the proof allows" {
+  var network = Network(row_of_sites([70, 60, 0, 0]))
+  network.apply([Change { site: 0, route: :withdrawn }])
+  for _ in 0..17 { network.step() }
+  expect not network.is_settled()
+  expect network.step() == [3] and network.is_settled()
+}
+
 test "the network settles as previewed, however far its fuses have burnt" (
   seed: u64,
   head_start: FewSteps,

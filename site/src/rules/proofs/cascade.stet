@@ -7,6 +7,17 @@ proof fn load_only_grows(providers: [Provider], later: [Route], earlier: [Route]
   claim load_at(providers, earlier, site) <= load_at(providers, later, site)
 }
 
+pub proof fn stay_overwhelmed(conditions: Conditions, later: [Route], earlier: [Route]) {
+  require follows(later, earlier)
+  claim every site in 0..later.size {
+    if later[site] == earlier[site] and is_overwhelmed(conditions, earlier, site) {
+      is_overwhelmed(conditions, later, site)
+    }
+  } by {
+    load_only_grows(conditions.providers, later, earlier, site)
+  }
+}
+
 // An overwhelmed site would be just as overwhelmed in any ending that spared it.
 proof fn toppling_is_inevitable(conditions: Conditions, later: [Route], earlier: [Route]) {
   require later.size == earlier.size
