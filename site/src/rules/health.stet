@@ -17,6 +17,15 @@ pub table Health | label: Str {
 }
 
 pub fn Health.new(route: Route, load: Gbps, capacity: Gbps) -> Health {
+  claim (result == :toppled) == (route == :toppled)
+  claim (result == :withdrawn) == (route == :withdrawn)
+
+  // A site that's dropping traffic never looks well, and one that isn't never looks overloaded.
+  claim if route is not (:withdrawn | :toppled) {
+    (result is :over | :overwhelmed) == (load > capacity)
+      and (result == :overwhelmed) == (load * 5 > capacity * 6)
+  }
+
   if route == :toppled { return :toppled }
   if route == :withdrawn { return :withdrawn }
   if is_overwhelming(load, capacity) { return :overwhelmed }
