@@ -57,6 +57,8 @@ pub fn jumps_between(before: [Size?], after: [Size?]) -> List<Jump> {
     }
   }
 
+  claim every at in 1..result.size { result[at - 1].provider < result[at].provider }
+
   var jumps = List<Jump>()
   for provider, from in before {
     to = after[provider]

@@ -1,6 +1,6 @@
 part of snapshot
 
-proof fn atlas_is_in_order() {
+pub proof fn atlas_is_in_order() {
   claim every id, isp in Isp.all { Int(isp) == id }
   claim every id, site in Site.all { Int(site) == id }
 }
