@@ -7,7 +7,6 @@ import ./world/forecast { Forecast }
 import ./world/incidents { Percent }
 import ./world/scenarios { Scenario }
 import ./world/shift { Shift }
-import ./world/snapshot { Snapshot }
 
 // An alarm stops the clock, so that there's time to think.
 pub type Pace = paused | alarmed | running
@@ -28,7 +27,7 @@ pub var draft: List<Change> = []
 // How many of the preview's waves the map has played.
 pub var waves_shown: Size = 0
 
-pub live now = Snapshot(@shift.network.conditions, @shift.network.routes)
+pub live now = @shift.snapshot()
 
 pub live suggestions = suggest(@shift.network)
 

@@ -1,11 +1,12 @@
 // One day at the console: the clock, the network, and a record of how it went.
 import ../rules/health { Health, health_of }
-import ../rules/network { Change, Network, fuse_steps }
+import ../rules/network { Change, Network, fuse_steps, is_one_step, with_changes }
 import ../rules/safety { lost }
 import ./atlas { Site }
 import ./daylight { day }
 import ./incidents { Incident, Percent }
 import ./scenarios { Scenario }
+import ./snapshot { Snapshot, shows }
 
 pub const step_minutes = 5
 
@@ -41,6 +42,12 @@ pub fn Shift.new(scenario: Scenario, seed: u64 = 0) -> Shift {
 
 pub fn Shift.is_over(self) -> Bool { @minute >= @scenario.start() + day }
 
+pub fn Shift.snapshot(self) -> Snapshot {
+  claim shows(result, @network.conditions, @network.routes)
+
+  Snapshot(@network.conditions, @network.routes)
+}
+
 // How long a site that's overwhelmed has before it topples.
 pub fn Shift.minutes_left(self, site: Site) -> Int {
   (fuse_steps - @network.strains[Int(site)]) * step_minutes
@@ -67,6 +74,13 @@ fn Shift.share_served(self, missed: Int) -> Text {
 
 // Moves the day on by one step. Returns true if that set off an alarm.
 pub fn Shift.advance(edit self) -> ignorable Bool {
+  claim @scenario == old @scenario
+  claim if (old self).is_over() {
+    identical(self, old self)
+  } else {
+    @minute == old @minute + step_minutes and is_one_step(@network, old @network)
+  }
+
   if @is_over() { return false }
 
   before = health_of(@network)
@@ -87,7 +101,7 @@ pub fn Shift.advance(edit self) -> ignorable Bool {
 // Lets the fuses burn for one step while the day stands still. Returns true if that set off an
 // alarm.
 pub fn Shift.step_in_place(edit self) -> ignorable Bool {
-  claim identical(@network.conditions, old @network.conditions) and @minute == old @minute
+  claim stands_still(self, old self) and is_one_step(@network, old @network)
 
   before = health_of(@network)
   @network.step()
@@ -95,14 +109,26 @@ pub fn Shift.step_in_place(edit self) -> ignorable Bool {
 }
 
 pub fn Shift.apply(edit self, changes: [Change]) {
+  claim stands_still(self, old self) and @network.strains == old @network.strains
+  claim @network.routes == with_changes(old @network.routes, changes)
+
   before = health_of(@network)
   @network.apply(changes)
   for change in changes { @note(:changed(change)) }
   _ = @note_alarms(before)
 }
 
+// The clock, the demand, the capacities and the score are as they were.
+pub spec fn stands_still(later: Shift, earlier: Shift) -> Bool {
+  identical(later, Shift { ..earlier, network: later.network, log: later.log })
+    and identical(later.network.conditions, earlier.network.conditions)
+}
+
 // Returns true if that set off an alarm.
 pub fn Shift.drill(edit self, site: Site, knocked_out: Percent) -> ignorable Bool {
+  claim @scenario == old @scenario and @minute == old @minute
+  claim @network.routes == old @network.routes and @network.strains == old @network.strains
+
   before = health_of(@network)
   @drills[Int(site)] = knocked_out
   @face_conditions()

@@ -38,6 +38,14 @@ test "doing nothing loses just what the unattended network does, drills included
   expect shift.samples.all(sample => sample.lost == sample.lost_unattended and sample.lost > 0)
 }
 
+test "a drill changes one site's capacity, and nobody's demand" (site: Site, lost: Percent) {
+  var shift = Shift(:cup_final)
+  var expected = copy shift.network.conditions
+  expected.capacities[Int(site)] = (site.capacity * (100 - lost)).ceil_div(100)
+  shift.drill(site, lost)
+  expect shift.network.conditions == expected
+}
+
 test "a site that's restarted into the same overload gets a new fuse, and falls a second time" {
   var shift = Shift(:first_night)
   for _ in 0..6 { shift.step_in_place() }
