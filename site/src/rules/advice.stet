@@ -3,7 +3,7 @@ import ./cascade { follows }
 import ./network { Change, Network, with_changes }
 import ./preview { preview }
 import ./routing { route_traffic }
-import ./safety { does_no_harm, is_safe, lost }
+import ./safety { does_no_harm, is_safe, loss, lost }
 import ./search { most_changes }
 
 const most_suggestions = 3
@@ -15,17 +15,26 @@ pub data Suggestion { purpose: Purpose, changes: List<Change> }
 
 pub fn suggest(network: Network) -> List<Suggestion> {
   claim every suggestion in result { is_sound(network, suggestion) }
+  claim result.size <= 3
 
   is_losing = lost(network.conditions, network.traffic()) > 0
+  prove is_losing == (loss(network.conditions, network.routes) > 0)
   purpose = if is_losing { Purpose.relief } else { Purpose.restoration }
   proposals = if is_losing { search.reliefs(network) } else { search.restorations(network) }
 
   var suggestions = List<Suggestion>()
   for changes in proposals {
+    invariant every suggestion in suggestions { is_sound(network, suggestion) }
+
     if suggestions.size == most_suggestions { break }
     if suggestions.any(better => better.changes.all(change => changes.has(change))) { continue }
-    if not (1 <= changes.size <= most_changes) or not is_safe(network, changes) { continue }
+    if not is_small(changes) or not is_safe(network, changes) { continue }
     if purpose == :relief and not loses_less(network, changes) { continue }
+    proof safety.loses_no_more(
+      network.conditions,
+      network.routes,
+      with_changes(network.routes, changes),
+    )
     suggestions.push(Suggestion { purpose, changes })
   }
 
@@ -34,12 +43,32 @@ pub fn suggest(network: Network) -> List<Suggestion> {
 
 pub spec fn is_sound(network: Network, suggestion: Suggestion) -> Bool {
   changes = suggestion.changes
+  (conditions, before, after) =
+    (network.conditions, network.routes, with_changes(network.routes, changes))
   1 <= changes.size <= 3
-    and does_no_harm(network.conditions, network.routes, with_changes(network.routes, changes))
-    and (suggestion.purpose == :restoration or loses_less(network, changes))
+    and changes.all_distinct(change => change.site)
+    and does_no_harm(conditions, before, after)
+    and match suggestion.purpose {
+      :relief => loss(conditions, after) < loss(conditions, before)
+      :restoration => loss(conditions, before) == 0 and loss(conditions, after) == 0
+    }
+}
+
+fn is_small(changes: [Change]) -> Bool {
+  claim result == (1 <= changes.size <= 3 and changes.all_distinct(change => change.site))
+
+  for at, change in changes {
+    if changes[..at].any(earlier => earlier.site == change.site) { return false }
+  }
+
+  1 <= changes.size <= most_changes
 }
 
 fn loses_less(network: Network, changes: [Change]) -> Bool {
+  claim result
+    == (loss(network.conditions, with_changes(network.routes, changes))
+      < loss(network.conditions, network.routes))
+
   conditions = network.conditions
   after = route_traffic(conditions.providers, with_changes(network.routes, changes))
   lost(conditions, after) < lost(conditions, network.traffic())

@@ -54,6 +54,27 @@ test "there's a suggestion whenever one change would safely help" (seed: u64) {
   }
 }
 
+fn lost_after(take network: Network, changes: [Change]) -> Int {
+  network.apply(changes)
+  lost(network.conditions, network.traffic())
+}
+
+// The autopilot and the `s` key take the first, so the order matters.
+test "the best suggestion comes first, and no single safe change beats it" (seed: u64) {
+  (conditions, routes) = random_network(seed)
+  network = network_of(conditions, routes)
+  losses = suggest(network).map(suggestion => lost_after(network, suggestion.changes))
+  expect losses == losses.sorted()
+
+  best = losses.first() else lost_after(network, [])
+  for site in 0..5 {
+    for route in search.choices {
+      changes = [Change { site, route }]
+      if is_safe(network, changes) { expect best <= lost_after(network, changes) }
+    }
+  }
+}
+
 test "following a suggestion for real topples nothing, and swamps no healthy site" (seed: u64) {
   (conditions, routes) = random_network(seed)
   start = network_of(conditions, routes)

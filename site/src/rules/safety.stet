@@ -1,7 +1,9 @@
-// The check that every suggestion has to pass. The search in advice.stet only proposes.
+// The check that every suggestion has to pass. The search in search.stet only proposes.
 import ./cascade { Conditions, is_overwhelming, is_stable }
 import ./network { Change, Network, with_changes }
 import ./routing { Gbps, Route, Traffic, load_at, route_traffic }
+
+part proofs/safety
 
 // The traffic that's unserved, or that lands at a site with no room for it.
 pub fn lost(conditions: Conditions, traffic: Traffic) -> Int {
@@ -13,6 +15,13 @@ pub fn lost(conditions: Conditions, traffic: Traffic) -> Int {
   var total: Int = traffic.unserved
   for site, load in traffic.loads { total += max(load - conditions.capacities[site], 0) }
   total
+}
+
+// The same, worked out from where each provider lands.
+pub spec fn loss(conditions: Conditions, routes: [Route]) -> Int {
+  (providers, capacities) = (conditions.providers, conditions.capacities)
+  load_at(providers, routes, none) + range_list(0, capacities.size)
+    .sum(site => max(load_at(providers, routes, site) - capacities[site], 0))
 }
 
 // Nothing will topple, no site gains load that it has no room for, and no provider is cut off.
