@@ -1,4 +1,4 @@
-import test_tabs { css, open_tab, wait }
+import test_tabs { BrowserTab, css, open_tab, wait }
 
 with test_tabs
 
@@ -29,6 +29,77 @@ test "a suggestion does what it says" {
   tab.click("Apply")
   expect tab.texts(css("#advice h2")) == ["All traffic is being served"]
   expect tab.has_text(css("#no-advice"), "Nothing needs changing")
+}
+
+// With Tamarind weakened too, there are three suggestions, and they differ in their first change.
+fn open_with_three_suggestions() -> BrowserTab {
+  tab = open_tab("/")
+  tab.click(css("#site-tamarind"))
+  tab.type("Knock out capacity", "35")
+  expect tab.texts(css(".suggestion b")) == three_suggestions.flat_map(changes => changes)
+  tab
+}
+
+const three_suggestions: List<List<Text>> = [
+  [
+    "Make Tamarind look 30 ms further",
+    "Make Solano look 10 ms further",
+    "Make Brandmoor look 10 ms further",
+  ],
+  ["Withdraw Tamarind", "Make Solano look 10 ms further", "Make Brandmoor look 10 ms further"],
+  [
+    "Make Tamarind look 20 ms further",
+    "Make Solano look 10 ms further",
+    "Make Brandmoor look 10 ms further",
+  ],
+]
+
+test "each suggestion's button previews the whole of that suggestion" {
+  tab = open_with_three_suggestions()
+  for index, changes in three_suggestions {
+    tab.click("Preview suggestion {index + 1}")
+    expect tab.texts(css("#changes li")) == changes
+    tab.click("Discard")
+  }
+}
+
+test "the `s` key previews the whole of the first suggestion, in place of any other draft" {
+  tab = open_with_three_suggestions()
+  tab.click(css("#site-karsk"))
+  tab.press("w")
+  expect tab.texts(css("#changes li")) == ["Withdraw Karsk"]
+  tab.press("s")
+  expect tab.texts(css("#changes li")) == three_suggestions[0]
+}
+
+test "the autopilot follows the whole of the first suggestion" {
+  tab = open_with_three_suggestions()
+  tab.click("Follow the first suggestion automatically")
+  wait(600ms)
+  expect tab.texts(css("#log .change")) == [
+    "01:00 Route for Brandmoor: +10 ms.",
+    "01:00 Route for Solano: +10 ms.",
+    "01:00 Route for Tamarind: +30 ms.",
+  ]
+}
+
+// Its first change alone would take Zanbar from 76% to 133%, and Norhaven from 83% to 116%.
+test "the suggestion for Vesper at 21:00 is applied whole, and swamps neither neighbor" {
+  set_time_limit(120s)
+  tab = open_tab("/")
+  tab.click("Fast")
+  tab.click("Follow the first suggestion automatically")
+  wait(23s)
+  tab.click("Follow the first suggestion automatically")
+  wait(2s)
+  expect tab.texts(css(".clock time, #pace")) == ["21:00", "Stopped by an alarm"]
+  expect tab.texts(css("#site-norhaven .figure, #site-zanbar .figure")) == ["83%", "76%"]
+
+  tab.click("Preview suggestion 1")
+  promised = tab.texts(css(".figure"))
+  tab.click("Apply")
+  expect tab.texts(css(".padding")) == ["+10", "+20", "+10"]
+  expect tab.texts(css(".figure")) == promised and tab.texts(css("#lost")) == ["0 Gb/s"]
 }
 
 test "after every site has toppled, they can all be brought back together" {
