@@ -1,19 +1,18 @@
 // The console's state, and everything that an operator can do to it.
 import ./rules/advice { suggest }
-import ./rules/network { Change, Choice }
+import ./rules/network { Choice }
 import ./rules/routing { Route }
 import ./world/atlas { Site }
-import ./world/forecast { Forecast }
+import ./world/desk { Desk }
 import ./world/incidents { Percent }
 import ./world/scenarios { Scenario }
-import ./world/shift { Shift }
 
 // An alarm stops the clock, so that there's time to think.
 pub type Pace = paused | alarmed | running
 
 pub type Overlay = shifts | help
 
-pub var shift = Shift(:first_night)
+var desk = Desk(:first_night)
 pub var selected = Site.brandmoor
 pub var pace = Pace.alarmed
 pub var overlay: Overlay? = none
@@ -21,26 +20,17 @@ pub var is_fast = false
 pub var is_demand_held = false
 pub var is_autopilot_on = false
 
-// The changes that are being previewed, with at most one for each site.
-pub var draft: List<Change> = []
-
 // How many of the preview's waves the map has played.
 pub var waves_shown: Size = 0
 
+pub live shift = @desk.shift
+pub live draft = @desk.draft
 pub live now = @shift.snapshot()
-
 pub live suggestions = suggest(@shift.network)
-
-pub live forecast: Forecast? = if @draft.is_empty() {
-  none
-} else {
-  Forecast(@shift.network, @draft)
-}
-
+pub live forecast = @desk.forecast()
 pub live pictured = if @forecast is some(ahead) { ahead.after(@waves_shown) } else { @now }
 
-// Demand waits for a preview, so what's applied is always what was shown.
-pub live can_run = @draft.is_empty() and not @shift.is_over()
+pub live can_run = @desk.can_run()
 pub live is_ticking = @can_run and @pace == :running and @overlay is none
 
 task keep_time {
@@ -53,8 +43,9 @@ task keep_time {
 }
 
 fn tick() {
-  if @is_autopilot_on and @suggestions.first() is some(best) { @shift.apply(best.changes) }
-  has_alarm = if @is_demand_held { @shift.step_in_place() } else { @shift.advance() }
+  // The desk searches again, so it's only asked when it will find something.
+  if @is_autopilot_on and not @suggestions.is_empty() { @desk.follow_advice() }
+  has_alarm = @desk.step(@is_demand_held)
   is_in_hand = @is_autopilot_on and @suggestions.any(suggestion => suggestion.purpose == :relief)
   if has_alarm and not is_in_hand { sound_alarm() }
 }
@@ -65,8 +56,8 @@ fn sound_alarm() {
 }
 
 pub fn start(scenario: Scenario) {
-  @shift = Shift(scenario, u64(Random.below(1 << 32)))
-  discard()
+  @desk = Desk(scenario, u64(Random.below(1 << 32)))
+  replay()
   close()
   @is_demand_held = false
   @pace = :running
@@ -92,49 +83,55 @@ pub fn set_autopilot(is_on: Bool) {
 }
 
 pub fn drill(site: Site, knocked_out: Percent) {
-  if @shift.drill(site, knocked_out) and @pace == :running { @pace = :alarmed }
+  if @desk.drill(site, knocked_out) and @pace == :running { @pace = :alarmed }
 
   // The preview may now have a different cascade, so it plays again from the start.
-  propose(copy @draft)
+  replay()
 }
 
 pub fn select(site: Site) { @selected = site }
 
-// The route that a site would have once the draft was applied.
-pub fn drafted_route(site: Site) -> Route {
-  change = @draft.first_where(change => change.site == Int(site)) else return @now.of(site).route
-  change.route
-}
+pub fn drafted_route(site: Site) -> Route { @desk.drafted_routes()[Int(site)] }
 
 pub fn choose(site: Site, route: Choice) {
-  var changes = @draft.filter(change => change.site != Int(site))
-  if route != @now.of(site).route { changes.push(Change { site: Int(site), route }) }
-  propose(changes)
+  @desk.choose(site, route)
+  replay()
 }
 
-pub fn propose(changes: [Change]) {
-  if @shift.is_over() { return }
-  @draft = changes
-  @waves_shown = 0
-  play_waves()
+pub fn leave_out(site: Site) {
+  @desk.leave_out(site)
+  replay()
 }
 
-// After a wide cascade, any few sites that came back alone would be crushed at once.
+pub fn propose_suggestion(index: Size) {
+  if index >= @suggestions.size { return }
+  @desk.draft_suggestion(index)
+  replay()
+}
+
 pub fn propose_all_normal() {
-  unusual = @now.sites.filter(reading => reading.route != :normal)
-  propose(unusual.map(reading => Change { site: Int(reading.site), route: :normal }))
+  @desk.draft_all_normal()
+  replay()
 }
 
-pub fn discard() { propose([]) }
+pub fn discard() {
+  @desk.discard()
+  replay()
+}
 
 // The day goes on by itself if the changes have dealt with the alarm, and stops if they haven't.
 pub fn apply() {
   if @draft.is_empty() { return }
-  @shift.apply(@draft)
-  discard()
+  @desk.apply()
+  replay()
   if @pace != :paused {
     @pace = if @now.most_urgent() is none { :running } else { :alarmed }
   }
+}
+
+fn replay() {
+  @waves_shown = 0
+  play_waves()
 }
 
 action play_waves() {

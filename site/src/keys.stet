@@ -40,7 +40,7 @@ pub fn perform(chosen: Action) {
     :step_site(step) =>
       console.select(Site.all[(Int(console.selected) + step).floor_mod(Site.all.size)])
     :route(route) => console.choose(console.selected, route)
-    :suggest => if console.suggestions.first() is some(best) { console.propose(best.changes) }
+    :suggest => console.propose_suggestion(0)
     :apply => console.apply()
     :discard => console.discard()
     :help => console.open(:help)

@@ -10,7 +10,7 @@ pub view AdvicePanel() {
     <Situation/>
     <h3>"Suggestions"</h3>
     for index, suggestion in console.suggestions key index {
-      <Suggested suggestion={suggestion} number={index + 1}/>
+      <Suggested suggestion={suggestion} index={index}/>
     }
     if console.suggestions.is_empty() { <p id="no-advice" class="muted">{why_no_advice()}</p> }
     if console.now.sites.count(reading => reading.route != :normal) > 1 {
@@ -78,7 +78,7 @@ fn why_no_advice() -> Str {
   "The console found no small change that helps and is safe for every healthy site. You may have to choose who suffers."
 }
 
-view Suggested(suggestion: Suggestion, number: Int) {
+view Suggested(suggestion: Suggestion, index: Size) {
   live forecast = Forecast(console.shift.network, suggestion.changes)
 
   <div class="suggestion">
@@ -90,10 +90,10 @@ view Suggested(suggestion: Suggestion, number: Int) {
     </div>
     <button
       class="small"
-      class.primary={number == 1 and suggestion.purpose == :relief}
-      aria-label="Preview suggestion {number}"
+      class.primary={index == 0 and suggestion.purpose == :relief}
+      aria-label="Preview suggestion {index + 1}"
       on.click={
-        console.propose(suggestion.changes)
+        console.propose_suggestion(index)
         Window.focus("preview")
       }
     >

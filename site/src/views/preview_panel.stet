@@ -1,6 +1,7 @@
 // What the drafted changes would do, with the buttons to apply or discard them.
 import icons { Icon }
 import ../console
+import ../world/atlas { Site }
 import ../world/forecast { Forecast, Move, Wave }
 import ../world/words { change_text }
 import ./parts { LoadBar, SiteName }
@@ -49,7 +50,7 @@ view Changes() {
         <button
           class="ghost icon small"
           aria-label="Leave out: {text}"
-          on.click={console.propose(console.draft.filter(other => other != change))}
+          on.click={console.leave_out(Site.all[change.site])}
         >
           <Icon name={icons.x}/>
         </button>

@@ -1,0 +1,139 @@
+// A shift, and the changes that are being previewed on it. The page reaches the shift only through
+// these methods, so no handler can apply anything but a whole draft or a whole suggestion.
+import ../rules/advice { suggest }
+import ../rules/network { Change, Choice, is_one_step, with_changes }
+import ../rules/routing { Route }
+import ./atlas { Site }
+import ./forecast { Forecast }
+import ./incidents { Percent }
+import ./scenarios { Scenario }
+import ./shift { Shift, stands_still, step_minutes }
+
+pub type Desk { pub readonly shift: Shift, pub readonly draft: List<Change> = [] }
+  claim @draft.all_distinct(change => change.site)
+  claim @draft.is_empty() or not @shift.is_over()
+  // The network waits for a preview, so what's applied is what was shown.
+  claim every method except [apply, drill] {
+    (old self).draft.is_empty() or identical(@shift, (old self).shift)
+  }
+
+pub fn Desk.new(scenario: Scenario, seed: u64 = 0) -> Desk { Desk { shift: Shift(scenario, seed) } }
+
+// The routes that the sites would have once the draft was applied.
+pub fn Desk.drafted_routes(self) -> List<Route> { with_changes(@shift.network.routes, @draft) }
+
+pub fn Desk.forecast(self) -> Forecast? {
+  claim (result is none) == @draft.is_empty()
+
+  if @draft.is_empty() { none } else { Forecast(@shift.network, @draft) }
+}
+
+pub fn Desk.can_run(self) -> Bool { @draft.is_empty() and not @shift.is_over() }
+
+// Choosing the route that a site already has takes it out of the draft.
+pub fn Desk.choose(edit self, site: Site, route: Choice) {
+  claim identical(@shift, old @shift)
+  claim @shift.is_over()
+    or @drafted_routes() == (old self).drafted_routes().with_item_at(Int(site), route)
+
+  if @shift.is_over() { return }
+  @leave_out(site)
+  if route != @shift.network.routes[Int(site)] { @draft.push(Change { site: Int(site), route }) }
+}
+
+pub fn Desk.leave_out(edit self, site: Site) {
+  claim identical(@shift, old @shift)
+  claim @draft == (old @draft).filter(change => change.site != Int(site))
+
+  @draft.retain(change => change.site != Int(site))
+}
+
+// `index` counts from 0. The page names a suggestion, and never handles its changes, since only the
+// whole of one is safe.
+pub fn Desk.draft_suggestion(edit self, index: Size) {
+  spec suggestions = suggest(old @shift.network)
+  claim identical(@shift, old @shift)
+  claim @draft
+    == if index < suggestions.size and not @shift.is_over() {
+      suggestions[index].changes
+    } else {
+      old @draft
+    }
+
+  if @shift.is_over() { return }
+  if suggest(@shift.network).get(index) is some(suggestion) { @draft = suggestion.changes }
+}
+
+// After a wide cascade, any few sites that came back alone would be crushed at once.
+pub fn Desk.draft_all_normal(edit self) {
+  claim identical(@shift, old @shift)
+  claim @shift.is_over() or every route in @drafted_routes() { route == :normal }
+
+  if @shift.is_over() { return }
+  var changes = List<Change>()
+  for site, route in @shift.network.routes {
+    invariant every change in changes { change.site < site and change.route == :normal }
+    invariant every done in 0..site {
+      @shift.network.routes[done] == :normal or changes.has(Change { site: done, route: :normal })
+    }
+
+    if route != :normal { changes.push(Change { site, route: :normal }) }
+  }
+
+  @draft = changes
+}
+
+pub fn Desk.discard(edit self) {
+  claim identical(@shift, old @shift) and @draft.is_empty()
+
+  @draft.clear()
+}
+
+pub fn Desk.apply(edit self) {
+  claim @shift.network.routes == (old self).drafted_routes() and @draft.is_empty()
+  claim stands_still(@shift, old @shift) and @shift.network.strains == old @shift.network.strains
+
+  @shift.apply(@draft)
+  @draft.clear()
+}
+
+// The autopilot's turn: it applies the whole of the first suggestion, if there is one.
+pub fn Desk.follow_advice(edit self) {
+  spec before = old @shift.network
+  claim stands_still(@shift, old @shift) and @draft == old @draft
+  claim if (old self).can_run() and suggest(before).first() is some(best) {
+    @shift.network.routes == with_changes(before.routes, best.changes)
+  } else {
+    identical(self, old self)
+  }
+
+  if not @can_run() { return }
+  if suggest(@shift.network).first() is some(best) { @shift.apply(best.changes) }
+}
+
+// One step of the clock. Returns true if that set off an alarm.
+pub fn Desk.step(edit self, is_demand_held: Bool) -> ignorable Bool {
+  claim @draft == old @draft
+  claim if (old self).can_run() {
+    is_one_step(@shift.network, old @shift.network)
+  } else {
+    identical(self, old self)
+  }
+
+  claim if is_demand_held { stands_still(@shift, old @shift) }
+  claim if (old self).can_run() and not is_demand_held {
+    @shift.minute == old @shift.minute + step_minutes
+  }
+
+  if not @can_run() { return false }
+  if is_demand_held { @shift.step_in_place() } else { @shift.advance() }
+}
+
+// The draft stays, and its forecast follows the new capacity. Returns true if that set off an
+// alarm.
+pub fn Desk.drill(edit self, site: Site, knocked_out: Percent) -> ignorable Bool {
+  claim @draft == old @draft and @shift.minute == old @shift.minute
+  claim @shift.network.routes == old @shift.network.routes
+
+  @shift.drill(site, knocked_out)
+}
