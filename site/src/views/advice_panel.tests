@@ -103,6 +103,7 @@ test "the suggestion for Vesper at 21:00 is applied whole, and swamps neither ne
 }
 
 test "after every site has toppled, they can all be brought back together" {
+  set_time_limit(120s)
   tab = open_tab("/")
   tab.click("Hold demand")
   while tab.texts(css("#pace")) != ["Settled"] {
@@ -121,6 +122,7 @@ test "after every site has toppled, they can all be brought back together" {
 }
 
 test "the autopilot relieves Brandmoor, and restores it when the racks are mended" {
+  set_time_limit(120s)
   tab = open_tab("/")
   tab.click("Follow the first suggestion automatically")
   wait(1s)

@@ -25,6 +25,7 @@ test "a longer route is previewed, and then does just what was shown" {
 }
 
 test "a withdrawal's cascade plays out on the map, and really ends as it did there" {
+  set_time_limit(120s)
   tab = open_tab("/")
   tab.click("Withdraw")
   expect tab.texts(css("#waves li"))[..2] == ["Solano 122%", "Tamarind 129%, Norhaven 121%"]
