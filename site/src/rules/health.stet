@@ -30,7 +30,7 @@ pub fn Health.new(route: Route, load: Gbps, capacity: Gbps) -> Health {
   if route == :withdrawn { return :withdrawn }
   if is_overwhelming(load, capacity) { return :overwhelmed }
   if load > capacity { return :over }
-  if load * 100 > capacity * busy_percent { :busy } else { :healthy }
+  if i128(load) * 100 > i128(capacity) * busy_percent { :busy } else { :healthy }
 }
 
 pub fn Health.is_alarming(self) -> Bool { self is :over | :overwhelmed | :toppled }

@@ -16,3 +16,14 @@ proof fn readings_add_up(isps: [IspReading], providers: [Provider], routes: [Rou
     demand_at(isps, site) == load_at(providers, routes, id_of(site))
   }
 }
+
+// `shows` leaves no figure open.
+pub proof fn is_the_only_picture(
+  one: Snapshot,
+  other: Snapshot,
+  conditions: Conditions,
+  routes: [Route],
+) {
+  require shows(one, conditions, routes) and shows(other, conditions, routes)
+  claim one == other
+}

@@ -1,0 +1,78 @@
+// The brief's rules, from one press of a button to what the operator then sees. Each function plays
+// the operator's part on any desk, and is proved to return true. The page doesn't call them.
+import ../rules/advice
+import ../rules/cascade
+import ../rules/network { arrives, fuse_steps, keeps_pace, step_keeps_pace }
+import ../rules/preview { preview }
+import ./atlas { Site }
+import ./desk { Desk }
+import ./snapshot { Snapshot, shows }
+
+// Apply a preview, and run the clock with demand held. The console first shows the preview's first
+// picture, and after one fuse for each wave it shows the settled one, for good.
+pub fn applied_preview_comes_true(start: Desk, steps: Size) -> Bool {
+  claim result
+
+  forecast = start.forecast() else return true
+  spec promised = preview(start.shift.network, start.draft)
+  var desk = copy start
+  desk.apply()
+  spec changed = desk.shift.network.routes
+  prove cascade.after_waves(changed, promised.waves, 0) == changed
+  prove if forecast.waves.is_empty() { promised.routes == changed }
+  prove shows(forecast.settled, start.shift.network.conditions, promised.routes)
+  prove if not forecast.waves.is_empty() {
+    shows(forecast.waves[0].before, start.shift.network.conditions, changed)
+  }
+
+  first = desk.shift.snapshot()
+  proof snapshot.is_the_only_picture(
+    first,
+    forecast.after(0),
+    start.shift.network.conditions,
+    changed,
+  )
+  if first != forecast.after(0) { return false }
+
+  for step in 0..steps {
+    invariant desk.can_run()
+      and identical(desk.shift.network.conditions, start.shift.network.conditions)
+    invariant keeps_pace(desk.shift.network, changed, promised.waves, step)
+
+    spec earlier = desk.shift.network
+    desk.step(true)
+    proof step_keeps_pace(desk.shift.network, earlier, changed, promised.waves, step)
+  }
+
+  if steps < fuse_steps * forecast.waves.size { return true }
+  proof arrives(desk.shift.network, changed, promised.waves, steps)
+  last = desk.shift.snapshot()
+  proof snapshot.is_the_only_picture(
+    last, forecast.settled, start.shift.network.conditions, promised.routes,
+  )
+  last == forecast.settled
+}
+
+// Preview any suggestion, in place of whatever was drafted, and apply it.
+pub fn applied_suggestion_swamps_nobody(start: Desk, index: Size, site: Site) -> Bool {
+  claim result
+
+  if index >= advice.suggest(start.shift.network).size { return true }
+  var desk = copy start
+  desk.draft_suggestion(index)
+  desk.apply()
+  stays_healthy(start.shift.snapshot(), desk.shift.snapshot(), site)
+}
+
+pub fn autopilot_swamps_nobody(start: Desk, site: Site) -> Bool {
+  claim result
+
+  var desk = copy start
+  desk.follow_advice()
+  stays_healthy(start.shift.snapshot(), desk.shift.snapshot(), site)
+}
+
+fn stays_healthy(before: Snapshot, after: Snapshot, site: Site) -> Bool {
+  (was, now) = (before.of(site), after.of(site))
+  was.site == site and now.site == site and (was.load > was.capacity or now.load <= now.capacity)
+}

@@ -1,0 +1,27 @@
+import ../rules/network { Choice }
+import ./incidents { Percent }
+import ./scenarios { Scenario }
+
+type Move = choose(Site, Choice) | drill(Site, Percent) | suggestion | apply | step(Bool)
+type Moves = List<Move> where it.size <= 12
+
+// The proofs say nothing about a call that panics, so this makes the calls in the real world.
+test "the promises hold wherever an operator's moves lead" (
+  scenario: Scenario,
+  moves: Moves,
+  site: Site,
+) {
+  var desk = Desk(scenario)
+  for move in moves {
+    match move {
+      :choose(chosen, route) => desk.choose(chosen, route)
+      :drill(chosen, lost) => desk.drill(chosen, lost)
+      :suggestion => desk.draft_suggestion(0)
+      :apply => desk.apply()
+      :step(is_demand_held) => desk.step(is_demand_held)
+    }
+  }
+
+  expect applied_preview_comes_true(desk, 6 * 12)
+  expect applied_suggestion_swamps_nobody(desk, 0, site) and autopilot_swamps_nobody(desk, site)
+}
