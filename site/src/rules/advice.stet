@@ -18,14 +18,11 @@ pub fn suggest(network: Network) -> List<Suggestion> {
   claim result.size <= 3
 
   is_losing = lost(network.conditions, network.traffic()) > 0
-  prove is_losing == (loss(network.conditions, network.routes) > 0)
   purpose = if is_losing { Purpose.relief } else { Purpose.restoration }
   proposals = if is_losing { search.reliefs(network) } else { search.restorations(network) }
 
   var suggestions = List<Suggestion>()
   for changes in proposals {
-    invariant every suggestion in suggestions { is_sound(network, suggestion) }
-
     if suggestions.size == most_suggestions { break }
     if suggestions.any(better => better.changes.all(change => changes.has(change))) { continue }
     if not is_small(changes) or not is_safe(network, changes) { continue }

@@ -90,7 +90,6 @@ pub fn settle(conditions: Conditions, routes: [Route]) -> Cascade {
   loop {
     // No wave topples a site that any stable ending would have spared.
     invariant is_inevitable(conditions, cascade.routes, routes)
-    invariant are_waves(conditions, routes, cascade.waves)
     invariant cascade.routes == after_waves(routes, cascade.waves, cascade.waves.size)
     invariant cascade.waves.size + standing(cascade.routes) <= routes.size
     decreases standing(cascade.routes)

@@ -78,7 +78,7 @@ pub fn preview_comes_true(start: Network, changes: [Change], steps: Size) -> Boo
   network.apply(changes)
   spec changed = network.routes
   for step in 0..steps {
-    invariant identical(network.conditions, start.conditions)
+    // Sites may fall sooner than their wave, but never later, and none falls that's in no wave.
     invariant keeps_pace(network, changed, promised.waves, step)
 
     spec earlier = network

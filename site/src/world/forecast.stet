@@ -71,9 +71,6 @@ fn waves_of(conditions: Conditions, start: [Route], waves: [List<Size>]) -> List
   var routes: List<Route> = start, shown = List<Wave>()
   for at, sites in waves {
     invariant routes == after_waves(start, waves, at) and shown.size == at
-    invariant every done, wave in shown {
-      shows_wave(wave, conditions, after_waves(start, waves, done), waves[done])
-    }
 
     before = Snapshot(conditions, routes)
     shown.push(Wave { falling: sites.map(site => before.sites[site]), before })

@@ -13,8 +13,6 @@ pub proof fn stay_overwhelmed(conditions: Conditions, later: [Route], earlier: [
     if later[site] == earlier[site] and is_overwhelmed(conditions, earlier, site) {
       is_overwhelmed(conditions, later, site)
     }
-  } by {
-    load_only_grows(conditions.providers, later, earlier, site)
   }
 }
 

@@ -4,6 +4,4 @@ part of safety
 pub proof fn loses_no_more(conditions: Conditions, before: [Route], after: [Route]) {
   require does_no_harm(conditions, before, after)
   claim 0 <= loss(conditions, after) <= loss(conditions, before)
-
-  prove load_at(conditions.providers, after, none) <= load_at(conditions.providers, before, none)
 }
