@@ -17,6 +17,38 @@ test "an alarm can be dealt with from the keyboard" {
   expect tab.count(css("#log .change")) == 1 and tab.texts(css("#lost")) == ["0 Gb/s"]
 }
 
+test "each route's key drafts the route that its button does" {
+  tab = open_tab("/")
+  for (key, button) in [
+    ("1", "+10 ms"), ("2", "+20 ms"), ("3", "+30 ms"), ("w", "Withdraw"), ("n", "Normal"),
+  ] {
+    tab.press(key)
+    expect tab.texts(css(".segmented [aria-pressed=true]")) == [button]
+  }
+}
+
+test "the keys hold demand, run the clock and speed it up" {
+  tab = open_tab("/")
+  tab.press("h")
+  tab.press("f")
+  tab.press("r")
+  wait(250ms)
+  expect tab.texts(css(".clock time")) == ["01:00"]
+  tab.press("h")
+  wait(200ms)
+  expect tab.texts(css(".clock time")) == ["01:10"]
+}
+
+test "a preview can't be applied from behind a dialog" {
+  tab = open_tab("/")
+  tab.press("w")
+  tab.press("?")
+  tab.press("a")
+  tab.press("escape")
+  expect tab.texts(css("#changes li")) == ["Withdraw Brandmoor"]
+    and tab.count(css("#log .change")) == 0
+}
+
 test "the run key does nothing during a preview, like its button" {
   tab = open_tab("/")
   tab.press("w")

@@ -81,3 +81,29 @@ test "a draft can hold several sites, and choosing the current route takes one o
   tab.click("Leave out: Make Brandmoor look 10 ms further")
   expect tab.count(css("#preview")) == 0
 }
+
+test "a change that's left out isn't applied, and the others are" {
+  tab = open_tab("/")
+  tab.click("+10 ms")
+  for site in ["karsk", "lumen"] {
+    tab.click(css("#site-{site}"))
+    tab.click("+30 ms")
+  }
+
+  tab.click("Leave out: Make Karsk look 30 ms further")
+  tab.click("Apply")
+  expect tab.texts(css("#log .change"))
+    == ["01:00 Route for Lumen: +30 ms.", "01:00 Route for Brandmoor: +10 ms."]
+}
+
+test "the autopilot and the clock wait for a preview, however long it's left" {
+  tab = open_tab("/")
+  tab.click("Follow the first suggestion automatically")
+  wait(300ms)
+  tab.click("+20 ms")
+  wait(20s)
+  promised = tab.texts(css(".figure"))
+  tab.click("Apply")
+  expect tab.texts(css("#log .change")) == ["01:00 Route for Brandmoor: +20 ms."]
+  expect tab.texts(css("#demand")) == ["3,365 Gb/s"] and tab.texts(css(".figure")) == promised
+}

@@ -44,3 +44,13 @@ test "a drill during a preview changes the preview" {
   expect tab.texts(css("#site-solano .figure")) == ["down"]
   expect tab.texts(css(".caption")) == ["Preview: the settled result"]
 }
+
+test "a drill stops a running clock if it sets off an alarm, and only then" {
+  tab = open_tab("/")
+  tab.click("Run")
+  tab.click(css("#site-karsk"))
+  tab.type("Knock out capacity", "50")
+  expect tab.texts(css("#pace")) == ["Running"]
+  tab.type("Knock out capacity", "70")
+  expect tab.texts(css("#pace")) == ["Stopped by an alarm"]
+}
