@@ -18,15 +18,29 @@ It's written in Stet, whose pages are experimental. It has only been tried in Ch
 
 ## The rules, and how they're kept
 
-The proofs are about the functions in site/src/rules, for any network, and for calls that return. The code that feeds them this world, and turns their answers into the page, is only tested.
+The proofs cover the rules, for any network, and then the values that the page draws and changes: a snapshot of the figures, a forecast, and the desk, which holds the shift and its draft. They're about calls that return. They stop at the page itself: which of the desk's methods a button, a key or the timer calls, and what a view draws, are only tested. site/src/world/promises.stet states the second and third rules from end to end.
 
-**Each provider's traffic lands whole at one reachable site, or is shown as unserved.** It's proved that a provider lands at the site that looks nearest, never at one that's out of reach, withdrawn or toppled, and is unserved only when there's no other. It's proved that the sites' loads and the unserved traffic add up to the demand. How much longer each route looks, and that the map and the tables show all this, are only tested.
+**Each provider's traffic lands whole at one reachable site, or is shown as unserved.**
 
-**A suggestion never pushes a healthy site over capacity at current demand.** A search proposes changes, and a check decides on each one. It's proved that every suggestion has one to three changes, after which no site is about to topple, no site has gained load that it has no room for, and no provider has been cut off. It's also proved that one offered as a relief loses less traffic. That the console suggests anything at all is only tested: on generated networks, it does whenever a single safe change would help. It can miss a combination of changes.
+- Proved: a provider lands at the site that looks nearest, with exactly 10, 20 or 30 ms added for a longer route. It never lands at one that's out of reach, withdrawn or toppled, and is unserved only when there's no other.
+- Proved: a snapshot lists every provider once, where it really lands. Each site's load is the whole demand of the providers that are listed there, and the loads and the unserved traffic add up to the demand.
+- Only tested: the delays and the 65 ms reach, for all 552 pairs of a provider and a site, and that the map and the tables show the snapshot.
 
-**With demand unchanged, the preview matches the settled result.** The preview topples sites in waves, while the running network topples each on its own fuse, and so perhaps in another order. It's proved that once the network has settled, its routes, landings and loads are exactly the preview's, and that the preview lists every provider that moves and no other. That the network always does settle, and the preview's list of waves, are only tested.
+**A suggestion never pushes a healthy site over capacity at current demand.** A search proposes changes, and each proposal is checked as the page runs. The check is proved, and the search isn't.
 
-Also only tested: the daily demand, incidents, score, log, charts and controls. Page tests read the figures and drawings back, and compare them with answers that were worked out separately.
+- Proved: every suggestion changes one to three different sites. After it no site is about to topple, no site has gained load that it has no room for, and no provider has been cut off. A relief loses less traffic, and a restoration is offered only while none is lost, and loses none.
+- Proved: previewing a suggestion drafts all of it and nothing else, and the autopilot applies all of the first. Either way, a site that was within its capacity still is.
+- Only tested: that there are any suggestions, and that the best comes first. On generated networks there's one whenever a single safe change would help, and the first is at least as good as that change. The search can miss a combination of changes.
+- Not promised: a suggestion that you edit, or run a drill on, before you apply it. Its preview shows what it would then do.
+
+**With demand unchanged, the preview matches the settled result.** The preview topples sites in waves, while the running network topples each on its own fuse, and so perhaps in another order.
+
+- Proved: while there's a draft, nothing but Apply or a drill can change the shift. Apply sets just the drafted routes, and leaves the clock, the demand and the capacities alone. The figures are then those of the preview's first picture.
+- Proved: with demand held, the network settles within one fuse for each of the preview's waves. From then on, the snapshot is exactly the preview's settled one. That supposes that nobody, including the autopilot, changes anything more.
+- Proved: each wave is just the sites that are overwhelmed once the waves before it have fallen, and every site that falls is in exactly one. The list of moves has every provider that moves, once, and no other. The verdict is red just when a site would topple or a provider be unserved, and green just when neither would happen and every site has room.
+- Only tested: that a fuse is 30 minutes, that a drill changes one site's capacity and no demand, which wave the map is showing, and the verdict's words.
+
+Also only tested: the daily demand, incidents, the end of a shift, alarms, score, log and charts. That a snapshot is given 12 sites and 46 providers is checked as the page runs. Page tests compare every provider, site, move and wave with a plain model, in site/src/plain_world.tests, for three drafts at the start of First night. Other figures and drawings are compared with answers that were worked out separately.
 
 ## What the brief left open
 
@@ -41,8 +55,9 @@ Also only tested: the daily demand, incidents, score, log, charts and controls. 
 | In site/src | |
 |-|-|
 | rules/ | Routing, cascades, the running network, previews and suggestions, with their claims |
-| world/ | The invented world, its days and incidents, and the figures that the console shows |
-| console.stet, keys.stet | The page's state, and what an operator can do to it |
+| world/ | The invented world, its days and incidents, the figures that the console shows, and the desk |
+| rules/proofs/, world/proofs/ | The lemmas behind their claims |
+| console.stet, keys.stet | The page's state, and the controls that pass an operator's wishes to the desk |
 | views/, app.stet | The map and the panels, each with its styles |
 
 The page uses Stet's look, icons, data table, zoomable frame, dialogs, tabs, tooltips and shortcuts. It leaves out toasts, since an alarm stops the clock and stays on the screen; panes, since the map has a fixed shape; menus, since the shifts need room for their descriptions; and undo, since every change is previewed and the day can't be taken back.
