@@ -107,3 +107,14 @@ test "the autopilot and the clock wait for a preview, however long it's left" {
   expect tab.texts(css("#log .change")) == ["01:00 Route for Brandmoor: +20 ms."]
   expect tab.texts(css("#demand")) == ["3,365 Gb/s"] and tab.texts(css(".figure")) == promised
 }
+
+test "the verdict has the color of the worst that would happen" {
+  tab = open_tab("/")
+  tab.click("Withdraw")
+  expect tab.attribute(css("#verdict"), "class") == "alert danger"
+  tab.click("+10 ms")
+  expect tab.attribute(css("#verdict"), "class") == "alert success"
+  tab.click(css("#site-solano"))
+  tab.type("Knock out capacity", "20")
+  expect tab.attribute(css("#verdict"), "class") == "alert warning"
+}
