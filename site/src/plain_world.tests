@@ -8,7 +8,9 @@ pub data PlainWorld { extra_ms: Map<Site, Int> = Map.of(Site.all, site => (site,
 
 pub fn demand(isp: Isp) -> Int { usual_demand(isp, 60) }
 
-pub fn capacity(site: Site) -> Int { if site == :brandmoor { 341 } else { site.capacity } }
+pub fn capacity(site: Site) -> Int {
+  if site == :brandmoor { 341 } else { site.capacity }
+}
 
 fn real_ms(isp: Isp, site: Site) -> Int {
   squared = (isp.x - site.x).pow(2) + (isp.y - site.y).pow(2)
