@@ -96,6 +96,17 @@ pub fn Network.step(edit self) -> ignorable List<Size> {
   overwhelmed = overwhelmed_sites(@conditions, @routes)
   var fallen = List<Size>()
   for site in 0..@strains.size {
+    // The fuses before `site` have burnt, and the rest haven't. This spares the prover a long
+    // search.
+    invariant @strains.size == @routes.size
+    invariant every later in site..@strains.size { @strains[later] == (old @strains)[later] }
+    invariant every down in fallen { down < site and overwhelmed.has(down) }
+    invariant every done in 0..site {
+      strain = if overwhelmed.has(done) { (old @strains)[done] + 1 } else { 0 }
+      fallen.has(done) == (strain >= fuse_steps)
+        and @strains[done] == if strain >= fuse_steps { 0 } else { strain }
+    }
+
     @strains[site] = if overwhelmed.has(site) { @strains[site] + 1 } else { 0 }
     if @strains[site] >= fuse_steps {
       @strains[site] = 0
