@@ -118,3 +118,20 @@ test "the verdict has the color of the worst that would happen" {
   tab.type("Knock out capacity", "20")
   expect tab.attribute(css("#verdict"), "class") == "alert warning"
 }
+
+// With Karsk withdrawn nothing is lost, so the first suggestion is to put it back.
+test "with demand held, the network settles as previewed even if the autopilot is on" {
+  tab = open_tab("/")
+  tab.click("Follow the first suggestion automatically")
+  wait(600ms)
+  tab.click("Hold demand")
+  tab.click(css("#site-karsk"))
+  tab.click("Withdraw")
+  expect tab.texts(css(".caption")) == ["Preview: the settled result"]
+  promised = tab.texts(css(".figure"))
+
+  tab.click("Apply")
+  wait(3s)
+  expect tab.texts(css("#pace")) == ["Settled"]
+  expect tab.texts(css(".figure")) == promised
+}
