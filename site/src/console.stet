@@ -44,8 +44,7 @@ task keep_time {
 
 fn tick() {
   // The desk searches again, so it's only asked when it will find something.
-  if @is_autopilot_on and not @suggestions.is_empty() { @desk.follow_advice() }
-  has_alarm = @desk.step(@is_demand_held)
+  has_alarm = @desk.tick(@is_demand_held, @is_autopilot_on and not @suggestions.is_empty())
   is_in_hand = @is_autopilot_on and @suggestions.any(suggestion => suggestion.purpose == :relief)
   if has_alarm and not is_in_hand { sound_alarm() }
 }

@@ -97,6 +97,19 @@ pub fn Desk.apply(edit self) {
   @draft.clear()
 }
 
+// All that happens by itself at each beat of the timer. Returns true if that set off an alarm.
+pub fn Desk.tick(edit self, is_demand_held: Bool, is_autopilot_on: Bool) -> ignorable Bool {
+  claim @draft == old @draft
+
+  // With demand held, only the fuses burn. Anything more would lead away from what was previewed.
+  claim if is_demand_held and (old self).can_run() {
+    stands_still(@shift, old @shift) and is_one_step(@shift.network, old @shift.network)
+  }
+
+  if is_autopilot_on { @follow_advice() }
+  @step(is_demand_held)
+}
+
 // The autopilot's turn: it applies the whole of the first suggestion, if there is one.
 pub fn Desk.follow_advice(edit self) {
   spec before = old @shift.network
@@ -112,7 +125,7 @@ pub fn Desk.follow_advice(edit self) {
 }
 
 // One step of the clock. Returns true if that set off an alarm.
-pub fn Desk.step(edit self, is_demand_held: Bool) -> ignorable Bool {
+fn Desk.step(edit self, is_demand_held: Bool) -> ignorable Bool {
   claim @draft == old @draft
   claim if (old self).can_run() {
     is_one_step(@shift.network, old @shift.network)

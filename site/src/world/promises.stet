@@ -8,9 +8,10 @@ import ./atlas { Site }
 import ./desk { Desk }
 import ./snapshot { Snapshot, shows }
 
-// Apply a preview, and run the clock with demand held. The console first shows the preview's first
-// picture, and after one fuse for each wave it shows the settled one, for good.
-pub fn applied_preview_comes_true(start: Desk, steps: Size) -> Bool {
+// Apply a preview, and run the clock with demand held, with the autopilot on or off. The console
+// first shows the preview's first picture, and after one fuse for each wave it shows the settled
+// one, for good.
+pub fn applied_preview_comes_true(start: Desk, steps: Size, is_autopilot_on: Bool) -> Bool {
   claim result
 
   forecast = start.forecast() else return true
@@ -40,7 +41,7 @@ pub fn applied_preview_comes_true(start: Desk, steps: Size) -> Bool {
     invariant keeps_pace(desk.shift.network, changed, promised.waves, step)
 
     spec earlier = desk.shift.network
-    desk.step(true)
+    desk.tick(true, is_autopilot_on)
     proof step_keeps_pace(desk.shift.network, earlier, changed, promised.waves, step)
   }
 

@@ -2,7 +2,7 @@ import ../rules/network { Choice }
 import ./incidents { Percent }
 import ./scenarios { Scenario }
 
-type Move = choose(Site, Choice) | drill(Site, Percent) | suggestion | apply | step(Bool)
+type Move = choose(Site, Choice) | drill(Site, Percent) | suggestion | apply | tick(Bool, Bool)
 type Moves = List<Move> where it.size <= 12
 
 // The proofs say nothing about a call that panics, so this makes the calls in the real world.
@@ -10,6 +10,7 @@ test "the promises hold wherever an operator's moves lead" (
   scenario: Scenario,
   moves: Moves,
   site: Site,
+  is_autopilot_on_after: Bool,
 ) {
   var desk = Desk(scenario)
   for move in moves {
@@ -18,10 +19,10 @@ test "the promises hold wherever an operator's moves lead" (
       :drill(chosen, lost) => desk.drill(chosen, lost)
       :suggestion => desk.draft_suggestion(0)
       :apply => desk.apply()
-      :step(is_demand_held) => desk.step(is_demand_held)
+      :tick(is_demand_held, is_autopilot_on) => desk.tick(is_demand_held, is_autopilot_on)
     }
   }
 
-  expect applied_preview_comes_true(desk, 6 * 12)
+  expect applied_preview_comes_true(desk, 6 * 12, is_autopilot_on_after)
   expect applied_suggestion_swamps_nobody(desk, 0, site) and autopilot_swamps_nobody(desk, site)
 }
