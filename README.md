@@ -12,8 +12,8 @@ It's written in Stet, whose pages are experimental. It has only been tried in Ch
 ## Using it
 
 - **Pick a site** on the map, and choose a route for it. The clock waits while the map previews who would jump where, and plays any cascade wave by wave. Add changes at other sites if you like, and then **Apply** or **Discard**.
-- **Suggestions** appear when traffic is being lost, and again when a route can go back to normal. You can preview one, or let the console follow them by itself.
-- **Run** moves the day on, and an alarm stops it. **Hold demand** stops the sun but not the sites' fuses, so you can watch the network settle as the preview said.
+- **Suggestions** appear when traffic is being lost, and again when a route can go back to normal. You can preview one, or let the autopilot follow them.
+- **Run** moves the day on, and an alarm stops it. **Hold demand** stops the sun but not the sites' fuses, so you can watch the network settle as the preview said. The autopilot waits meanwhile.
 - There are six **shifts**, each scored by the share of the day's traffic that was served. **Knock out capacity** breaks any site yourself. Press `?` for the keys.
 
 ## The rules, and how they're kept
@@ -36,7 +36,7 @@ The proofs cover the rules, for any network, and then the values that the page d
 **With demand unchanged, the preview matches the settled result.** The preview topples sites in waves, while the running network topples each on its own fuse, and so perhaps in another order.
 
 - Proved: while there's a draft, nothing but Apply or a drill can change the shift, short of starting a new one. Apply sets just the drafted routes, and leaves the clock, the demand and the capacities alone. The figures are then those of the preview's first picture.
-- Proved: with demand held, the network settles within one fuse for each of the preview's waves. From then on, the snapshot is exactly the preview's settled one. That supposes that nobody, including the autopilot, changes anything more.
+- Proved: with demand held, the network settles within one fuse for each of the preview's waves. From then on, the snapshot is exactly the preview's settled one. That holds with the autopilot on or off, until you change something more.
 - Proved: each wave is just the sites that are overwhelmed once the waves before it have fallen, and every site that falls is in exactly one. The list of moves has every provider that moves, once, and no other. The verdict is "danger" just when a site would topple or a provider be unserved, and "success" just when neither would happen and every site has room.
 - Only tested: that a fuse is 30 minutes, that a drill changes one site's capacity and no demand, which wave the map is showing, and the verdict's words and color.
 

@@ -33,6 +33,9 @@ pub live pictured = if @forecast is some(ahead) { ahead.after(@waves_shown) } el
 pub live can_run = @desk.can_run()
 pub live is_ticking = @can_run and @pace == :running and @overlay is none
 
+// The autopilot waits while demand is held, so an alarm can't be left to it then.
+live can_autopilot_act = @is_autopilot_on and not @is_demand_held
+
 task keep_time {
   run while @is_ticking
 
@@ -45,7 +48,7 @@ task keep_time {
 fn tick() {
   // The desk searches again, so it's only asked when it will find something.
   has_alarm = @desk.tick(@is_demand_held, @is_autopilot_on and not @suggestions.is_empty())
-  is_in_hand = @is_autopilot_on and @suggestions.any(suggestion => suggestion.purpose == :relief)
+  is_in_hand = @can_autopilot_act and @suggestions.any(suggestion => suggestion.purpose == :relief)
   if has_alarm and not is_in_hand { sound_alarm() }
 }
 
@@ -78,7 +81,7 @@ pub fn toggle_hold() { @is_demand_held = not @is_demand_held }
 
 pub fn set_autopilot(is_on: Bool) {
   @is_autopilot_on = is_on
-  if is_on and @pace == :alarmed and not @suggestions.is_empty() { @pace = :running }
+  if @can_autopilot_act and @pace == :alarmed and not @suggestions.is_empty() { @pace = :running }
 }
 
 pub fn drill(site: Site, knocked_out: Percent) {

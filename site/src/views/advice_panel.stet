@@ -25,6 +25,9 @@ pub view AdvicePanel() {
       />
       "Follow the first suggestion automatically"
     </label>
+    if console.is_autopilot_on and console.is_demand_held {
+      <p id="autopilot-waits" class="muted">"It waits while demand is held."</p>
+    }
   </section>
 }
 

@@ -143,3 +143,28 @@ test "when nothing is safe the console says so, and the autopilot leaves the ala
   wait(2s)
   expect tab.texts(css("#pace")) == ["Stopped by an alarm"]
 }
+
+test "the autopilot waits while demand is held, says so, and then carries on" {
+  tab = open_tab("/")
+  tab.click("Hold demand")
+  tab.click("Follow the first suggestion automatically")
+  expect tab.texts(css("#pace, #autopilot-waits"))
+    == ["Stopped by an alarm", "It waits while demand is held."]
+  tab.click("Run")
+  wait(1100ms)
+  expect tab.count(css("#log .change")) == 0
+
+  tab.click("Hold demand")
+  wait(500ms)
+  expect tab.texts(css("#log .change, #autopilot-waits")) == ["01:00 Route for Brandmoor: +10 ms."]
+}
+
+test "an alarm stops the clock while the autopilot waits, though there's a suggestion for it" {
+  tab = open_tab("/")
+  tab.click("Hold demand")
+  tab.click("Follow the first suggestion automatically")
+  tab.click("Run")
+  wait(5s)
+  expect tab.texts(css("#site-brandmoor .figure, #pace")) == ["Stopped by an alarm", "down"]
+  expect tab.texts(css(".suggestion b"))[0] == "Restart Brandmoor, looking 10 ms further"
+}

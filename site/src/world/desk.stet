@@ -106,7 +106,7 @@ pub fn Desk.tick(edit self, is_demand_held: Bool, is_autopilot_on: Bool) -> igno
     stands_still(@shift, old @shift) and is_one_step(@shift.network, old @shift.network)
   }
 
-  if is_autopilot_on { @follow_advice() }
+  if is_autopilot_on and not is_demand_held { @follow_advice() }
   @step(is_demand_held)
 }
 
