@@ -54,3 +54,13 @@ test "a drill stops a running clock if it sets off an alarm, and only then" {
   tab.type("Knock out capacity", "70")
   expect tab.texts(css("#pace")) == ["Stopped by an alarm"]
 }
+
+test "a suggestion that was previewed before a drill still swamps no healthy site" {
+  tab = open_tab("/")
+  tab.click("Preview suggestion 1")
+  tab.click(css("#site-solano"))
+  tab.type("Knock out capacity", "20")
+  expect tab.texts(css("#site-load")) == ["318 of 384 Gb/s"]
+  tab.press("a")
+  expect tab.texts(css("#site-load")) == ["318 of 384 Gb/s"]
+}
