@@ -6,6 +6,7 @@ import ../rules/network { arrives, fuse_steps, keeps_pace, step_keeps_pace }
 import ../rules/preview { preview }
 import ./atlas { Site }
 import ./desk { Desk }
+import ./incidents { Percent }
 import ./snapshot { Snapshot, shows }
 
 // Apply a preview, and run the clock with demand held, with the autopilot on or off. The console
@@ -54,15 +55,22 @@ pub fn applied_preview_comes_true(start: Desk, steps: Size, is_autopilot_on: Boo
   last == forecast.settled
 }
 
-// Preview any suggestion, in place of whatever was drafted, and apply it.
-pub fn applied_suggestion_swamps_nobody(start: Desk, index: Size, site: Site) -> Bool {
+// Preview any suggestion, in place of whatever was drafted, run any drills, and apply it.
+pub fn applied_suggestion_swamps_nobody(
+  start: Desk,
+  index: Size,
+  drills: [(Site, Percent)],
+  site: Site,
+) -> Bool {
   claim result
 
   if index >= advice.suggest(start.shift.network).size { return true }
   var desk = copy start
   desk.draft_suggestion(index)
+  for (drilled, knocked_out) in drills { desk.drill(drilled, knocked_out) }
+  before = desk.shift.snapshot()
   desk.apply()
-  stays_healthy(start.shift.snapshot(), desk.shift.snapshot(), site)
+  stays_healthy(before, desk.shift.snapshot(), site)
 }
 
 pub fn autopilot_swamps_nobody(start: Desk, site: Site) -> Bool {

@@ -1,15 +1,15 @@
 import ../rules/network { Choice }
-import ./incidents { Percent }
 import ./scenarios { Scenario }
 
 type Move = choose(Site, Choice) | drill(Site, Percent) | suggestion | apply | tick(Bool, Bool)
 type Moves = List<Move> where it.size <= 12
+type Drills = List<(Site, Percent)> where it.size <= 6
 
 // The proofs say nothing about a call that panics, so this makes the calls in the real world.
 test "the promises hold wherever an operator's moves lead" (
   scenario: Scenario,
   moves: Moves,
-  site: Site,
+  drills: Drills,
   is_autopilot_on_after: Bool,
 ) {
   var desk = Desk(scenario)
@@ -24,5 +24,8 @@ test "the promises hold wherever an operator's moves lead" (
   }
 
   expect applied_preview_comes_true(desk, 6 * 12, is_autopilot_on_after)
-  expect applied_suggestion_swamps_nobody(desk, 0, site) and autopilot_swamps_nobody(desk, site)
+  for site in Site.all {
+    expect applied_suggestion_swamps_nobody(desk, 0, drills, site)
+    expect autopilot_swamps_nobody(desk, site)
+  }
 }
