@@ -29,9 +29,9 @@ The proofs cover the rules, for any network, and then the values that the page d
 **A suggestion never pushes a healthy site over capacity at current demand.** A search proposes changes, and each proposal is checked as the page runs. The check is proved, and the search isn't.
 
 - Proved: every suggestion changes one to three different sites. After it no site is about to topple, no site has gained load that it has no room for, and no provider has been cut off. A relief loses less traffic, and a restoration is offered only while none is lost, and loses none.
-- Proved: previewing a suggestion drafts all of it and nothing else, and the autopilot applies all of the first. Either way, a site that was within its capacity still is.
+- Proved: previewing a suggestion drafts all of it and nothing else, and the autopilot applies all of the first. Either way, a site that was within its capacity still is. That holds whatever drills you run before Apply, since a suggestion is checked again then, and refused just when it's no longer safe.
 - Only tested: that there are any suggestions, and that the best comes first. On generated networks there's one whenever a single safe change would help, and the first is at least as good as that change. The search can miss a combination of changes.
-- Not promised: a suggestion that you edit, or run a drill on, before you apply it. Its preview shows what it would then do.
+- Not promised: a draft in which you've chosen a route or left a change out. That's your own, and is never refused. Its preview shows what it would do.
 
 **With demand unchanged, the preview matches the settled result.** The preview topples sites in waves, while the running network topples each on its own fuse, and so perhaps in another order.
 

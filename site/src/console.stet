@@ -30,6 +30,7 @@ pub live suggestions = suggest(@shift.network)
 pub live forecast = @desk.forecast()
 pub live pictured = if @forecast is some(ahead) { ahead.after(@waves_shown) } else { @now }
 
+pub live can_apply = @desk.can_apply()
 pub live can_run = @desk.can_run()
 pub live is_ticking = @can_run and @pace == :running and @overlay is none
 
@@ -123,7 +124,7 @@ pub fn discard() {
 
 // The day goes on by itself if the changes have dealt with the alarm, and stops if they haven't.
 pub fn apply() {
-  if @draft.is_empty() { return }
+  if @draft.is_empty() or not @can_apply { return }
   @desk.apply()
   replay()
   if @pace != :paused {

@@ -15,12 +15,19 @@ pub view PreviewPanel(forecast: Forecast) {
       <button class="ghost" on.click={console.discard()}>"Discard"</button>
       <button
         class={if @verdict.tone == :danger { "danger" } else { "primary" }}
+        disabled={not console.can_apply}
         on.click={console.apply()}
       >
         "Apply"
       </button>
     </div>
     <Changes/>
+    if not console.can_apply {
+      <p id="unsafe" role="alert">
+        "Since the drill, this is no longer a safe suggestion. Discard it, undo the drill, or "
+        "choose a route to make it your own."
+      </p>
+    }
     <p
       id="verdict"
       class="alert"

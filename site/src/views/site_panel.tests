@@ -64,3 +64,26 @@ test "a suggestion that was previewed before a drill still swamps no healthy sit
   tab.press("a")
   expect tab.texts(css("#site-load")) == ["318 of 384 Gb/s"]
 }
+
+test "a suggestion that a drill has made unsafe says so, until the drill is eased" {
+  tab = open_tab("/")
+  tab.click("Preview suggestion 1")
+  tab.click(css("#site-solano"))
+  tab.type("Knock out capacity", "15")
+  expect tab.is_disabled("Apply") and tab.has_text(css("#unsafe"), "no longer a safe suggestion")
+  tab.type("Knock out capacity", "10")
+  expect tab.count(css("#unsafe")) == 0
+  tab.click("Apply")
+  expect tab.texts(css("#site-load")) == ["425 of 432 Gb/s"]
+}
+
+test "an operator can still choose a change that's no longer a safe suggestion" {
+  tab = open_tab("/")
+  tab.click("Preview suggestion 1")
+  tab.click(css("#site-solano"))
+  tab.type("Knock out capacity", "20")
+  tab.click(css("#site-brandmoor"))
+  tab.click("+10 ms")
+  tab.click("Apply")
+  expect tab.texts(css("#site-solano .figure")) == ["111%"]
+}

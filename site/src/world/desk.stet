@@ -3,15 +3,22 @@
 import ../rules/advice { suggest }
 import ../rules/network { Change, Choice, is_one_step, with_changes }
 import ../rules/routing { Route }
+import ../rules/safety { does_no_harm, is_safe }
 import ./atlas { Site }
 import ./forecast { Forecast }
 import ./incidents { Percent }
 import ./scenarios { Scenario }
 import ./shift { Shift, stands_still, step_minutes }
 
-pub type Desk { pub readonly shift: Shift, pub readonly draft: List<Change> = [] }
+pub type Desk {
+  pub readonly shift: Shift,
+  pub readonly draft: List<Change> = [],
+  // The draft is a suggestion that the operator hasn't edited, so the console answers for it.
+  pub readonly is_suggested: Bool = false,
+}
   claim @draft.all_distinct(change => change.site)
   claim @draft.is_empty() or not @shift.is_over()
+  claim not (@is_suggested and @draft.is_empty())
   // The network waits for a preview, so what's applied is what was shown.
   claim every method except [apply, drill] {
     (old self).draft.is_empty() or identical(@shift, (old self).shift)
@@ -30,9 +37,21 @@ pub fn Desk.forecast(self) -> Forecast? {
 
 pub fn Desk.can_run(self) -> Bool { @draft.is_empty() and not @shift.is_over() }
 
+// A drill can make a suggestion unsafe after it was offered. The operator's own draft may do harm.
+pub spec fn is_unsafe_suggestion(desk: Desk) -> Bool {
+  network = desk.shift.network
+  desk.is_suggested and not does_no_harm(network.conditions, network.routes, desk.drafted_routes())
+}
+
+pub fn Desk.can_apply(self) -> Bool {
+  claim result == not is_unsafe_suggestion(self)
+
+  not @is_suggested or is_safe(@shift.network, @draft)
+}
+
 // Choosing the route that a site already has takes it out of the draft.
 pub fn Desk.choose(edit self, site: Site, route: Choice) {
-  claim identical(@shift, old @shift)
+  claim identical(@shift, old @shift) and not @is_suggested
   claim @shift.is_over()
     or @drafted_routes() == (old self).drafted_routes().with_item_at(Int(site), route)
 
@@ -42,10 +61,11 @@ pub fn Desk.choose(edit self, site: Site, route: Choice) {
 }
 
 pub fn Desk.leave_out(edit self, site: Site) {
-  claim identical(@shift, old @shift)
+  claim identical(@shift, old @shift) and not @is_suggested
   claim @draft == (old @draft).filter(change => change.site != Int(site))
 
   @draft.retain(change => change.site != Int(site))
+  @is_suggested = false
 }
 
 // `index` counts from 0. The page names a suggestion, and never handles its changes, since only the
@@ -53,20 +73,21 @@ pub fn Desk.leave_out(edit self, site: Site) {
 pub fn Desk.draft_suggestion(edit self, index: Size) {
   spec suggestions = suggest(old @shift.network)
   claim identical(@shift, old @shift)
-  claim @draft
-    == if index < suggestions.size and not @shift.is_over() {
-      suggestions[index].changes
-    } else {
-      old @draft
-    }
+  claim if index < suggestions.size and not @shift.is_over() {
+    @draft == suggestions[index].changes and @is_suggested and not is_unsafe_suggestion(self)
+  } else {
+    identical(self, old self)
+  }
 
   if @shift.is_over() { return }
-  if suggest(@shift.network).get(index) is some(suggestion) { @draft = suggestion.changes }
+  suggestion = suggest(@shift.network).get(index) else return
+  @draft = suggestion.changes
+  @is_suggested = true
 }
 
 // After a wide cascade, any few sites that came back alone would be crushed at once.
 pub fn Desk.draft_all_normal(edit self) {
-  claim identical(@shift, old @shift)
+  claim identical(@shift, old @shift) and not @is_suggested
   claim @shift.is_over() or every route in @drafted_routes() { route == :normal }
 
   if @shift.is_over() { return }
@@ -81,20 +102,29 @@ pub fn Desk.draft_all_normal(edit self) {
   }
 
   @draft = changes
+  @is_suggested = false
 }
 
 pub fn Desk.discard(edit self) {
   claim identical(@shift, old @shift) and @draft.is_empty()
 
   @draft.clear()
+  @is_suggested = false
 }
 
 pub fn Desk.apply(edit self) {
-  claim @shift.network.routes == (old self).drafted_routes() and @draft.is_empty()
+  claim if is_unsafe_suggestion(old self) {
+    identical(self, old self)
+  } else {
+    @shift.network.routes == (old self).drafted_routes() and @draft.is_empty()
+  }
+
   claim stands_still(@shift, old @shift) and @shift.network.strains == old @shift.network.strains
 
-  @shift.apply(@draft)
-  @draft.clear()
+  if not @can_apply() { return }
+  changes = copy @draft
+  @discard()
+  @shift.apply(changes)
 }
 
 // All that happens by itself at each beat of the timer. Returns true if that set off an alarm.
@@ -145,8 +175,8 @@ fn Desk.step(edit self, is_demand_held: Bool) -> ignorable Bool {
 // The draft stays, and its forecast follows the new capacity. Returns true if that set off an
 // alarm.
 pub fn Desk.drill(edit self, site: Site, knocked_out: Percent) -> ignorable Bool {
-  claim @draft == old @draft and @shift.minute == old @shift.minute
-  claim @shift.network.routes == old @shift.network.routes
+  claim @draft == old @draft and @is_suggested == old @is_suggested
+  claim @shift.minute == old @shift.minute and @shift.network.routes == old @shift.network.routes
 
   @shift.drill(site, knocked_out)
 }

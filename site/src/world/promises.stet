@@ -16,6 +16,7 @@ pub fn applied_preview_comes_true(start: Desk, steps: Size, is_autopilot_on: Boo
   claim result
 
   forecast = start.forecast() else return true
+  if not start.can_apply() { return true }
   spec promised = preview(start.shift.network, start.draft)
   var desk = copy start
   desk.apply()
@@ -67,7 +68,12 @@ pub fn applied_suggestion_swamps_nobody(
   if index >= advice.suggest(start.shift.network).size { return true }
   var desk = copy start
   desk.draft_suggestion(index)
-  for (drilled, knocked_out) in drills { desk.drill(drilled, knocked_out) }
+  for (drilled, knocked_out) in drills {
+    invariant desk.is_suggested or desk.draft.is_empty()
+
+    desk.drill(drilled, knocked_out)
+  }
+
   before = desk.shift.snapshot()
   desk.apply()
   stays_healthy(before, desk.shift.snapshot(), site)

@@ -29,3 +29,6 @@ test "the promises hold wherever an operator's moves lead" (
     expect autopilot_swamps_nobody(desk, site)
   }
 }
+
+// The first suggestion would send Solano 425 Gb/s, and this drill leaves it room for 423.
+expect applied_suggestion_swamps_nobody(Desk(:first_night), 0, [(:solano, 12)], :solano)
