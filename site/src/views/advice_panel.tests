@@ -168,3 +168,28 @@ test "an alarm stops the clock while the autopilot waits, though there's a sugge
   expect tab.texts(css("#site-brandmoor .figure, #pace")) == ["Stopped by an alarm", "down"]
   expect tab.texts(css(".suggestion b"))[0] == "Restart Brandmoor, looking 10 ms further"
 }
+
+// The buttons between the heading "Suggestions" and the next one.
+fn offered_as_suggestions(tab: BrowserTab) -> List<Text> {
+  headings = tab.texts(css("#advice h3"))
+  var heading = "", offered = List<Text>()
+  for text in tab.texts(css("#advice h3, #advice button")) {
+    if headings.has(text) {
+      heading = text
+    } else if heading.equals_no_case_ascii("Suggestions") {
+      offered.push(text)
+    }
+  }
+
+  offered
+}
+
+test "putting every site back to normal isn't offered as a suggestion, as it may topple them all" {
+  tab = open_with_three_suggestions()
+  tab.click("Preview suggestion 1")
+  tab.click("Apply")
+  offered = offered_as_suggestions(tab)
+  tab.click("Preview every site back to normal")
+  expect tab.texts(css("#verdict")) == ["12 sites would topple. 46 providers would be unserved."]
+  expect offered.is_empty()
+}
