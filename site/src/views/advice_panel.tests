@@ -193,3 +193,30 @@ test "putting every site back to normal isn't offered as a suggestion, as it may
   expect tab.texts(css("#verdict")) == ["12 sites would topple. 46 providers would be unserved."]
   expect offered.is_empty()
 }
+
+// How full each site is on the map. One that's off or down has no load.
+fn percents(tab: BrowserTab) -> List<Int> {
+  tab.texts(css(".figure")).map(figure => figure.strip_suffix("%")?.to_int() else 0)
+}
+
+test "no button under Suggestions takes a healthy site over capacity, however the routes stand" {
+  set_time_limit(120s)
+  tab = open_tab("/")
+  var pressed = 0
+  for (site, knocked_out) in [("karsk", "75"), ("tamarind", "35"), ("tamarind", "0")] {
+    tab.click(css("#site-{site}"))
+    tab.type("Knock out capacity", knocked_out)
+    before = percents(tab)
+    for index, text in offered_as_suggestions(tab) {
+      tab.click(if text == "Preview" { "Preview suggestion {index + 1}" } else { copy text })
+      for id, percent in percents(tab) { expect before[id] > 100 or percent <= 100 }
+      tab.click("Discard")
+      pressed += 1
+    }
+
+    tab.press("s")
+    tab.press("a")
+  }
+
+  expect pressed >= 3
+}
