@@ -13,9 +13,6 @@ pub view AdvicePanel() {
       <Suggested suggestion={suggestion} index={index}/>
     }
     if console.suggestions.is_empty() { <p id="no-advice" class="muted">{why_no_advice()}</p> }
-    if console.now.sites.count(reading => reading.route != :normal) > 1 {
-      <button on.click={console.propose_all_normal()}>"Preview every site back to normal"</button>
-    }
     <label class="autopilot">
       <input
         type="checkbox"
@@ -27,6 +24,11 @@ pub view AdvicePanel() {
     </label>
     if console.is_autopilot_on and console.is_demand_held {
       <p id="autopilot-waits" class="muted">"It waits while demand is held."</p>
+    }
+    if console.now.sites.count(reading => reading.route != :normal) > 1 {
+      <h3>"Reset the routes"</h3>
+      <p class="muted">"Unlike a suggestion, this may swamp a site."</p>
+      <button on.click={console.propose_all_normal()}>"Preview every site back to normal"</button>
     }
   </section>
 }

@@ -203,8 +203,10 @@ test "no button under Suggestions takes a healthy site over capacity, however th
   set_time_limit(120s)
   tab = open_tab("/")
   var pressed = 0
-  for (site, knocked_out) in [("karsk", "75"), ("tamarind", "35"), ("tamarind", "0")] {
-    tab.click(css("#site-{site}"))
+  for (site, knocked_out) in [
+    ("karsk", "75"), ("tamarind", "35"), ("tamarind", "0"), ("karsk", "0"),
+  ] {
+    tab.press_in(css("#site-{site}"), "enter")
     tab.type("Knock out capacity", knocked_out)
     before = percents(tab)
     for index, text in offered_as_suggestions(tab) {
