@@ -67,3 +67,12 @@ test "the welcome leads to a preview, and the help gives the rule for toppling" 
   tab.press("escape")
   expect tab.count(css("dialog")) == 0 and tab.count(css("#preview")) == 1
 }
+
+test "Escape in the search box doesn't throw the draft away" {
+  tab = open_tab("/")
+  tab.press("1")
+  tab.click(css("[role=tab]", text: "Providers"))
+  tab.type("Find a provider or a site", "lakeland")
+  tab.press("escape")
+  expect tab.texts(css("#changes li")) == ["Make Brandmoor look 10 ms further"]
+}
