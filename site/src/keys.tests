@@ -76,3 +76,16 @@ test "Escape in the search box doesn't throw the draft away" {
   tab.press("escape")
   expect tab.texts(css("#changes li")) == ["Make Brandmoor look 10 ms further"]
 }
+
+test "no shortcut acts on the console from inside the search box" {
+  tab = open_tab("/")
+  tab.press("2")
+  tab.click(css("[role=tab]", text: "Providers"))
+  state = css("#changes li, #pace, #site h2, #log li, header [aria-pressed=true], dialog")
+  before = tab.texts(state)
+  expect before.has("Make Brandmoor look 20 ms further")
+  for command in commands {
+    tab.press_in("Find a provider or a site", command.keys)
+    expect tab.texts(state) == before
+  }
+}
