@@ -18,7 +18,11 @@ view Page() {
 
   <div
     class="console"
-    on.keydown={if @listener.press(event, keys.commands) is some(chosen) { keys.perform(chosen) }}
+    on.keydown={
+      // The listener would take Escape from the search box, and discard the draft.
+      if event.in_text_field { return }
+      if @listener.press(event, keys.commands) is some(chosen) { keys.perform(chosen) }
+    }
   >
     <Toolbar/>
     <main>
