@@ -25,3 +25,12 @@ test "a provider's delay is the real one, however long the route looks" {
     ],
   )
 }
+
+test "a site that has traffic and no capacity sorts as the fullest" {
+  tab = open_tab("/")
+  tab.click(css("#site-karsk"))
+  tab.type("Knock out capacity", "100")
+  tab.click(css("th button", text: "How full"))
+  tab.click(css("th button", text: "How full"))
+  expect tab.texts(css("td button"))[..3] == ["Karsk", "Brandmoor", "Tamarind"]
+}
