@@ -1,4 +1,4 @@
-import test_tabs { becomes_true, css, open_tab }
+import test_tabs { BrowserTab, becomes_true, css, open_tab }
 
 with test_tabs
 
@@ -33,4 +33,37 @@ test "a site that has traffic and no capacity sorts as the fullest" {
   tab.click(css("th button", text: "How full"))
   tab.click(css("th button", text: "How full"))
   expect tab.texts(css("td button"))[..3] == ["Karsk", "Brandmoor", "Tamarind"]
+}
+
+fn gbps_in(tab: BrowserTab, column: Int) -> List<Int> {
+  tab.texts(css("tbody td:nth-child({column})"))
+    .map(text => text.strip_suffix(" Gb/s")?.to_int() else panic("not a figure"))
+}
+
+// Karsk has traffic and no capacity, Lumen has neither, and Oriel is withdrawn.
+test "the table, the bars and the gauges all rank the sites by their load for their capacity" {
+  tab = open_tab("/")
+  for (site, is_dead, is_withdrawn) in [
+    ("karsk", true, false), ("lumen", true, true), ("oriel", false, true),
+  ] {
+    tab.press_in(css("#site-{site}"), "enter")
+    if is_dead { tab.type("Knock out capacity", "100") }
+    if is_withdrawn { tab.click("Withdraw") }
+  }
+
+  tab.click("Apply")
+  for is_descending in [false, true] {
+    tab.click(css("th button", text: "How full"))
+    (loads, capacities) = (gbps_in(tab, 5), gbps_in(tab, 6))
+
+    // With 1 Mb/s more capacity, every site has a share.
+    shares = List.filled_by(12, row => (loads[row] * 100_000).ceil_div(capacities[row] * 1000 + 1))
+    expect shares == if is_descending { shares.sorted().reversed() } else { shares.sorted() }
+    for row, title in tab.texts(css("td button")) {
+      expect tab.attribute(css("#site-{title.lower_ascii()} .gauge"), "stroke-dasharray")
+        == "{min(shares[row], 100)} 100"
+      bar = css("tbody tr[aria-rowindex=\"{row + 2}\"] .load-bar span")
+      expect (tab.attribute(bar, "style") else "").contains(" {min(shares[row], 150) * 100 / 150}%")
+    }
+  }
 }
