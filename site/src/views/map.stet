@@ -157,7 +157,7 @@ view Marker(reading: SiteReading) {
   </g>
 }
 
-fn gauge(reading: SiteReading) -> Int { min(reading.percent() else 0, 100) }
+fn gauge(reading: SiteReading) -> Int { min(reading.pressure(), 100) }
 
 fn figure(reading: SiteReading) -> Text {
   if reading.health == :toppled { return "down" }

@@ -23,9 +23,7 @@ table tone_of(health: Health) -> Literal {
 
 // The bar runs to 150% of capacity, with a mark at 100% and another where the site would topple.
 pub view LoadBar(reading: SiteReading) {
-  percent = reading.percent() else (if reading.load > 0 { 150 } else { 0 })
-
   <span class="load-bar is-{reading.health.name}" aria-hidden="true">
-    <span style.width="{min(percent, 150) * 100 / 150}%"></span>
+    <span style.width="{min(reading.pressure(), 150) * 100 / 150}%"></span>
   </span>
 }

@@ -44,7 +44,7 @@ data SiteRow {
   providers: Int,
   load: Int,
   capacity: Int,
-  percent: Int?,
+  pressure: Int,
 }
 
 SiteRow is fields.Fields
@@ -58,7 +58,7 @@ fn site_row(reading: SiteReading) -> SiteRow {
     providers: console.now.isps.count(isp => isp.site == reading.site),
     load: reading.load,
     capacity: reading.capacity,
-    percent: reading.percent(),
+    pressure: reading.pressure(),
   }
 }
 
@@ -70,7 +70,7 @@ view SiteTable() {
     data_table.column("providers", "Providers", width: 100, numeric: true),
     data_table.column("load", "Load", width: 96, numeric: true),
     data_table.column("capacity", "Capacity", width: 96, numeric: true),
-    data_table.column("percent", "How full", width: 174),
+    data_table.column("pressure", "How full", width: 174),
   ]
   live rows = console.now.sites.map(reading => site_row(reading))
   live table = data_table.table(@rows, row => row.title, @columns, is_paged: false)
@@ -84,7 +84,7 @@ view SiteTable() {
         </button>
         "health" => <HealthBadge health={reading.health}/>
         "load" | "capacity" => "{@table.cell_text(row, field)} Gb/s"
-        "percent" => <span class="fullness"><LoadBar reading={reading}/>{reading.fullness()}</span>
+        "pressure" => <span class="fullness"><LoadBar reading={reading}/>{reading.fullness()}</span>
         else => "{@table.cell_text(row, field)}"
       }
     }

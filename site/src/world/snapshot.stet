@@ -16,6 +16,12 @@ pub fn SiteReading.percent(self) -> Int? {
   if @capacity == 0 { none } else { (@load * 100).ceil_div(@capacity) }
 }
 
+// The percentage to rank or draw a site by. With no capacity, any load at all is the worst there
+// is.
+pub fn SiteReading.pressure(self) -> Int {
+  @percent() else (if @load > 0 { Int.max_value() } else { 0 })
+}
+
 pub fn SiteReading.fullness(self) -> Text {
   if @health is :withdrawn | :toppled { return @health.label }
   percent = @percent() else return "No capacity"
@@ -101,9 +107,7 @@ pub fn Snapshot.of(self, site: Site) -> SiteReading { @sites[Int(site)] }
 
 // The site that's furthest over its capacity, if any is.
 pub fn Snapshot.most_urgent(self) -> SiteReading? {
-  @sites
-    .filter(reading => reading.is_over())
-    .max_by(reading => reading.percent() else Int.max_value())
+  @sites.filter(reading => reading.is_over()).max_by(reading => reading.pressure())
 }
 
 pub fn site_at(landing: Size?) -> Site? { landing.map(id => Site.all[id]) }
