@@ -72,3 +72,17 @@ test "every surprise begins within its shift, at a site of its own" (seed: u64) 
   expect Set.of(planned.map(incident => incident.site)).size == 6
   expect planned.all(incident => 9 * 60 <= incident.from < 33 * 60)
 }
+
+// Withdrawing Oriel swamps Lumen, until two more changes have passed some traffic on.
+test "a safe relief is suggested even if the steps toward it look unpromising" {
+  var shift = Shift(:quiet_day)
+  while shift.minute < 35 * 60 { shift.advance() }
+  shift.drill(:vesper, 50)
+  shift.drill(:oriel, 65)
+  expect shift.snapshot().lost == 165
+
+  suggestions = suggest(shift.network)
+  expect not suggestions.is_empty()
+  shift.apply(suggestions[0].changes)
+  expect shift.snapshot().lost == 10
+}
