@@ -1,6 +1,6 @@
 import ./cascade { Conditions }
-import ./examples { network_of, random_network, row_of_sites }
-import ./network { Choice }
+import ./examples { least_safe_loss, lost_after, network_of, random_network, row_of_sites }
+import ./network { Choice, fuse_steps }
 import ./routing { Provider }
 
 // Site 0 has a provider of 30 that's almost as near to site 1, beside one of 80 that isn't.
@@ -54,11 +54,6 @@ test "there's a suggestion whenever one change would safely help" (seed: u64) {
   }
 }
 
-fn lost_after(take network: Network, changes: [Change]) -> Int {
-  network.apply(changes)
-  lost(network.conditions, network.traffic())
-}
-
 // The autopilot and the `s` key take the first, so the order matters.
 test "the best suggestion comes first, and no single safe change beats it" (seed: u64) {
   (conditions, routes) = random_network(seed)
@@ -85,5 +80,20 @@ test "following a suggestion for real topples nothing, and swamps no healthy sit
     for site, capacity in conditions.capacities {
       expect start.traffic().loads[site] > capacity or network.traffic().loads[site] <= capacity
     }
+  }
+}
+
+// Few networks need an unlikely set of changes, so each run tries several.
+test "no safe set of up to three changes beats the first suggestion" (seed: u64, has_fallen: Bool) {
+  set_time_limit(120s)
+  for offset in 0..8 {
+    (conditions, routes) = random_network(seed +% u64(offset))
+    var network = network_of(conditions, routes)
+    if has_fallen {
+      for _ in 0..fuse_steps { network.step() }
+    }
+
+    expect lost_after(network, suggest(network).first()?.changes else [])
+      == least_safe_loss(network)
   }
 }

@@ -1,8 +1,9 @@
 // Small networks for the rules' tests.
 import random
 import ./cascade { Conditions }
-import ./network { Change, Choice, Network }
-import ./routing { Gbps, Provider, Route }
+import ./network { Change, Choice, Network, with_changes }
+import ./routing { Gbps, Provider, Route, route_traffic }
+import ./safety { is_safe, lost }
 
 // Four sites in a row, 15 ms apart, that can each take 100. Each has one provider of its own.
 pub fn row_of_sites(demands: [Int]) -> Conditions {
@@ -45,4 +46,25 @@ pub fn network_of(conditions: Conditions, routes: [Route]) -> Network {
   }
 
   network
+}
+
+pub fn lost_after(network: Network, changes: [Change]) -> Int {
+  conditions = network.conditions
+  lost(conditions, route_traffic(conditions.providers, with_changes(network.routes, changes)))
+}
+
+// The least that's lost after any safe set of up to three changes, or none, by trying every one.
+pub fn least_safe_loss(network: Network, chosen: [Change] = [], from_site: Int = 0) -> Int {
+  is_allowed = chosen.is_empty() or is_safe(network, chosen)
+  var least = if is_allowed { lost_after(network, chosen) } else { Int.max_value() }
+  if chosen.size == 3 { return least }
+  for site in from_site..network.routes.size {
+    for route in Route.all.filter_map(route => Choice.of(route)) {
+      if route == network.routes[site] { continue }
+      longer = chosen + [Change { site, route }]
+      least = min(least, least_safe_loss(network, chosen: longer, from_site: site + 1))
+    }
+  }
+
+  least
 }

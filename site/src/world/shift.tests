@@ -1,4 +1,7 @@
+import random
 import ../rules/advice { suggest }
+import ../rules/examples { least_safe_loss, lost_after }
+import ../rules/search { choices }
 
 const brandmoor = Int(Site.brandmoor)
 
@@ -85,4 +88,20 @@ test "a safe relief is suggested even if the steps toward it look unpromising" {
   expect not suggestions.is_empty()
   shift.apply(suggestions[0].changes)
   expect shift.snapshot().lost == 10
+}
+
+test "in this world too, no safe set of up to three changes beats the first suggestion" {
+  set_time_limit(120s)
+  var rng = random.new(u64(each(0..150))), shift = Shift(:quiet_day)
+  for _ in 0..rng.below(288) { shift.advance() }
+  for site in Site.all {
+    if rng.below(6) == 0 { shift.drill(site, Percent(rng.below(101))) }
+    if rng.below(2) == 0 {
+      shift.apply([Change { site: Int(site), route: choices[rng.below(5)] }])
+    }
+  }
+
+  for _ in 0..rng.below(13) { shift.step_in_place() }
+  first = suggest(shift.network).first()?.changes else []
+  expect lost_after(shift.network, first) == least_safe_loss(shift.network)
 }
