@@ -30,7 +30,7 @@ The proofs cover the rules, for any network, and then the values that the page d
 
 - Proved: every suggestion changes one to three different sites. After it no site is about to topple, no site has gained load that it has no room for, and no provider has been cut off. A relief loses less traffic, and a restoration is offered only while none is lost, and loses none.
 - Proved: previewing a suggestion drafts all of it and nothing else, and the autopilot applies all of the first. Either way, a site that was within its capacity still is. That holds whatever drills you run before Apply, since a suggestion is checked again then, and refused just when it's no longer safe.
-- Only tested: that the page offers nothing else as a suggestion, that there are any, and that the best comes first. On generated networks there's one whenever a single safe change would help, and the first is at least as good as that change. The search can miss a combination of changes.
+- Only tested: that the page offers nothing else as a suggestion, that there are any, and that the best comes first. On generated networks, and on drawn states of this world, the first loses as little as the best of all the safe sets of up to three changes.
 - Not promised: a draft in which you've chosen a route or left a change out. That's your own, and is never refused. Its preview shows what it would do.
 
 **With demand unchanged, the preview matches the settled result.** The preview topples sites in waves, while the running network topples each on its own fuse, and so perhaps in another order.

@@ -1,13 +1,11 @@
 // Looks for small changes that might help. Nothing here is trusted: advice.stet checks it all.
+import ./cascade { breaking_percent }
 import ./health { busy_percent }
 import ./network { Change, Choice, Network, with_changes }
 import ./routing { Route, Traffic, route_traffic }
 import ./safety { lost }
 
 pub const most_changes = 3
-
-// How many of the best trials of each size are given one more change.
-const beam_width = 24
 
 // The gentlest comes first.
 pub const choices: List<Choice> = [:normal, :plus_10, :plus_20, :plus_30, :withdrawn]
@@ -28,28 +26,36 @@ fn Trial.new(network: Network, now: Traffic, changes: [Change]) -> Trial {
 
 fn over_comfort(load: Int, capacity: Int) -> Int { max(load - capacity * busy_percent / 100, 0) }
 
-// Sets of changes that would lose less traffic, with the best first.
+// Sets of changes that would lose less traffic, with the best first. Every trial that still loses
+// some is given another change, since the way to a safe relief may lead through a far worse state.
 pub fn reliefs(network: Network) -> List<List<Change>> {
   now = network.traffic()
   start = Trial(network, now, [])
   var frontier: List<Trial> = [start], found = List<Trial>()
   for _ in 0..most_changes {
-    trials = frontier.flat_map(trial => extensions(network, now, trial))
+    trials = extensions(network, now, frontier).map(changes => Trial(network, now, changes))
     found.append(trials.filter(trial => trial.lost < start.lost))
     frontier = trials.filter(trial => trial.lost > 0)
     frontier.sort_by(trial => (trial.lost, trial.moved))
-    frontier.truncate(beam_width)
   }
 
   found.sort_by(trial => (trial.lost, trial.changes.size, trial.crowding, trial.moved))
   without_repeats(found)
 }
 
-// Each way to add one more change to a trial, if it moves anyone.
-fn extensions(network: Network, now: Traffic, trial: Trial) -> List<Trial> {
-  next_changes(network, trial)
-    .map(change => Trial(network, now, copy trial.changes + [change]))
-    .filter(longer => longer.traffic.landings != trial.traffic.landings)
+// Each way to add one more change to one of the trials, in just one order.
+fn extensions(network: Network, now: Traffic, trials: [Trial]) -> List<List<Change>> {
+  var seen = Set<List<Route>>(), longer = List<List<Change>>()
+  for trial in trials {
+    for change in next_changes(network, now, trial) {
+      changes = copy trial.changes + [change]
+      routes = with_changes(network.routes, changes)
+      if not seen.has(routes) { longer.push(changes) }
+      seen.add(routes)
+    }
+  }
+
+  longer
 }
 
 // Of the trials that send everyone to the same places, this keeps the first.
@@ -64,17 +70,34 @@ fn without_repeats(trials: [Trial]) -> List<List<Change>> {
 }
 
 // Only two kinds of change can help: pushing traffic off a site that's over its capacity, and
-// drawing it to one that isn't.
-fn next_changes(network: Network, trial: Trial) -> List<Change> {
+// drawing it to another.
+fn next_changes(network: Network, now: Traffic, trial: Trial) -> List<Change> {
+  (capacities, loads) = (network.conditions.capacities, trial.traffic.loads)
+  rooms =
+    List.filled_by(loads.size, site => safe_load(capacities[site], now.loads[site]) - loads[site])
+  excess = rooms.sum(room => max(-room, 0))
+  is_last = trial.changes.size == most_changes - 1
+
   var changes = List<Change>()
   for site, current in network.routes {
     if trial.changes.any(change => change.site == site) { continue }
-    is_over = trial.traffic.loads[site] > network.conditions.capacities[site]
-    routes = if is_over { longer_than(current) } else { shorter_than(current) }
+
+    // The last change has to clear all the excess. A push only relieves its own site, and a draw
+    // needs room for it all. Without these two tests, a fallen network takes ten times as long.
+    can_push = not is_last or excess == max(-rooms[site], 0)
+    can_draw = not is_last or excess <= rooms[site]
+    var routes = List<Choice>()
+    if can_push and loads[site] > capacities[site] { routes.append(longer_than(current)) }
+    if can_draw { routes.append(shorter_than(current)) }
     for route in routes { changes.push(Change { site, route }) }
   }
 
   changes
+}
+
+// The most that a suggestion may leave at a site.
+fn safe_load(capacity: Int, load_now: Int) -> Int {
+  load_now.clamp(capacity, capacity * breaking_percent / 100)
 }
 
 fn longer_than(current: Route) -> List<Choice> {
