@@ -97,3 +97,16 @@ test "no safe set of up to three changes beats the first suggestion" (seed: u64,
       == least_safe_loss(network)
   }
 }
+
+// Lengthening site 0's route overloads site 4, and the changes that follow then make it pointless.
+test "a change that the others have made pointless isn't suggested" {
+  (conditions, routes) = random_network(12170536010798536587)
+  padded: List<Change> = [
+    Change { site: 0, route: :plus_10 },
+    Change { site: 4, route: :plus_20 },
+    Change { site: 2, route: :plus_10 },
+  ]
+  network = network_of(conditions, routes)
+  expect preview(network, padded).jumps == preview(network, padded[1..]).jumps
+  expect not changes_suggested(network).has(padded) and not suggest(network).is_empty()
+}
