@@ -110,3 +110,26 @@ test "a change that the others have made pointless isn't suggested" {
   expect preview(network, padded).jumps == preview(network, padded[1..]).jumps
   expect not changes_suggested(network).has(padded) and not suggest(network).is_empty()
 }
+
+fn landings_after(take network: Network, changes: [Change]) -> List<Size?> {
+  network.apply(changes)
+  network.traffic().landings
+}
+
+test "each change in a relief moves somebody, and a restoration just puts a route back" (
+  seed: u64,
+) {
+  (conditions, routes) = random_network(seed)
+  network = network_of(conditions, routes)
+  for suggestion in suggest(network) {
+    for change in suggestion.changes {
+      expect change.route != network.routes[change.site]
+      others = suggestion.changes.filter(other => other != change)
+      match suggestion.purpose {
+        :relief =>
+          expect landings_after(network, others) != landings_after(network, suggestion.changes)
+        :restoration => expect others.is_empty() and change.route == :normal
+      }
+    }
+  }
+}
