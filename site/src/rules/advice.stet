@@ -27,6 +27,7 @@ pub fn suggest(network: Network) -> List<Suggestion> {
     if suggestions.any(better => better.changes.all(change => changes.has(change))) { continue }
     if not is_small(changes) or not is_safe(network, changes) { continue }
     if purpose == :relief and not loses_less(network, changes) { continue }
+    if purpose == :relief and search.has_idle_change(network, changes) { continue }
     proof safety.loses_no_more(
       network.conditions,
       network.routes,

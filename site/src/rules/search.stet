@@ -69,6 +69,16 @@ fn without_repeats(trials: [Trial]) -> List<List<Change>> {
   kept
 }
 
+// Whether everyone would land in the same places without one of the changes.
+pub fn has_idle_change(network: Network, changes: [Change]) -> Bool {
+  (providers, routes) = (network.conditions.providers, network.routes)
+  landings = route_traffic(providers, with_changes(routes, changes)).landings
+  changes.any(idle => {
+    others = changes.filter(change => change != idle)
+    route_traffic(providers, with_changes(routes, others)).landings == landings
+  })
+}
+
 // Only two kinds of change can help: pushing traffic off a site that's over its capacity, and
 // drawing it to another.
 fn next_changes(network: Network, now: Traffic, trial: Trial) -> List<Change> {
