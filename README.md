@@ -9,6 +9,12 @@ A console for a delivery network in an invented world, with 12 sites and 46 inte
 
 It's written in Stet, whose pages are experimental. It has only been tried in Chromium. It has no server and saves nothing, so a reload starts again.
 
+## Questions for the owner
+
+1. **May a suggestion relieve one site while another is still about to topple?** Today it may not. So with four sites overwhelmed at once there's no suggestion, even if one change for each would save them all. Allowing it would help there, but an operator who stopped after one suggestion could still watch healthy sites fall.
+2. **Should the autopilot leave an operator's routes alone?** While the day runs, it puts back any route that can safely be normal, even one that was changed by hand a step earlier. Apply could switch it off instead.
+3. **Should a draft or a shift be harder to lose?** A reload starts again without asking, and the `s` key replaces a draft with the first suggestion.
+
 ## Using it
 
 - **Pick a site** on the map, and choose a route for it. The clock waits while the map previews who would jump where, and plays any cascade wave by wave. Add changes at other sites if you like, and then **Apply** or **Discard**.
@@ -28,14 +34,15 @@ The proofs cover the rules, for any network, and then the values that the page d
 
 **A suggestion never pushes a healthy site over capacity at current demand.** A search proposes changes, and each proposal is checked as the page runs. The check is proved, and the search isn't.
 
-- Proved: every suggestion changes one to three different sites. After it no site is about to topple, no site has gained load that it has no room for, and no provider has been cut off. A relief loses less traffic, and a restoration is offered only while none is lost, and loses none.
+- Proved: every suggestion has one to three changes, no two of them to the same site. After it no site is about to topple, no site has gained load that it has no room for, and no provider has been cut off. A relief loses less traffic, and a restoration is offered only while none is lost, and loses none.
 - Proved: previewing a suggestion drafts all of it and nothing else, and the autopilot applies all of the first. Either way, a site that was within its capacity still is. That holds whatever drills you run before Apply, since a suggestion is checked again then, and refused just when it's no longer safe.
-- Only tested: that the page offers nothing else as a suggestion, that there are any, and that the best comes first. On generated networks, and on drawn states of this world, the first loses as little as the best of all the safe sets of up to three changes.
-- Not promised: a draft in which you've chosen a route or left a change out. That's your own, and is never refused. Its preview shows what it would do.
+- Only tested: that the page offers nothing else as a suggestion, that the autopilot takes its turn at each step of a running day, that each change in a relief moves somebody, and that a restoration puts one route back to normal.
+- Only tested: that there are any suggestions, and that the best comes first. On generated networks, and on drawn states of this world, the first loses as little as the best of all the safe sets of up to three changes.
+- Not promised: a draft in which you've chosen a route or left a change out. That's your own, and is never refused. Its preview shows what it would do. The same goes for **Preview every site back to normal**.
 
 **With demand unchanged, the preview matches the settled result.** The preview topples sites in waves, while the running network topples each on its own fuse, and so perhaps in another order.
 
-- Proved: while there's a draft, nothing but Apply or a drill can change the shift, short of starting a new one. Apply sets just the drafted routes, and leaves the clock, the demand and the capacities alone. The figures are then those of the preview's first picture.
+- Proved: while there's a draft, nothing but Apply or a drill can change the shift, short of starting a new one. Unless it refuses an unsafe suggestion, Apply sets just the drafted routes, and leaves the clock, the demand and the capacities alone. The figures are then those of the preview's first picture.
 - Proved: with demand held, the network settles within one fuse for each of the preview's waves. From then on, the snapshot is exactly the preview's settled one. That holds with the autopilot on or off, until you change something more.
 - Proved: each wave is just the sites that are overwhelmed once the waves before it have fallen, and every site that falls is in exactly one. The list of moves has every provider that moves, once, and no other. The verdict is "danger" just when a site would topple or a provider be unserved, and "success" just when neither would happen and every site has room.
 - Only tested: that a fuse is 30 minutes, that a drill changes one site's capacity and no demand, which wave the map is showing, and the verdict's words and color.

@@ -93,7 +93,7 @@ fn next_changes(network: Network, now: Traffic, trial: Trial) -> List<Change> {
     if trial.changes.any(change => change.site == site) { continue }
 
     // The last change has to clear all the excess. A push only relieves its own site, and a draw
-    // needs room for it all. Without these two tests, a fallen network takes ten times as long.
+    // needs room for it all. Skipping the others keeps the search quick when many sites are down.
     can_push = not is_last or excess == max(-rooms[site], 0)
     can_draw = not is_last or excess <= rooms[site]
     var routes = List<Choice>()
