@@ -9,18 +9,20 @@ A console for a delivery network in an invented world, with 12 sites and 46 inte
 
 It's written in Stet, whose pages are experimental. It has only been tried in Chromium. It has no server and saves nothing, so a reload starts again.
 
-## Questions for the owner
-
-1. **May a suggestion relieve one site while another is still about to topple?** Today it may not. So with four sites overwhelmed at once there's no suggestion, even if one change for each would save them all. Allowing it would help there, but an operator who stopped after one suggestion could still watch healthy sites fall.
-2. **Should the autopilot leave an operator's routes alone?** While the day runs, it puts back any route that can safely be normal, even one that was changed by hand a step earlier. Apply could switch it off instead.
-3. **Should a draft or a shift be harder to lose?** A reload starts again without asking, and the `s` key replaces a draft with the first suggestion.
-
 ## Using it
 
 - **Pick a site** on the map, and choose a route for it. The clock waits while the map previews who would jump where, and plays any cascade wave by wave. Add changes at other sites if you like, and then **Apply** or **Discard**.
-- **Suggestions** appear when traffic is being lost, and again when a route can go back to normal. You can preview one, or let the autopilot follow them.
+- **Suggestions** appear when traffic is being lost, and again when a route can go back to normal. You can preview one, or let the autopilot follow them. The `s` key previews the first, but never in place of a draft of your own: apply or discard that first.
 - **Run** moves the day on, and an alarm stops it. **Hold demand** stops the sun but not the sites' fuses, so you can watch the network settle as the preview said. The autopilot waits meanwhile.
 - There are six **shifts**, each scored by the share of the day's traffic that was served. **Knock out capacity** breaks any site yourself. Press `?` for the keys.
+
+## The autopilot, and routes that are set by hand
+
+- A draft is your own unless it's an unedited suggestion. When you apply one, each route that it sets to anything but normal is **set by hand**, and the site's panel and its row in the table say so.
+- The mark goes when the site topples, when a new shift starts, or when you apply a change to that site that's back to normal or is part of an unedited suggestion. Nothing else clears it.
+- The autopilot never changes a route that's set by hand. At each step it applies one suggestion: the one that would come first if those routes couldn't be changed, whether or not it's listed. The listed ones may change any route, since you're the one who applies them.
+- While it's on, the advice names the sites that it's leaving alone. If there are safe reliefs and each would change one of them, it says that the choice is yours.
+- An alarm as the day runs stops the clock, unless the autopilot has a relief that it may apply. Switching it on after an alarm resumes the day only if it has a suggestion that it may apply. An alarm that you set off yourself, by a drill or by Apply, stops the clock either way.
 
 ## The rules, and how they're kept
 
@@ -54,6 +56,7 @@ Also only tested: the daily demand, incidents, the end of a shift, alarms, score
 - A site drops whatever is over its capacity. After 30 minutes in a row above 120% it topples, and stays down until you choose a route for it. That restarts it at once.
 - A healthy site, for the second rule, is any that's within its capacity. The map calls one above 90% "nearly full".
 - A route can look 10, 20 or 30 ms longer. Changes reach every provider at once, a tie goes to the site that's listed first, and nobody can reach a site more than 65 ms away.
+- A change between two lengthened routes says which way it goes, as in "Shorten Brandmoor from +30 to +10 ms".
 - A suggestion has to leave nothing about to topple anywhere. So in a bad enough spot there's none, and the console says so.
 - A suggestion isn't promised to be safe later. The chart of the next 12 hours shows where a site's load is heading, if routes and incidents stay as they are.
 
