@@ -135,3 +135,16 @@ test "with demand held, the network settles as previewed even if the autopilot i
   expect tab.texts(css("#pace")) == ["Settled"]
   expect tab.texts(css(".figure")) == promised
 }
+
+test "a change between two lengthened routes says which way it goes" {
+  tab = open_tab("/")
+  tab.click("+30 ms")
+  tab.click("Apply")
+  expect tab.texts(css(".suggestion b"))[0] == "Shorten Brandmoor from +30 to +10 ms"
+  tab.click("Preview suggestion 1")
+  expect tab.texts(css("#changes li")) == ["Shorten Brandmoor from +30 to +10 ms"]
+  tab.click("Apply")
+  expect tab.texts(css("#site-brandmoor .figure")) == ["87%"]
+  tab.click("+20 ms")
+  expect tab.texts(css("#changes li")) == ["Lengthen Brandmoor from +10 to +20 ms"]
+}

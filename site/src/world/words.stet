@@ -21,6 +21,8 @@ pub fn change_text(change: Change, current: Route) -> Text {
     if current == :toppled { "Restart {title}" } else { "Put {title} back to normal" }
   } else if current is :toppled | :withdrawn {
     "{verb} {title}, looking {padding} ms further"
+  } else if routing.padding(current) is some(before) and before > 0 {
+    "{if padding < before { "Shorten" } else { "Lengthen" }} {title} from +{before} to +{padding} ms"
   } else {
     "Make {title} look {padding} ms further"
   }
@@ -43,10 +45,21 @@ pub fn listed(sites: [Site]) -> Text {
   }
 }
 
-expect change_text(Change { site: 6, route: :plus_20 }, :plus_10) == "Make Karsk look 20 ms further"
+expect change_text(Change { site: 6, route: :plus_20 }, :normal) == "Make Karsk look 20 ms further"
+expect change_text(Change { site: 6, route: :withdrawn }, :plus_10) == "Withdraw Karsk"
+expect change_text(Change { site: 6, route: :normal }, :plus_30) == "Put Karsk back to normal"
 expect change_text(Change { site: 6, route: :normal }, :withdrawn) == "Put Karsk back to normal"
 
 expect change_text(Change { site: 6, route: :plus_10 }, :toppled)
   == "Restart Karsk, looking 10 ms further"
+
+expect change_text(Change { site: 6, route: :plus_30 }, :withdrawn)
+  == "Advertise Karsk, looking 30 ms further"
+
+expect change_text(Change { site: 6, route: :plus_20 }, :plus_10)
+  == "Lengthen Karsk from +10 to +20 ms"
+
+expect change_text(Change { site: 6, route: :plus_20 }, :plus_30)
+  == "Shorten Karsk from +30 to +20 ms"
 
 expect listed([:karsk, :lumen, :oriel]) == "Karsk, Lumen and Oriel"
