@@ -25,6 +25,7 @@ pub var waves_shown: Size = 0
 
 pub live shift = @desk.shift
 pub live draft = @desk.draft
+pub live has_own_draft = @desk.has_own_draft()
 pub live now = @shift.snapshot()
 pub live suggestions = suggest(@shift.network)
 pub live forecast = @desk.forecast()
@@ -107,7 +108,7 @@ pub fn leave_out(site: Site) {
 }
 
 pub fn propose_suggestion(index: Size) {
-  if index >= @suggestions.size { return }
+  if index >= @suggestions.size or @has_own_draft { return }
   @desk.draft_suggestion(index)
   replay()
 }

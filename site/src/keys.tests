@@ -17,6 +17,34 @@ test "an alarm can be dealt with from the keyboard" {
   expect tab.count(css("#log .change")) == 1 and tab.texts(css("#lost")) == ["0 Gb/s"]
 }
 
+test "`s` leaves a draft of the operator's own alone, and the preview says what to do" {
+  tab = open_tab("/")
+  tab.click(css("#site-karsk"))
+  tab.press("w")
+  tab.press("s")
+  expect tab.texts(css("#changes li")) == ["Withdraw Karsk"]
+  expect tab.has_text(css("#own-draft"), "apply or discard it first")
+
+  tab.click("Discard")
+  tab.press("s")
+  expect tab.texts(css("#changes li, #own-draft")) == ["Make Brandmoor look 10 ms further"]
+
+  // Once it's edited, a suggestion is the operator's own.
+  tab.click(css("#site-oriel"))
+  tab.press("1")
+  tab.press("s")
+  expect tab.texts(css("#changes li"))
+    == ["Make Brandmoor look 10 ms further", "Make Oriel look 10 ms further"]
+}
+
+test "`s` doesn't even replay the cascade of the operator's own draft" {
+  tab = open_tab("/")
+  tab.press("w")
+  tab.click("Settled")
+  tab.press("s")
+  expect tab.texts(css(".caption")) == ["Preview: the settled result"]
+}
+
 test "each route's key drafts the route that its button does" {
   tab = open_tab("/")
   for (key, button) in [

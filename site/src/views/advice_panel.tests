@@ -63,11 +63,10 @@ test "each suggestion's button previews the whole of that suggestion" {
   }
 }
 
-test "the `s` key previews the whole of the first suggestion, in place of any other draft" {
+test "the `s` key previews the whole of the first suggestion, in place of any other suggestion" {
   tab = open_with_three_suggestions()
-  tab.click(css("#site-karsk"))
-  tab.press("w")
-  expect tab.texts(css("#changes li")) == ["Withdraw Karsk"]
+  tab.click("Preview suggestion 2")
+  expect tab.texts(css("#changes li")) == three_suggestions[1]
   tab.press("s")
   expect tab.texts(css("#changes li")) == three_suggestions[0]
 }

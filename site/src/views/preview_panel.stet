@@ -22,6 +22,11 @@ pub view PreviewPanel(forecast: Forecast) {
       </button>
     </div>
     <Changes/>
+    if console.has_own_draft {
+      <p id="own-draft" class="muted">
+        "This draft is your own. To preview a suggestion, apply or discard it first."
+      </p>
+    }
     if not console.can_apply {
       <p id="unsafe" role="alert">
         "Since the drill, this is no longer a safe suggestion. Discard it, undo the drill, or "

@@ -37,6 +37,8 @@ pub fn Desk.forecast(self) -> Forecast? {
 
 pub fn Desk.can_run(self) -> Bool { @draft.is_empty() and not @shift.is_over() }
 
+pub fn Desk.has_own_draft(self) -> Bool { not @draft.is_empty() and not @is_suggested }
+
 // A drill can make a suggestion unsafe after it was offered. The operator's own draft may do harm.
 pub spec fn is_unsafe_suggestion(desk: Desk) -> Bool {
   network = desk.shift.network
@@ -69,17 +71,18 @@ pub fn Desk.leave_out(edit self, site: Site) {
 }
 
 // `index` counts from 0. The page names a suggestion, and never handles its changes, since only the
-// whole of one is safe.
+// whole of one is safe. It never replaces a draft of the operator's own.
 pub fn Desk.draft_suggestion(edit self, index: Size) {
   spec suggestions = suggest(old @shift.network)
   claim identical(@shift, old @shift)
-  claim if index < suggestions.size and not @shift.is_over() {
+  spec is_free = old @draft.is_empty() or old @is_suggested
+  claim if index < suggestions.size and not @shift.is_over() and is_free {
     @draft == suggestions[index].changes and @is_suggested and not is_unsafe_suggestion(self)
   } else {
     identical(self, old self)
   }
 
-  if @shift.is_over() { return }
+  if @shift.is_over() or @has_own_draft() { return }
   suggestion = suggest(@shift.network).get(index) else return
   @draft = suggestion.changes
   @is_suggested = true

@@ -14,8 +14,15 @@ test "while there's a draft, neither the clock nor the autopilot does anything" 
 
 test "a suggestion that isn't there leaves the draft alone" {
   var desk = Desk(:first_night)
-  desk.choose(:karsk, :plus_10)
+  desk.draft_suggestion(0)
   desk.draft_suggestion(1)
+  expect desk.draft == [Change { site: Int(Site.brandmoor), route: :plus_10 }]
+}
+
+test "no suggestion replaces a draft of the operator's own" {
+  var desk = Desk(:first_night)
+  desk.choose(:karsk, :plus_10)
+  desk.draft_suggestion(each(0, 1))
   expect desk.draft == [Change { site: Int(Site.karsk), route: :plus_10 }]
 }
 

@@ -56,7 +56,7 @@ pub fn applied_preview_comes_true(start: Desk, steps: Size, is_autopilot_on: Boo
   last == forecast.settled
 }
 
-// Preview any suggestion, in place of whatever was drafted, run any drills, and apply it.
+// Preview any suggestion, once any draft of your own is discarded, run any drills, and apply it.
 pub fn applied_suggestion_swamps_nobody(
   start: Desk,
   index: Size,
@@ -67,6 +67,7 @@ pub fn applied_suggestion_swamps_nobody(
 
   if index >= advice.suggest(start.shift.network).size { return true }
   var desk = copy start
+  if desk.has_own_draft() { desk.discard() }
   desk.draft_suggestion(index)
   for (drilled, knocked_out) in drills {
     invariant desk.is_suggested or desk.draft.is_empty()
