@@ -26,6 +26,7 @@ pub var waves_shown: Size = 0
 pub live shift = @desk.shift
 pub live draft = @desk.draft
 pub live has_own_draft = @desk.has_own_draft()
+live set_by_hand = @desk.set_by_hand
 pub live now = @shift.snapshot()
 pub live suggestions = suggest(@shift.network)
 pub live forecast = @desk.forecast()
@@ -94,6 +95,8 @@ pub fn drill(site: Site, knocked_out: Percent) {
 }
 
 pub fn select(site: Site) { @selected = site }
+
+pub fn is_set_by_hand(site: Site) -> Bool { @set_by_hand.has(Int(site)) }
 
 pub fn drafted_route(site: Site) -> Route { @desk.drafted_routes()[Int(site)] }
 

@@ -14,6 +14,8 @@ pub view HealthBadge(health: Health) {
   <span class="badge {tone_of(health)}">{health.label}</span>
 }
 
+pub view HandBadge() { <span class="badge primary by-hand">"Set by hand"</span> }
+
 table tone_of(health: Health) -> Literal {
   :withdrawn               => "muted"
   :healthy                 => "success"

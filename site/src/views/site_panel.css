@@ -3,7 +3,7 @@
 .heading { display: flex; align-items: center; gap: 8px; }
 #site-load { margin-left: auto; white-space: nowrap; font-variant-numeric: tabular-nums; }
 
-#site h3:not(:first-child) { margin-top: 6px; }
+.route { min-height: 22px; margin-top: 3px; }
 .segmented { display: flex; width: 100%; }
 .segmented button { flex: 1 1 auto; padding-inline: 4px; }
 .segmented button[aria-pressed="true"] { background: var(--accent); color: white; }

@@ -5,7 +5,7 @@ import ../world/atlas { Site }
 import ../world/snapshot { IspReading, SiteReading, landing_text }
 import ../world/words { route_label }
 import ./outlook_chart { OutlookChart }
-import ./parts { HealthBadge, LoadBar, SiteName }
+import ./parts { HandBadge, HealthBadge, LoadBar, SiteName }
 
 pub view SitePanel() {
   live reading = console.now.of(console.selected)
@@ -27,9 +27,12 @@ pub view SitePanel() {
 }
 
 view RoutePicker(reading: SiteReading) {
-  <h3>
-    if reading.route == :toppled { "Restart with this route" } else { "Route" }
-  </h3>
+  <div class="heading route">
+    <h3>
+      if reading.route == :toppled { "Restart with this route" } else { "Route" }
+    </h3>
+    if console.is_set_by_hand(reading.site) { <HandBadge/> }
+  </div>
   <div class="segmented" role="group" aria-label="Route">
     for route in choices {
       <button

@@ -7,7 +7,7 @@ import ../rules/health { Health }
 import ../world/atlas { Site }
 import ../world/snapshot { IspReading, SiteReading, landing_text }
 import ../world/words { route_label }
-import ./parts { HealthBadge, LoadBar, SiteName }
+import ./parts { HandBadge, HealthBadge, LoadBar, SiteName }
 
 table Listing | title: Str {
   sites       | "Sites"
@@ -66,7 +66,7 @@ view SiteTable() {
   live columns = [
     data_table.column("title", "Site", width: 115),
     data_table.column("health", "Health", width: 128),
-    data_table.column("route", "Route", width: 92),
+    data_table.column("route", "Route", width: 104),
     data_table.column("providers", "Providers", width: 100, numeric: true),
     data_table.column("load", "Load", width: 96, numeric: true),
     data_table.column("capacity", "Capacity", width: 96, numeric: true),
@@ -83,6 +83,13 @@ view SiteTable() {
           <SiteName site={row.site}/>
         </button>
         "health" => <HealthBadge health={reading.health}/>
+        "route" => <span class="route">
+          {row.route}
+          if console.is_set_by_hand(row.site) {
+            " "
+            <HandBadge/>
+          }
+        </span>
         "load" | "capacity" => "{@table.cell_text(row, field)} Gb/s"
         "pressure" => <span class="fullness"><LoadBar reading={reading}/>{reading.fullness()}</span>
         else => "{@table.cell_text(row, field)}"

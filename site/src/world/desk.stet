@@ -15,16 +15,26 @@ pub type Desk {
   pub readonly draft: List<Change> = [],
   // The draft is a suggestion that the operator hasn't edited, so the console answers for it.
   pub readonly is_suggested: Bool = false,
+  // The sites whose routes came from a draft of the operator's own.
+  pub readonly set_by_hand: List<Size> = [],
 }
   claim @draft.all_distinct(change => change.site)
   claim @draft.is_empty() or not @shift.is_over()
   claim not (@is_suggested and @draft.is_empty())
+  claim every site in @set_by_hand {
+    @shift.network.routes.get(site) is not some(:normal | :toppled)
+  }
   // The network waits for a preview, so what's applied is what was shown.
   claim every method except [apply, drill] {
     (old self).draft.is_empty() or identical(@shift, (old self).shift)
   }
+  claim every method except [apply, tick, step] { @set_by_hand == old @set_by_hand }
 
-pub fn Desk.new(scenario: Scenario, seed: u64 = 0) -> Desk { Desk { shift: Shift(scenario, seed) } }
+pub fn Desk.new(scenario: Scenario, seed: u64 = 0) -> Desk {
+  claim result.set_by_hand.is_empty()
+
+  Desk { shift: Shift(scenario, seed) }
+}
 
 // The routes that the sites would have once the draft was applied.
 pub fn Desk.drafted_routes(self) -> List<Route> { with_changes(@shift.network.routes, @draft) }
@@ -124,8 +134,24 @@ pub fn Desk.apply(edit self) {
 
   claim stands_still(@shift, old @shift) and @shift.network.strains == old @shift.network.strains
 
+  // A site that's changed is marked just if the operator chose a route for it that isn't normal.
+  claim is_unsafe_suggestion(old self) or every change in old @draft {
+    @set_by_hand.has(change.site) == (not old @is_suggested and change.route != :normal)
+  }
+
+  claim every site: Size {
+    if (old @draft).all(change => change.site != site) {
+      @set_by_hand.has(site) == (old @set_by_hand).has(site)
+    }
+  }
+
   if not @can_apply() { return }
   changes = copy @draft
+  @set_by_hand.retain(site => changes.all(change => change.site != site))
+  for change in changes {
+    if not @is_suggested and change.route != :normal { @set_by_hand.push(change.site) }
+  }
+
   @discard()
   @shift.apply(changes)
 }
@@ -133,6 +159,7 @@ pub fn Desk.apply(edit self) {
 // All that happens by itself at each beat of the timer. Returns true if that set off an alarm.
 pub fn Desk.tick(edit self, is_demand_held: Bool, is_autopilot_on: Bool) -> ignorable Bool {
   claim @draft == old @draft
+  claim keeps_marks(self, old self)
 
   // With demand held, only the fuses burn. Anything more would lead away from what was previewed.
   claim if is_demand_held and (old self).can_run() {
@@ -141,6 +168,14 @@ pub fn Desk.tick(edit self, is_demand_held: Bool, is_autopilot_on: Bool) -> igno
 
   if is_autopilot_on and not is_demand_held { @follow_advice() }
   @step(is_demand_held)
+}
+
+// No site has gained a mark, and just those that are toppled have lost one.
+spec fn keeps_marks(later: Desk, earlier: Desk) -> Bool {
+  every site: Size {
+    later.set_by_hand.has(site)
+      == (earlier.set_by_hand.has(site) and later.shift.network.routes.get(site) != some(:toppled))
+  }
 }
 
 // The autopilot's turn: it applies the whole of the first suggestion, if there is one.
@@ -160,6 +195,7 @@ pub fn Desk.follow_advice(edit self) {
 // One step of the clock. Returns true if that set off an alarm.
 fn Desk.step(edit self, is_demand_held: Bool) -> ignorable Bool {
   claim @draft == old @draft
+  claim keeps_marks(self, old self)
   claim if (old self).can_run() {
     is_one_step(@shift.network, old @shift.network)
   } else {
@@ -172,7 +208,9 @@ fn Desk.step(edit self, is_demand_held: Bool) -> ignorable Bool {
   }
 
   if not @can_run() { return false }
-  if is_demand_held { @shift.step_in_place() } else { @shift.advance() }
+  has_alarm = if is_demand_held { @shift.step_in_place() } else { @shift.advance() }
+  @set_by_hand.retain(site => @shift.network.routes[site] != :toppled)
+  has_alarm
 }
 
 // The draft stays, and its forecast follows the new capacity. Returns true if that set off an

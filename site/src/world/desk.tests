@@ -34,3 +34,26 @@ test "a shift that's over takes no draft" {
   desk.draft_suggestion(0)
   expect desk.draft.is_empty() and not desk.can_run()
 }
+
+test "a discarded draft, a refused suggestion and a drill all leave a mark as it is" {
+  var desk = Desk(:first_night)
+  desk.choose(:brandmoor, :plus_30)
+  desk.apply()
+  desk.choose(:brandmoor, :normal)
+  desk.discard()
+  desk.draft_suggestion(0)
+  desk.drill(:brandmoor, 100)
+  desk.apply()
+  expect desk.is_suggested and desk.set_by_hand == [Int(Site.brandmoor)]
+}
+
+test "putting every site back to normal clears every mark" {
+  var desk = Desk(:quiet_day)
+  desk.choose(:karsk, :plus_10)
+  desk.choose(:oriel, :withdrawn)
+  desk.apply()
+  expect desk.set_by_hand == [Int(Site.karsk), Int(Site.oriel)]
+  desk.draft_all_normal()
+  desk.apply()
+  expect desk.set_by_hand.is_empty()
+}
