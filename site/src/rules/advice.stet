@@ -13,18 +13,24 @@ pub type Purpose = relief | restoration
 
 pub data Suggestion { purpose: Purpose, changes: List<Change> }
 
-pub fn suggest(network: Network) -> List<Suggestion> {
+// `fixed` has the sites whose routes can't be changed.
+pub fn suggest(network: Network, fixed: [Size] = []) -> List<Suggestion> {
   claim every suggestion in result { is_sound(network, suggestion) }
+  claim every suggestion in result {
+    every change in suggestion.changes { not fixed.has(change.site) }
+  }
+
   claim result.size <= 3
 
   is_losing = lost(network.conditions, network.traffic()) > 0
   purpose = if is_losing { Purpose.relief } else { Purpose.restoration }
-  proposals = if is_losing { search.reliefs(network) } else { search.restorations(network) }
+  proposals = if is_losing { search.reliefs(network, fixed) } else { search.restorations(network) }
 
   var suggestions = List<Suggestion>()
   for changes in proposals {
     if suggestions.size == most_suggestions { break }
     if suggestions.any(better => better.changes.all(change => changes.has(change))) { continue }
+    if changes.any(change => fixed.has(change.site)) { continue }
     if not is_small(changes) or not is_safe(network, changes) { continue }
     if purpose == :relief and not loses_less(network, changes) { continue }
     if purpose == :relief and search.has_idle_change(network, changes) { continue }

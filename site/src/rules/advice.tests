@@ -98,6 +98,43 @@ test "no safe set of up to three changes beats the first suggestion" (seed: u64,
   }
 }
 
+test "with some routes fixed, no safe set of changes to the others beats the first suggestion" (
+  seed: u64,
+  has_fallen: Bool,
+) {
+  set_time_limit(120s)
+  (conditions, routes) = random_network(seed)
+  var network = network_of(conditions, routes)
+  if has_fallen {
+    for _ in 0..fuse_steps { network.step() }
+  }
+
+  for first in 0..5 {
+    for second in first..5 {
+      fixed: List<Size> = [first, second]
+      changes = suggest(network, fixed: fixed).first()?.changes else []
+      expect changes.all(change => change.site != first and change.site != second)
+      expect lost_after(network, changes) == least_safe_loss(network, fixed: fixed)
+    }
+  }
+}
+
+// Either change sends the provider of 30 to site 1, so only one of them is ever listed.
+test "a fixed route is worked round, by a change that wouldn't otherwise be suggested" {
+  network = network_of(crowded(70).conditions, [:plus_10, :plus_10, :withdrawn])
+  expect changes_suggested(network).count(changes => changes.size == 1) == 1
+  expect suggest(network, fixed: [0])[0].changes == [Change { site: 1, route: :normal }]
+  expect suggest(network, fixed: [1])[0].changes == [Change { site: 0, route: :plus_20 }]
+  expect suggest(network, fixed: [0, 1]).is_empty()
+}
+
+test "a fixed route isn't restored, and the next one is, even if it isn't among the first three" {
+  network = network_of(row_of_sites([10, 10, 10, 10]), [:plus_10, :plus_10, :plus_10, :plus_10])
+  expect changes_suggested(network).map(changes => changes[0].site) == [0, 1, 2]
+  expect suggest(network, fixed: [0, 1, 2])
+    == [Suggestion { purpose: :restoration, changes: [Change { site: 3, route: :normal }] }]
+}
+
 // Lengthening site 0's route overloads site 4, and the changes that follow then make it pointless.
 test "a change that the others have made pointless isn't suggested" {
   (conditions, routes) = random_network(12170536010798536587)

@@ -28,12 +28,14 @@ fn over_comfort(load: Int, capacity: Int) -> Int { max(load - capacity * busy_pe
 
 // Sets of changes that would lose less traffic, with the best first. Every trial that still loses
 // some is given another change, since the way to a safe relief may lead through a far worse state.
-pub fn reliefs(network: Network) -> List<List<Change>> {
+// It goes round the sites in `fixed`, since the best relief without them may be one that it would
+// otherwise drop as a repeat.
+pub fn reliefs(network: Network, fixed: [Size]) -> List<List<Change>> {
   now = network.traffic()
   start = Trial(network, now, [])
   var frontier: List<Trial> = [start], found = List<Trial>()
   for _ in 0..most_changes {
-    trials = extensions(network, now, frontier).map(changes => Trial(network, now, changes))
+    trials = extensions(network, fixed, now, frontier).map(changes => Trial(network, now, changes))
     found.append(trials.filter(trial => trial.lost < start.lost))
     frontier = trials.filter(trial => trial.lost > 0)
     frontier.sort_by(trial => (trial.lost, trial.moved))
@@ -44,10 +46,10 @@ pub fn reliefs(network: Network) -> List<List<Change>> {
 }
 
 // Each way to add one more change to one of the trials, in just one order.
-fn extensions(network: Network, now: Traffic, trials: [Trial]) -> List<List<Change>> {
+fn extensions(network: Network, fixed: [Size], now: Traffic, trials: [Trial]) -> List<List<Change>> {
   var seen = Set<List<Route>>(), longer = List<List<Change>>()
   for trial in trials {
-    for change in next_changes(network, now, trial) {
+    for change in next_changes(network, fixed, now, trial) {
       changes = copy trial.changes + [change]
       routes = with_changes(network.routes, changes)
       if not seen.has(routes) { longer.push(changes) }
@@ -81,7 +83,7 @@ pub fn has_idle_change(network: Network, changes: [Change]) -> Bool {
 
 // Only two kinds of change can help: pushing traffic off a site that's over its capacity, and
 // drawing it to another.
-fn next_changes(network: Network, now: Traffic, trial: Trial) -> List<Change> {
+fn next_changes(network: Network, fixed: [Size], now: Traffic, trial: Trial) -> List<Change> {
   (capacities, loads) = (network.conditions.capacities, trial.traffic.loads)
   rooms =
     List.filled_by(loads.size, site => safe_load(capacities[site], now.loads[site]) - loads[site])
@@ -90,7 +92,7 @@ fn next_changes(network: Network, now: Traffic, trial: Trial) -> List<Change> {
 
   var changes = List<Change>()
   for site, current in network.routes {
-    if trial.changes.any(change => change.site == site) { continue }
+    if fixed.has(site) or trial.changes.any(change => change.site == site) { continue }
 
     // The last change has to clear all the excess. A push only relieves its own site, and a draw
     // needs room for it all. Skipping the others keeps the search quick when many sites are down.
