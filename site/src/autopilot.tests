@@ -97,3 +97,82 @@ test "a site that topples loses its mark" {
 
   expect routes(tab) == Site.all.map(site => "{site.title}: Toppled")
 }
+
+test "a site that's withdrawn by hand stays so, until the operator takes the suggestion" {
+  tab = open_quiet_day()
+  tab.click(autopilot)
+  set_by_hand(tab, :halcyon, "Withdraw")
+  tab.click("Run")
+  wait(3100ms)
+  tab.click(autopilot)
+  tab.click(autopilot)
+  wait(3s)
+  expect clock(tab) == "16:00 Running" and routes(tab) == ["Halcyon: Withdrawn Set by hand"]
+  expect tab.texts(css("#site-brandmoor .figure, #site-solano .figure")) == ["70%", "69%"]
+  expect tab.texts(css(".suggestion b")) == ["Put Halcyon back to normal"]
+
+  tab.click("Preview suggestion 1")
+  tab.click("Apply")
+  expect routes(tab).is_empty()
+}
+
+test "the autopilot applies a relief that isn't listed, if the listed ones aren't open to it" {
+  tab = open_quiet_day()
+  set_by_hand(tab, :ishiro, "Withdraw")
+  expect tab.texts(css("#lost")) == ["73 Gb/s"]
+  listed = tab.texts(css(".suggestion"))
+  expect listed.size == 3
+  expect listed.all(text => text.contains("Put Ishiro back") or text.contains("Advertise Ishiro"))
+
+  tab.click(autopilot)
+  expect tab.texts(css(".suggestion")) == listed
+  tab.click("Run")
+  wait(600ms)
+  expect clock(tab) == "15:05 Running"
+  expect routes(tab) == ["Ishiro: Withdrawn Set by hand", "Lumen: +10 ms"]
+  expect tab.texts(css("#site-karsk .figure, #lost")) == ["98%", "48 Gb/s"]
+}
+
+test "switching the autopilot on resumes the day for a suggestion that isn't listed" {
+  tab = open_quiet_day()
+  tab.click("Run")
+  set_by_hand(tab, :ishiro, "Withdraw")
+  expect clock(tab) == "15:00 Stopped by an alarm"
+  tab.click(autopilot)
+  expect clock(tab) == "15:00 Running"
+}
+
+test "an alarm is left to the operator when every relief would change a route set by hand" {
+  tab = open_tab("/")
+  set_by_hand(tab, :halcyon, "Withdraw")
+  expect tab.texts(css("#site-brandmoor .figure")) == ["191%"]
+  tab.click(autopilot)
+  wait(2s)
+  expect clock(tab) == "01:00 Stopped by an alarm"
+
+  tab.click("Run")
+  wait(5s)
+  expect clock(tab) == "01:30 Stopped by an alarm" and tab.count(css(".suggestion")) > 0
+  expect routes(tab) == ["Halcyon: Withdrawn Set by hand", "Brandmoor: Toppled"]
+  expect tab.texts(css("#log .change")) == ["01:00 Route for Halcyon: withdrawn."]
+}
+
+test "the autopilot relieves and restores other sites, round a route that's set by hand" {
+  set_time_limit(120s)
+  tab = open_tab("/")
+  set_by_hand(tab, :oriel, "+10 ms")
+  tab.click(autopilot)
+  wait(36100ms)
+  expect clock(tab) == "07:00 Running" and routes(tab) == ["Oriel: +10 ms Set by hand"]
+  expect tab.texts(css("#log .change")) == [
+    "06:00 Route for Brandmoor: normal.",
+    "01:00 Route for Brandmoor: +10 ms.",
+    "01:00 Route for Oriel: +10 ms.",
+  ]
+
+  // Meridew's outage at 13:00 sets off an alarm, for which the autopilot has a relief.
+  wait(37s)
+  expect clock(tab) == "13:10 Running"
+  expect tab.texts(css("#log li"))[..2]
+    == ["13:00 Route for Meridew: +20 ms.", "13:00 Meridew is about to topple."]
+}

@@ -36,8 +36,13 @@ pub live can_apply = @desk.can_apply()
 pub live can_run = @desk.can_run()
 pub live is_ticking = @can_run and @pace == :running and @overlay is none
 
+// The suggestions that change no route that's set by hand. They may not be among those listed.
+live open_to_autopilot =
+  if @set_by_hand.is_empty() { @suggestions } else { suggest(@shift.network, fixed: @set_by_hand) }
+
 // The autopilot waits while demand is held, so an alarm can't be left to it then.
-live can_autopilot_act = @is_autopilot_on and not @is_demand_held
+live autopilot_next =
+  if @is_autopilot_on and not @is_demand_held { @open_to_autopilot.first() } else { none }
 
 task keep_time {
   run while @is_ticking
@@ -50,9 +55,8 @@ task keep_time {
 
 fn tick() {
   // The desk searches again, so it's only asked when it will find something.
-  has_alarm = @desk.tick(@is_demand_held, @is_autopilot_on and not @suggestions.is_empty())
-  is_in_hand = @can_autopilot_act and @suggestions.any(suggestion => suggestion.purpose == :relief)
-  if has_alarm and not is_in_hand { sound_alarm() }
+  has_alarm = @desk.tick(@is_demand_held, @autopilot_next is not none)
+  if has_alarm and @autopilot_next?.purpose != :relief { sound_alarm() }
 }
 
 fn sound_alarm() {
@@ -84,7 +88,7 @@ pub fn toggle_hold() { @is_demand_held = not @is_demand_held }
 
 pub fn set_autopilot(is_on: Bool) {
   @is_autopilot_on = is_on
-  if @can_autopilot_act and @pace == :alarmed and not @suggestions.is_empty() { @pace = :running }
+  if @pace == :alarmed and @autopilot_next is not none { @pace = :running }
 }
 
 pub fn drill(site: Site, knocked_out: Percent) {

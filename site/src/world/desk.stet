@@ -1,6 +1,7 @@
 // A shift, and the changes that are being previewed on it. The page reaches the shift only through
 // these methods, so no handler can apply anything but a whole draft or a whole suggestion.
 import ../rules/advice { suggest }
+import ../rules/cascade { follows }
 import ../rules/network { Change, Choice, is_one_step, with_changes }
 import ../rules/routing { Route }
 import ../rules/safety { does_no_harm, is_safe }
@@ -161,6 +162,20 @@ pub fn Desk.tick(edit self, is_demand_held: Bool, is_autopilot_on: Bool) -> igno
   claim @draft == old @draft
   claim keeps_marks(self, old self)
 
+  // A route that's set by hand changes only by toppling.
+  claim every site in old @set_by_hand {
+    route = @shift.network.routes.get(site)
+    route == (old @shift.network.routes).get(site) or route == some(:toppled)
+  }
+
+  // Apart from the sites that topple, the routes change by the autopilot's one suggestion or not at
+  // all.
+  spec is_following = is_autopilot_on and not is_demand_held
+  claim follows(
+    @shift.network.routes,
+    if is_following { followed_routes(old self) } else { old @shift.network.routes },
+  )
+
   // With demand held, only the fuses burn. Anything more would lead away from what was previewed.
   claim if is_demand_held and (old self).can_run() {
     stands_still(@shift, old @shift) and is_one_step(@shift.network, old @shift.network)
@@ -178,18 +193,31 @@ spec fn keeps_marks(later: Desk, earlier: Desk) -> Bool {
   }
 }
 
-// The autopilot's turn: it applies the whole of the first suggestion, if there is one.
+// The routes after the suggestion that comes first if those that are set by hand can't be changed.
+spec fn followed_routes(desk: Desk) -> [Route] {
+  network = desk.shift.network
+  if desk.can_run() and suggest(network, fixed: desk.set_by_hand).first() is some(best) {
+    with_changes(network.routes, best.changes)
+  } else {
+    network.routes
+  }
+}
+
+// The autopilot's turn: it applies the whole of the first suggestion that's open to it, if any is.
 pub fn Desk.follow_advice(edit self) {
   spec before = old @shift.network
   claim stands_still(@shift, old @shift) and @draft == old @draft
-  claim if (old self).can_run() and suggest(before).first() is some(best) {
+  claim if (old self).can_run() and suggest(before, fixed: @set_by_hand).first() is some(best) {
     @shift.network.routes == with_changes(before.routes, best.changes)
   } else {
     identical(self, old self)
   }
 
+  claim every site in @set_by_hand { @shift.network.routes.get(site) == before.routes.get(site) }
+
   if not @can_run() { return }
-  if suggest(@shift.network).first() is some(best) { @shift.apply(best.changes) }
+  best = suggest(@shift.network, fixed: @set_by_hand).first() else return
+  @shift.apply(best.changes)
 }
 
 // One step of the clock. Returns true if that set off an alarm.
