@@ -35,6 +35,8 @@ fn routes(tab: BrowserTab) -> List<Text> {
     .map(site => "{site.title}: {cells[Int(site)]}")
 }
 
+fn notes(tab: BrowserTab) -> List<Text> { tab.texts(css("#left-alone, #your-choice")) }
+
 fn clock(tab: BrowserTab) -> Text { tab.texts(css(".clock time, #pace")).join(" ") }
 
 test "the autopilot applies one suggestion a step, though two are on offer" {
@@ -109,11 +111,12 @@ test "a site that's withdrawn by hand stays so, until the operator takes the sug
   wait(3s)
   expect clock(tab) == "16:00 Running" and routes(tab) == ["Halcyon: Withdrawn Set by hand"]
   expect tab.texts(css("#site-brandmoor .figure, #site-solano .figure")) == ["70%", "69%"]
+  expect notes(tab) == ["Halcyon is set by hand, and being left alone."]
   expect tab.texts(css(".suggestion b")) == ["Put Halcyon back to normal"]
 
   tab.click("Preview suggestion 1")
   tab.click("Apply")
-  expect routes(tab).is_empty()
+  expect routes(tab).is_empty() and notes(tab).is_empty()
 }
 
 test "the autopilot applies a relief that isn't listed, if the listed ones aren't open to it" {
@@ -126,6 +129,7 @@ test "the autopilot applies a relief that isn't listed, if the listed ones aren'
 
   tab.click(autopilot)
   expect tab.texts(css(".suggestion")) == listed
+  expect notes(tab) == ["Ishiro is set by hand, and being left alone."]
   tab.click("Run")
   wait(600ms)
   expect clock(tab) == "15:05 Running"
@@ -145,10 +149,14 @@ test "switching the autopilot on resumes the day for a suggestion that isn't lis
 test "an alarm is left to the operator when every relief would change a route set by hand" {
   tab = open_tab("/")
   set_by_hand(tab, :halcyon, "Withdraw")
-  expect tab.texts(css("#site-brandmoor .figure")) == ["191%"]
+  expect tab.texts(css("#site-brandmoor .figure")) == ["191%"] and notes(tab).is_empty()
   tab.click(autopilot)
   wait(2s)
   expect clock(tab) == "01:00 Stopped by an alarm"
+  expect notes(tab) == [
+    "Halcyon is set by hand, and being left alone.",
+    "Every safe relief would change Halcyon, so the choice is yours.",
+  ]
 
   tab.click("Run")
   wait(5s)
@@ -175,4 +183,29 @@ test "the autopilot relieves and restores other sites, round a route that's set 
   expect clock(tab) == "13:10 Running"
   expect tab.texts(css("#log li"))[..2]
     == ["13:00 Route for Meridew: +20 ms.", "13:00 Meridew is about to topple."]
+}
+
+test "the advice names every site that's being left alone, however many there are" {
+  tab = open_tab("/")
+  for site in [Site.oriel, Site.karsk, Site.zanbar] { set_by_hand(tab, site, "+10 ms") }
+  set_by_hand(tab, :halcyon, "Withdraw")
+  tab.click(autopilot)
+  expect notes(tab) == [
+    "Halcyon, Karsk, Zanbar and Oriel are set by hand, and being left alone.",
+    "Every safe relief would change one of them, so the choice is yours.",
+  ]
+}
+
+test "a route that's set by hand isn't blamed when no relief is safe, or when demand is held" {
+  tab = open_tab("/")
+  set_by_hand(tab, :oriel, "+10 ms")
+  tab.click("Hold demand")
+  tab.click(autopilot)
+  expect notes(tab) == ["Oriel is set by hand, and being left alone."]
+  expect tab.count(css("#autopilot-waits")) == 1
+
+  drill(tab, :halcyon, 30)
+  drill(tab, :solano, 30)
+  expect tab.has_text(css("#no-advice"), "found no small change")
+  expect notes(tab) == ["Oriel is set by hand, and being left alone."]
 }

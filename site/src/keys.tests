@@ -92,6 +92,7 @@ test "the welcome leads to a preview, and the help gives the rule for toppling" 
   expect tab.texts(css("#changes li")) == ["Withdraw Brandmoor"] and tab.count(css(".welcome")) == 0
   tab.press("?")
   expect tab.has_text(css("dialog"), "After 30 minutes above 120%")
+  expect tab.has_text(css("dialog"), "A route from a draft of your own is set by hand")
   tab.press("escape")
   expect tab.count(css("dialog")) == 0 and tab.count(css("#preview")) == 1
 }

@@ -1,9 +1,10 @@
 // What's wrong, what will happen if nobody acts, and the console's suggestions.
 import ../console
 import ../rules/advice { Suggestion }
+import ../world/atlas { Site }
 import ../world/forecast { Forecast }
 import ../world/snapshot { SiteReading, landing_text }
-import ../world/words { change_text, incident_text, listed }
+import ../world/words { change_text, incident_text, listed, named }
 
 pub view AdvicePanel() {
   <section id="advice" class="panel" aria-label="Advice">
@@ -25,12 +26,29 @@ pub view AdvicePanel() {
     if console.is_autopilot_on and console.is_demand_held {
       <p id="autopilot-waits" class="muted">"It waits while demand is held."</p>
     }
+    if console.is_autopilot_on { <LeftAlone/> }
     if console.now.sites.count(reading => reading.route != :normal) > 1 {
       <h3>"Reset the routes"</h3>
       <p class="muted">"Unlike a suggestion, this may swamp a site."</p>
       <button on.click={console.propose_all_normal()}>"Preview every site back to normal"</button>
     }
   </section>
+}
+
+view LeftAlone() {
+  live sites = Site.all.filter(site => console.is_set_by_hand(site))
+
+  if @sites.is_empty() { return }
+  is_one = @sites.size == 1
+  <p id="left-alone" class="muted">
+    "{named(@sites)} {if is_one { "is" } else { "are" }} set by hand, and being left alone."
+  </p>
+  if console.is_relief_up_to_operator {
+    <p id="your-choice" class="alert warning" role="status">
+      "Every safe relief would change {if is_one { named(@sites) } else { "one of them" }}, "
+      "so the choice is yours."
+    </p>
+  }
 }
 
 view Situation() {

@@ -41,6 +41,12 @@ view Explanation() {
       "Every change is previewed first. Turn on Hold demand, and the network settles just as the "
       "preview said. Suggestions are safe at this moment's demand, but the evening keeps moving."
     </p>
+    <p>
+      <b>"The autopilot leaves your routes alone"</b>
+      "A route from a draft of your own is set by hand until it topples, or you put it back to normal "
+      "or apply a suggestion that changes it. The autopilot follows one suggestion a step that changes "
+      "no such route, leaves an alarm to you if it has none, and waits while demand is held."
+    </p>
   </div>
 }
 

@@ -37,12 +37,13 @@ pub fn incident_text(incident: Incident) -> Text {
 
 // More than three sites are only counted.
 pub fn listed(sites: [Site]) -> Text {
-  match sites {
-    [only] => only.title
-    [first, second] => "{first.title} and {second.title}"
-    [first, second, third] => "{first.title}, {second.title} and {third.title}"
-    else => "{sites.size} sites"
-  }
+  if 1 <= sites.size <= 3 { named(sites) } else { "{sites.size} sites" }
+}
+
+pub fn named(sites: [Site]) -> Text {
+  titles = sites.map(site => site.title)
+  if titles.size < 2 { return titles.join("") }
+  "{titles[..titles.size - 1].join(", ")} and {titles[titles.size - 1]}"
 }
 
 expect change_text(Change { site: 6, route: :plus_20 }, :normal) == "Make Karsk look 20 ms further"
