@@ -147,14 +147,13 @@ pub fn Desk.apply(edit self) {
   }
 
   if not @can_apply() { return }
-  changes = copy @draft
-  @set_by_hand.retain(site => changes.all(change => change.site != site))
-  for change in changes {
-    if not @is_suggested and change.route != :normal { @set_by_hand.push(change.site) }
-  }
-
+  (changes, is_own) = (copy @draft, not @is_suggested)
   @discard()
   @shift.apply(changes)
+  @set_by_hand.retain(site => changes.all(change => change.site != site))
+  for change in changes {
+    if is_own and change.route != :normal { @set_by_hand.push(change.site) }
+  }
 }
 
 // All that happens by itself at each beat of the timer. Returns true if that set off an alarm.
