@@ -26,7 +26,7 @@ It's written in Stet, whose pages are experimental. It has only been tried in Ch
 
 ## The rules, and how they're kept
 
-The proofs cover the rules, for any network, and then the values that the page draws and changes: a snapshot of the figures, a forecast, and the desk, which holds the shift and its draft. They're about calls that return. They stop at the page itself: which of the desk's methods a button, a key or the timer calls, and what a view draws, are only tested. site/src/world/promises.stet states the second and third rules from end to end.
+The proofs cover the rules, for any network, and then the values that the page draws and changes: a snapshot of the figures, a forecast, and the desk, which holds the shift, its draft and the marks on routes that are set by hand. They're about calls that return. They stop at the page itself: which of the desk's methods a button, a key or the timer calls, and what a view draws, are only tested. site/src/world/promises.stet states the second and third rules from end to end.
 
 **Each provider's traffic lands whole at one reachable site, or is shown as unserved.**
 
@@ -37,9 +37,9 @@ The proofs cover the rules, for any network, and then the values that the page d
 **A suggestion never pushes a healthy site over capacity at current demand.** A search proposes changes, and each proposal is checked as the page runs. The check is proved, and the search isn't.
 
 - Proved: every suggestion has one to three changes, no two of them to the same site. After it no site is about to topple, no site has gained load that it has no room for, and no provider has been cut off. A relief loses less traffic, and a restoration is offered only while none is lost, and loses none.
-- Proved: previewing a suggestion drafts all of it and nothing else, and the autopilot applies all of the first. Either way, a site that was within its capacity still is. That holds whatever drills you run before Apply, since a suggestion is checked again then, and refused just when it's no longer safe.
-- Only tested: that the page offers nothing else as a suggestion, that the autopilot takes its turn at each step of a running day, that each change in a relief moves somebody, and that a restoration puts one route back to normal.
-- Only tested: that there are any suggestions, and that the best comes first. On generated networks, and on drawn states of this world, the first loses as little as the best of all the safe sets of up to three changes.
+- Proved: previewing a suggestion drafts all of it and nothing else, unless you have a draft of your own, which stays as it is. The autopilot applies all of one suggestion, listed or not, and that has passed the same check. Either way, a site that was within its capacity still is. That holds whatever drills you run before Apply, since a suggestion is checked again then, and refused just when it's no longer safe.
+- Only tested: that the page offers nothing else as a suggestion, that the page gives the autopilot its turn at each step of a running day, that each change in a relief moves somebody, and that a restoration puts one route back to normal.
+- Only tested: that there are any suggestions, and that the best comes first. On generated networks, and on drawn states of this world, the first loses as little as the best of all the safe sets of up to three changes. That goes for the autopilot's too, among the sets that leave some routes alone.
 - Not promised: a draft in which you've chosen a route or left a change out. That's your own, and is never refused. Its preview shows what it would do. The same goes for **Preview every site back to normal**.
 
 **With demand unchanged, the preview matches the settled result.** The preview topples sites in waves, while the running network topples each on its own fuse, and so perhaps in another order.
@@ -49,7 +49,13 @@ The proofs cover the rules, for any network, and then the values that the page d
 - Proved: each wave is just the sites that are overwhelmed once the waves before it have fallen, and every site that falls is in exactly one. The list of moves has every provider that moves, once, and no other. The verdict is "danger" just when a site would topple or a provider be unserved, and "success" just when neither would happen and every site has room.
 - Only tested: that a fuse is 30 minutes, that a drill changes one site's capacity and no demand, which wave the map is showing, and the verdict's words and color.
 
-Also only tested: the daily demand, incidents, the end of a shift, alarms, score, log and charts. That a snapshot is given 12 sites and 46 providers is checked as the page runs. Page tests compare every provider, site, move and wave with a plain model, in site/src/plain_world.tests, for three drafts at the start of First night. Other figures and drawings are compared with answers that were worked out separately.
+**The autopilot never changes a route that's set by hand.**
+
+- Proved: at a step of the clock, a route that's set by hand stays as it is, or topples. The others topple, or change by just one suggestion: the first that the search gives with those routes fixed. With the autopilot off or demand held, they only topple.
+- Proved: Apply marks just the routes that your own draft sets to anything but normal, and clears the mark of every other site that it changes. A step clears just the marks of sites that have toppled. A new desk has none, and nothing else that a desk does adds or clears one.
+- Only tested: that the panel, the table and the advice show the marks, when the advice says that the choice is yours, and when an alarm stops the clock or the switch resumes it.
+
+Also only tested: the wording of changes, the daily demand, incidents, the end of a shift, alarms, score, log and charts. That a snapshot is given 12 sites and 46 providers is checked as the page runs. Page tests compare every provider, site, move and wave with a plain model, in site/src/plain_world.tests, for three drafts at the start of First night. Other figures and drawings are compared with answers that were worked out separately.
 
 ## What the brief left open
 
