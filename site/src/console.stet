@@ -37,16 +37,22 @@ pub live can_run = @desk.can_run()
 pub live is_ticking = @can_run and @pace == :running and @overlay is none
 
 // The suggestions that change no route that's set by hand. They may not be among those listed.
-live open_to_autopilot =
-  if @set_by_hand.is_empty() { @suggestions } else { suggest(@shift.network, fixed: @set_by_hand) }
+live open_to_autopilot = if @set_by_hand.is_empty() {
+  @suggestions
+} else {
+  suggest(@shift.network, fixed: @set_by_hand)
+}
 
 // There are safe reliefs, but each would change a route that's set by hand.
 pub live is_relief_up_to_operator =
   @suggestions.first()?.purpose == :relief and @open_to_autopilot.is_empty()
 
 // The autopilot waits while demand is held, so an alarm can't be left to it then.
-live autopilot_next =
-  if @is_autopilot_on and not @is_demand_held { @open_to_autopilot.first() } else { none }
+live autopilot_next = if @is_autopilot_on and not @is_demand_held {
+  @open_to_autopilot.first()
+} else {
+  none
+}
 
 task keep_time {
   run while @is_ticking

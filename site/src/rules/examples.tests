@@ -55,7 +55,12 @@ pub fn lost_after(network: Network, changes: [Change]) -> Int {
 
 // The least that's lost after any safe set of up to three changes, or none, by trying every one
 // that leaves the sites in `fixed` alone.
-pub fn least_safe_loss(network: Network, fixed: [Size] = [], chosen: [Change] = [], from_site: Int = 0) -> Int {
+pub fn least_safe_loss(
+  network: Network,
+  fixed: [Size] = [],
+  chosen: [Change] = [],
+  from_site: Int = 0,
+) -> Int {
   is_allowed = chosen.is_empty() or is_safe(network, chosen)
   var least = if is_allowed { lost_after(network, chosen) } else { Int.max_value() }
   if chosen.size == 3 { return least }
@@ -64,7 +69,8 @@ pub fn least_safe_loss(network: Network, fixed: [Size] = [], chosen: [Change] = 
     for route in Route.all.filter_map(route => Choice.of(route)) {
       if route == network.routes[site] { continue }
       longer = chosen + [Change { site, route }]
-      least = min(least, least_safe_loss(network, fixed: fixed, chosen: longer, from_site: site + 1))
+      least =
+        min(least, least_safe_loss(network, fixed: fixed, chosen: longer, from_site: site + 1))
     }
   }
 

@@ -46,7 +46,12 @@ pub fn reliefs(network: Network, fixed: [Size]) -> List<List<Change>> {
 }
 
 // Each way to add one more change to one of the trials, in just one order.
-fn extensions(network: Network, fixed: [Size], now: Traffic, trials: [Trial]) -> List<List<Change>> {
+fn extensions(
+  network: Network,
+  fixed: [Size],
+  now: Traffic,
+  trials: [Trial],
+) -> List<List<Change>> {
   var seen = Set<List<Route>>(), longer = List<List<Change>>()
   for trial in trials {
     for change in next_changes(network, fixed, now, trial) {

@@ -39,7 +39,9 @@ view LeftAlone() {
   live sites = Site.all.filter(site => console.is_set_by_hand(site))
 
   if @sites.is_empty() { return }
+
   is_one = @sites.size == 1
+
   <p id="left-alone" class="muted">
     "{named(@sites)} {if is_one { "is" } else { "are" }} set by hand, and being left alone."
   </p>
