@@ -11,18 +11,33 @@ It's written in Stet, whose pages are experimental. It has only been tried in Ch
 
 ## Using it
 
-- **Pick a site** on the map, and choose a route for it. The clock waits while the map previews who would jump where, and plays any cascade wave by wave. Add changes at other sites if you like, and then **Apply** or **Discard**.
+- **Pick a site** on the map, and choose a route for it. The clock waits while the map previews who would jump where, and plays any cascade wave by wave. "Who jumps where" follows the wave that the map shows. Add changes at other sites if you like, and then **Apply** or **Discard**.
 - **Suggestions** appear when traffic is being lost, and again when a route can go back to normal. You can preview one, or let the autopilot follow them. The `s` key previews the first, but never in place of a draft of your own: apply or discard that first.
+- **Plans** change as many routes as it takes to serve everyone. The `p` key previews one, or completes your own draft with one.
 - **Run** moves the day on, and an alarm stops it. **Hold demand** stops the sun but not the sites' fuses, so you can watch the network settle as the preview said. The autopilot waits meanwhile.
 - There are six **shifts**, each scored by the share of the day's traffic that was served. **Knock out capacity** breaks any site yourself. Press `?` for the keys.
 
+## Plans
+
+A plan changes any number of routes at once, so that every provider is served and every site is within capacity. It never changes a route that's set by hand.
+
+- Of all such routes, it takes those in which each site's is as short as it is in any of them. The order is normal, +10, +20, +30, withdrawn. The exception is a site with no capacity, which it withdraws. A toppled site that it would withdraw stays toppled.
+- **While traffic is being lost,** the advice offers the plan, apart from the suggestions. If there's none, it says that no routes can serve everyone at this demand, and names any sites that are set by hand. Only then can it say that you may have to choose who suffers.
+- **While none is being lost,** the plan is offered if it changes something, and every site that gains load ends at 90% or less.
+- It isn't shown if a listed suggestion has just the same changes, though `p` still previews it. Unedited, it marks nothing, and `s` may replace it, as `p` may replace a suggestion. Once edited, it's your own draft.
+- **Complete with a plan** is offered while a draft of your own would lose traffic or topple a site, and with your own draft open `p` does only that. Your changes stay, as if set by hand, and the plan for the other sites is added. If there's none, the preview says so, and the draft stays as it is.
+- A completed draft shows which changes are yours, and applying it marks only those. `s` never replaces it. If you edit it, all of it becomes your own.
+- **Apply checks again.** If a drill means that an unedited plan or completed draft would lose any traffic, it's refused. `p` then plans afresh, and keeps any changes that are yours.
+- **How long it holds.** An offered plan, and any preview that loses and topples nothing, says when a site would first be over capacity, and names each that would be then, or says that it holds for the next 12 hours. Like the chart, it assumes that routes, drills and incidents stay as they are.
+
 ## The autopilot, and routes that are set by hand
 
-- A draft is your own unless it's an unedited suggestion. When you apply one, each route that it sets to anything but normal is **set by hand**, and the site's panel and its row in the table say so.
+- A draft is your own unless it's an unedited suggestion, plan or completed draft. When you apply changes of your own, each route that they set to anything but normal is **set by hand**, and the site's panel and its row in the table say so.
 - The mark goes when the site topples, when a new shift starts, or when you apply a change to that site that's back to normal or is part of an unedited suggestion. Nothing else clears it.
-- The autopilot never changes a route that's set by hand. At each step it applies one suggestion: the one that would come first if those routes couldn't be changed, whether or not it's listed. The listed ones may change any route, since you're the one who applies them.
-- While it's on, the advice names the sites that it's leaving alone. If there are safe reliefs and each would change one of them, it says that the choice is yours.
-- An alarm as the day runs stops the clock, unless the autopilot has a relief that it may apply. Switching it on after an alarm resumes the day only if it has a suggestion that it may apply. An alarm that you set off yourself, by a drill or by Apply, stops the clock either way.
+- The autopilot never changes a route that's set by hand. At each step it does one thing. With **Follow plans too** off, as it is at first, it applies a suggestion: the one that would come first if those routes couldn't be changed, whether or not it's listed. The listed ones may change any route, since you're the one who applies them.
+- With both switches on, while traffic is being lost it applies the plan, unless its own suggestion saves everything or there's no plan. While none is being lost, it applies an offered plan if it has no suggestion.
+- While it's on, the advice names the sites that it's leaving alone. If there are safe reliefs and each would change one of them, it says that the choice is yours, unless it has a plan to follow.
+- An alarm as the day runs stops the clock, unless the autopilot has a relief that it may apply. Turning either switch on after an alarm resumes the day only if it then has a suggestion that it may apply. A plan that it would follow counts as a suggestion, and as a relief if traffic is being lost. An alarm that you set off yourself, by a drill or by Apply, stops the clock either way.
 
 ## The rules, and how they're kept
 
