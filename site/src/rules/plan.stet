@@ -1,0 +1,130 @@
+// Plans: any number of changes at once, after which every provider is served and every site has
+// room.
+import ./cascade { Conditions }
+import ./network { Change, Choice, with_changes }
+import ./routing { Gbps, Route, load_at, route_traffic }
+
+pub spec fn serves_everyone(conditions: Conditions, routes: [Route]) -> Bool {
+  routes.size == conditions.capacities.size
+    and (every provider in conditions.providers { provider.landing(routes) is not none })
+    and every site, capacity in conditions.capacities {
+      load_at(conditions.providers, routes, site) <= capacity
+    }
+}
+
+// `routes` serve everyone, and leave the sites in `fixed` as they are in `start`.
+pub spec fn is_solution(
+  conditions: Conditions,
+  start: [Route],
+  fixed: [Size],
+  routes: [Route],
+) -> Bool {
+  serves_everyone(conditions, routes) and keeps(start, fixed, routes)
+}
+
+spec fn keeps(start: [Route], fixed: [Size], routes: [Route]) -> Bool {
+  routes.size == start.size and every site in 0..start.size {
+    if fixed.has(site) { routes[site] == start[site] }
+  }
+}
+
+table length(route: Route) -> Int {
+  :normal                => 0
+  :plus_10               => 1
+  :plus_20               => 2
+  :plus_30               => 3
+  :withdrawn or :toppled => 4
+}
+
+// The changes that lead from `start` to the shortest routes that serve everyone, or none if no
+// routes do. `fixed` has the sites whose routes can't be changed.
+pub fn find_plan(conditions: Conditions, start: [Route], fixed: [Size]) -> List<Change>? {
+  require start.size == conditions.capacities.size
+  claim if result is some(changes) { is_plan(conditions, start, fixed, changes) }
+  claim if result is some(changes) {
+    is_shortest(conditions, start, fixed, with_changes(start, changes))
+  }
+
+  claim if result is none { has_no_solution(conditions, start, fixed) }
+
+  shortest = try shortest_solution(conditions, start, fixed)
+  landings = route_traffic(conditions.providers, shortest).landings
+  var changes = List<Change>()
+  for site, current in start {
+    if fixed.has(site) { continue }
+
+    // Only a provider that sends nothing can land at a site with no capacity. It isn't cut off.
+    is_dead = conditions.capacities[site] == 0 and not landings.has(site)
+    route = if is_dead { Route.withdrawn } else { shortest[site] }
+    if length(route) != length(current) { changes.push(Change { site, route }) }
+  }
+
+  changes
+}
+
+// Each change is a real one, so a toppled site is never just withdrawn.
+pub spec fn is_plan(
+  conditions: Conditions,
+  start: [Route],
+  fixed: [Size],
+  changes: [Change],
+) -> Bool {
+  serves_everyone(conditions, with_changes(start, changes))
+    and changes.all_distinct(change => change.site)
+    and every change in changes {
+      change.site < start.size
+        and not fixed.has(change.site)
+        and length(change.route) != length(start[change.site])
+    }
+}
+
+// No solution has a shorter route at any site that has some capacity.
+spec fn is_shortest(
+  conditions: Conditions,
+  start: [Route],
+  fixed: [Size],
+  routes: [Route],
+) -> Bool {
+  every other: List<Route> {
+    if is_solution(conditions, start, fixed, other) {
+      every site, capacity in conditions.capacities {
+        capacity == 0 or length(routes[site]) <= length(other[site])
+      }
+    }
+  }
+}
+
+pub spec fn has_no_solution(conditions: Conditions, start: [Route], fixed: [Size]) -> Bool {
+  every routes: List<Route> { not is_solution(conditions, start, fixed, routes) }
+}
+
+// Starts every route that's free at normal, and lengthens one only while its site is over capacity.
+// Lengthening the others could only send that site more, so no solution can do without that step.
+fn shortest_solution(conditions: Conditions, start: [Route], fixed: [Size]) -> List<Route>? {
+  require start.size == conditions.capacities.size
+
+  var routes =
+    List.filled_by(start.size, site => if fixed.has(site) { start[site] } else { Route.normal })
+  loop {
+    traffic = route_traffic(conditions.providers, routes)
+    if traffic.landings.has(none) { return none }
+    site = first_over(traffic.loads, conditions.capacities) else return routes
+    if fixed.has(site) { return none }
+    routes[site] = next_longer(routes[site])
+  }
+}
+
+fn first_over(loads: [Gbps], capacities: [Gbps]) -> Size? {
+  for site, load in loads {
+    if load > capacities[site] { return site }
+  }
+
+  none
+}
+
+table next_longer(route: Route) -> Choice {
+  :normal  => :plus_10
+  :plus_10 => :plus_20
+  :plus_20 => :plus_30
+  else     => :withdrawn
+}
