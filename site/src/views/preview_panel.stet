@@ -3,6 +3,7 @@ import icons { Icon }
 import ../console
 import ../world/atlas { Site }
 import ../world/forecast { Forecast, Move, Wave }
+import ../world/outlook { how_long_it_holds }
 import ../world/words { change_text }
 import ./parts { LoadBar, SiteName }
 
@@ -47,6 +48,9 @@ pub view PreviewPanel(forecast: Forecast) {
       "Traffic lost "
       <b>"{forecast.now.lost.with_commas()} → {forecast.settled.lost.with_commas()} Gb/s"</b>
     </p>
+    if forecast.is_lossless() {
+      <p id="holds">{how_long_it_holds(console.shift, forecast.settled)}</p>
+    }
     if not forecast.waves.is_empty() { <Waves waves={forecast.waves}/> }
     <Moves moves={forecast.moves}/>
     <Loads forecast={forecast}/>

@@ -148,3 +148,20 @@ test "a change between two lengthened routes says which way it goes" {
   tab.click("+20 ms")
   expect tab.texts(css("#changes li")) == ["Lengthen Brandmoor from +10 to +20 ms"]
 }
+
+test "a preview says how long it holds, unless it loses traffic or topples a site" {
+  tab = open_tab("/")
+  tab.click("+10 ms")
+  expect tab.texts(css("#holds")) == ["Holds for the next 12 hours."]
+  tab.click(css("#site-solano"))
+  tab.type("Knock out capacity", "10")
+  time = tab.texts(css("#outlook"))[0].cut_last(' ').1 else panic("no time")
+  expect tab.texts(css("#holds")) == ["Holds until {time}, when Solano runs out of room."]
+  tab.type("Knock out capacity", "20")
+  expect tab.count(css("#holds")) == 0
+
+  tab.type("Knock out capacity", "0")
+  tab.click(css("#site-karsk"))
+  tab.type("Knock out capacity", "100")
+  expect tab.texts(css("#verdict, #loss b, #holds")) == ["Karsk would topple.", "340 → 0 Gb/s"]
+}

@@ -114,6 +114,8 @@ pub fn Forecast.fallen(self) -> List<Site> {
   @waves.flat_map(wave => wave.falling.map(reading => reading.site))
 }
 
+pub fn Forecast.is_lossless(self) -> Bool { @waves.is_empty() and @settled.lost == 0 }
+
 pub type Tone = success | warning | danger
 
 pub data Verdict { tone: Tone, text: Text }

@@ -4,6 +4,7 @@ import ./daylight { clock_text }
 import ./incidents { demand }
 import ./shift { Shift, step_minutes }
 import ./snapshot { Snapshot }
+import ./words { named }
 
 pub const hours_ahead = 12
 
@@ -23,10 +24,23 @@ pub fn Outlook.new(shift: Shift, snapshot: Snapshot, site: Site) -> Outlook {
 
 pub fn Outlook.summary(self) -> Text {
   if @loads.all(load => load == 0) { return "Carries no traffic" }
-  fills = @loads.find_where(load => load > @capacity) else return "Has room throughout"
+  fills = @first_step_over() else return "Has room throughout"
   if fills > 0 { return "Runs out of room at {@time_of(fills)}" }
   clears = @loads.find_where(load => load <= @capacity) else return "Over capacity throughout"
   "Over capacity until {@time_of(clears)}"
 }
+
+// For routes that lose nothing now: when a site would first be over capacity, and each that is
+// then.
+pub fn how_long_it_holds(shift: Shift, snapshot: Snapshot) -> Text {
+  steps = Site.all.map(site => Outlook(shift, snapshot, site).first_step_over())
+  first = steps.filter_map(step => step).min() else return "Holds for the next {hours_ahead} hours."
+  full = Site.all.filter(site => steps[Int(site)] == first)
+  (time, run) =
+    (clock_text(shift.minute + first * step_minutes), if full.size == 1 { "runs" } else { "run" })
+  "Holds until {time}, when {named(full)} {run} out of room."
+}
+
+fn Outlook.first_step_over(self) -> Size? { @loads.find_where(load => load > @capacity) }
 
 fn Outlook.time_of(self, step: Int) -> Text { clock_text(@from + step * step_minutes) }
