@@ -1,43 +1,11 @@
 // What the autopilot does as the day runs, and what it leaves to the operator.
 import test_tabs { BrowserTab, css, open_tab, wait }
+import ./operator { autopilot, clock, drill, open_quiet_day, routes, select, set_by_hand }
 import ./world/atlas { Site }
 
 with test_tabs
 
-const autopilot = "Follow the first suggestion automatically"
-
-fn open_quiet_day() -> BrowserTab {
-  tab = open_tab("/")
-  tab.click("Shift: First night")
-  tab.click("Start Quiet day")
-  tab.click("Pause")
-  tab
-}
-
-fn select(tab: BrowserTab, site: Site) { tab.press_in(css("#site-{site.name}"), "enter") }
-
-fn drill(tab: BrowserTab, site: Site, knocked_out: Int) {
-  select(tab, site)
-  tab.type("Knock out capacity", "{knocked_out}")
-}
-
-fn set_by_hand(tab: BrowserTab, site: Site, button: Str) {
-  select(tab, site)
-  tab.click(button)
-  tab.click("Apply")
-}
-
-// What the table says of each route that isn't simply normal.
-fn routes(tab: BrowserTab) -> List<Text> {
-  cells = tab.texts(css("tbody td:nth-child(3)"))
-  Site.all
-    .filter(site => cells[Int(site)] != "Normal")
-    .map(site => "{site.title}: {cells[Int(site)]}")
-}
-
 fn notes(tab: BrowserTab) -> List<Text> { tab.texts(css("#left-alone, #your-choice")) }
-
-fn clock(tab: BrowserTab) -> Text { tab.texts(css(".clock time, #pace")).join(" ") }
 
 test "the autopilot applies one suggestion a step, though two are on offer" {
   tab = open_quiet_day()
