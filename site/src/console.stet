@@ -25,10 +25,12 @@ pub var waves_shown: Size = 0
 
 pub live shift = @desk.shift
 pub live draft = @desk.draft
+pub live origin = @desk.origin
 pub live has_own_draft = @desk.has_own_draft()
 live set_by_hand = @desk.set_by_hand
 pub live now = @shift.snapshot()
 pub live suggestions = suggest(@shift.network)
+pub live plan = @desk.offered_plan()
 pub live forecast = @desk.forecast()
 pub live pictured = if @forecast is some(ahead) { ahead.after(@waves_shown) } else { @now }
 
@@ -127,6 +129,12 @@ pub fn leave_out(site: Site) {
 pub fn propose_suggestion(index: Size) {
   if index >= @suggestions.size or @has_own_draft { return }
   @desk.draft_suggestion(index)
+  replay()
+}
+
+pub fn propose_plan() {
+  if @plan is none or @has_own_draft { return }
+  @desk.draft_plan()
   replay()
 }
 

@@ -11,6 +11,7 @@ pub type Action =
   | step_site(Int)
   | route(Choice)
   | suggest
+  | plan
   | apply
   | discard
   | help
@@ -27,6 +28,7 @@ pub const commands: List<Command<Action>> = [
   Command { id: :route(:plus_30), label: "30 ms further", keys: "3" },
   Command { id: :route(:withdrawn), label: "Withdraw", keys: "w" },
   Command { id: :suggest, label: "Preview the first suggestion", keys: "s" },
+  Command { id: :plan, label: "Preview the plan", keys: "p" },
   Command { id: :apply, label: "Apply the preview", keys: "a" },
   Command { id: :discard, label: "Discard the preview", keys: "escape" },
   Command { id: :help, label: "How it works", keys: "?" },
@@ -41,6 +43,7 @@ pub fn perform(chosen: Action) {
       console.select(Site.all[(Int(console.selected) + step).floor_mod(Site.all.size)])
     :route(route) => console.choose(console.selected, route)
     :suggest => console.propose_suggestion(0)
+    :plan => console.propose_plan()
     :apply => console.apply()
     :discard => console.discard()
     :help => console.open(:help)

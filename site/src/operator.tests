@@ -35,3 +35,8 @@ pub fn routes(tab: BrowserTab) -> List<Text> {
 
 pub fn clock(tab: BrowserTab) -> Text { tab.texts(css(".clock time, #pace")).join(" ") }
 
+// In First night, these leave no safe set of three changes.
+pub fn run_the_two_drills(tab: BrowserTab) {
+  drill(tab, :halcyon, 30)
+  drill(tab, :solano, 30)
+}

@@ -1,8 +1,50 @@
 // Plans: any number of changes at once, after which every provider is served and every site has
 // room.
 import ./cascade { Conditions }
-import ./network { Change, Choice, with_changes }
+import ./health { busy_percent }
+import ./network { Change, Choice, Network, with_changes }
 import ./routing { Gbps, Route, load_at, route_traffic }
+import ./safety { loss, lost_with }
+
+// The plan, if it's worth offering. While traffic is being lost, any plan is.
+pub fn offered_plan(network: Network, fixed: [Size]) -> List<Change>? {
+  spec conditions = network.conditions
+  spec is_losing = loss(conditions, network.routes) > 0
+  claim if result is some(changes) {
+    is_plan(conditions, network.routes, fixed, changes) and not changes.is_empty()
+  }
+
+  claim if result is none and is_losing { has_no_solution(conditions, network.routes, fixed) }
+  claim if result is some(changes) and not is_losing {
+    crowds_no_site(conditions, network.routes, with_changes(network.routes, changes))
+  }
+
+  changes = try find_plan(network.conditions, network.routes, fixed)
+  if lost_with(network, []) > 0 { return changes }
+  if not changes.is_empty() and leaves_room(network, changes) { changes } else { none }
+}
+
+// Every site that gains load ends at 90% or less.
+spec fn crowds_no_site(conditions: Conditions, before: [Route], after: [Route]) -> Bool {
+  every site, capacity in conditions.capacities {
+    load = load_at(conditions.providers, after, site)
+    load <= load_at(conditions.providers, before, site) or load * 10 <= capacity * 9
+  }
+}
+
+fn leaves_room(network: Network, changes: [Change]) -> Bool {
+  claim result
+    == crowds_no_site(network.conditions, network.routes, with_changes(network.routes, changes))
+
+  before = network.traffic().loads
+  after = route_traffic(network.conditions.providers, with_changes(network.routes, changes)).loads
+  for site, capacity in network.conditions.capacities {
+    is_busy = i128(after[site]) * 100 > i128(capacity) * busy_percent
+    if after[site] > before[site] and is_busy { return false }
+  }
+
+  true
+}
 
 pub spec fn serves_everyone(conditions: Conditions, routes: [Route]) -> Bool {
   routes.size == conditions.capacities.size

@@ -1,4 +1,4 @@
-import ./examples { all_normal, random_network, row_of_sites }
+import ./examples { all_normal, network_of, random_network, row_of_sites }
 import ./routing { Provider }
 import ./safety { lost }
 
@@ -62,4 +62,15 @@ test "a site with no capacity is withdrawn, unless it's toppled or fixed" {
 test "a provider that sends nothing isn't cut off from a site with no capacity" {
   conditions = Conditions { providers: [Provider { demand: 0, delays: [5] }], capacities: [0] }
   expect find_plan(conditions, [:normal], [])?.size == 0
+}
+
+test "while nothing is lost, a plan has to change something, and leave a site that gains at 90%" {
+  routes: List<Route> = [:withdrawn, :normal, :normal, :normal]
+  expect offered_plan(network_of(row_of_sites([90, 0, 0, 100]), routes), [])
+    == some([Change { site: 0, route: :normal }])
+  expect offered_plan(network_of(row_of_sites([91, 0, 0, 100]), routes), []) is none
+  expect offered_plan(Network(row_of_sites([10, 10, 10, 10])), []) is none
+
+  // Site 1 is now dropping 1 Gb/s.
+  expect offered_plan(network_of(row_of_sites([100, 1, 0, 0]), routes), [])?.size == 1
 }

@@ -24,6 +24,14 @@ pub spec fn loss(conditions: Conditions, routes: [Route]) -> Int {
     .sum(site => max(load_at(providers, routes, site) - capacities[site], 0))
 }
 
+// What would be lost straight after some changes.
+pub fn lost_with(network: Network, changes: [Change]) -> Int {
+  claim result == loss(network.conditions, with_changes(network.routes, changes))
+
+  conditions = network.conditions
+  lost(conditions, route_traffic(conditions.providers, with_changes(network.routes, changes)))
+}
+
 // Nothing will topple, no site gains load that it has no room for, and no provider is cut off.
 pub spec fn does_no_harm(conditions: Conditions, before: [Route], after: [Route]) -> Bool {
   providers = conditions.providers

@@ -1,8 +1,10 @@
-// What's wrong, what will happen if nobody acts, and the console's suggestions.
+// What's wrong, what will happen if nobody acts, and the console's suggestions and plan.
 import ../console
 import ../rules/advice { Suggestion }
+import ../rules/network { Change }
 import ../world/atlas { Site }
 import ../world/forecast { Forecast }
+import ../world/outlook { how_long_it_holds }
 import ../world/snapshot { SiteReading, landing_text }
 import ../world/words { change_text, incident_text, listed, named }
 
@@ -14,6 +16,11 @@ pub view AdvicePanel() {
       <Suggested suggestion={suggestion} index={index}/>
     }
     if console.suggestions.is_empty() { <p id="no-advice" class="muted">{why_no_advice()}</p> }
+    if console.plan is some(changes) {
+      if not is_suggested(changes) { <Plan changes={changes}/> }
+    } else if console.now.lost > 0 {
+      <NoPlan/>
+    }
     <label class="autopilot">
       <input
         type="checkbox"
@@ -95,12 +102,13 @@ fn trouble_text(reading: SiteReading) -> Text {
   "{title} {state}, and topples in {console.shift.minutes_left(reading.site)} minutes."
 }
 
-fn why_no_advice() -> Str {
+fn why_no_advice() -> Text {
   if console.now.lost == 0 {
     return "Nothing needs changing. Pick any site to try a route of your own."
   }
 
-  "The console found no small change that helps and is safe for every healthy site. You may have to choose who suffers."
+  found_none = "The console found no small change that helps and is safe for every healthy site."
+  if console.plan is none { "{found_none} You may have to choose who suffers." } else { found_none }
 }
 
 view Suggested(suggestion: Suggestion, index: Size) {
@@ -125,6 +133,48 @@ view Suggested(suggestion: Suggestion, index: Size) {
       "Preview"
     </button>
   </div>
+}
+
+fn is_suggested(changes: [Change]) -> Bool {
+  console.suggestions.any(it => {
+    it.changes.size == changes.size and changes.all(change => it.changes.has(change))
+  })
+}
+
+view Plan(changes: List<Change>) {
+  live forecast = Forecast(console.shift.network, changes)
+
+  <h3>"A plan that serves everyone"</h3>
+  <div id="plan">
+    <div>
+      for change in changes key change.site {
+        <b>{change_text(change, console.shift.network.routes[change.site])}</b>
+      }
+      <small>{effect_text(@forecast)}</small>
+      <small class="holds">{how_long_it_holds(console.shift, @forecast.settled)}</small>
+    </div>
+    <button
+      class="small"
+      class.primary={console.now.lost > 0}
+      aria-label="Preview the plan"
+      on.click={
+        console.propose_plan()
+        Window.focus("preview")
+      }
+    >
+      "Preview"
+    </button>
+  </div>
+}
+
+view NoPlan() {
+  live sites = Site.all.filter(site => console.is_set_by_hand(site))
+
+  <p id="no-plan">
+    "No routes can serve everyone at this demand"
+    if not @sites.is_empty() { ", with {named(@sites)} set by hand" }
+    "."
+  </p>
 }
 
 fn effect_text(forecast: Forecast) -> Text {

@@ -30,8 +30,12 @@ pub view PreviewPanel(forecast: Forecast) {
     }
     if not console.can_apply {
       <p id="unsafe" role="alert">
-        "Since the drill, this is no longer a safe suggestion. Discard it, undo the drill, or "
-        "choose a route to make it your own."
+        if console.origin == :suggestion {
+          "Since the drill, this is no longer a safe suggestion. "
+        } else {
+          "Since the drill, this plan would lose traffic. "
+        }
+        "Discard it, undo the drill, or choose a route to make it your own."
       </p>
     }
     <p

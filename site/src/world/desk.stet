@@ -1,27 +1,33 @@
 // A shift, and the changes that are being previewed on it. The page reaches the shift only through
-// these methods, so no handler can apply anything but a whole draft or a whole suggestion.
+// these methods, so no handler can apply anything but a whole draft, suggestion or plan.
 import ../rules/advice { suggest }
 import ../rules/cascade { follows }
 import ../rules/network { Change, Choice, is_one_step, with_changes }
+import ../rules/plan { offered_plan }
 import ../rules/routing { Route }
-import ../rules/safety { does_no_harm, is_safe }
+import ../rules/safety { does_no_harm, is_safe, loss, lost_with }
 import ./atlas { Site }
 import ./forecast { Forecast }
 import ./incidents { Percent }
 import ./scenarios { Scenario }
 import ./shift { Shift, stands_still, step_minutes }
 
+// Where a draft came from. The console answers for its own, until the operator edits it.
+pub type Origin = operator | suggestion | plan
+
 pub type Desk {
   pub readonly shift: Shift,
   pub readonly draft: List<Change> = [],
-  // The draft is a suggestion that the operator hasn't edited, so the console answers for it.
-  pub readonly is_suggested: Bool = false,
+  pub readonly origin: Origin = :operator,
   // The sites whose routes came from a draft of the operator's own.
   pub readonly set_by_hand: List<Size> = [],
 }
   claim @draft.all_distinct(change => change.site)
   claim @draft.is_empty() or not @shift.is_over()
-  claim not (@is_suggested and @draft.is_empty())
+  claim @origin == :operator or not @draft.is_empty()
+  claim if @origin == :plan {
+    every change in @draft { not @set_by_hand.has(change.site) }
+  }
   claim every site in @set_by_hand {
     @shift.network.routes.get(site) is not some(:normal | :toppled)
   }
@@ -48,23 +54,34 @@ pub fn Desk.forecast(self) -> Forecast? {
 
 pub fn Desk.can_run(self) -> Bool { @draft.is_empty() and not @shift.is_over() }
 
-pub fn Desk.has_own_draft(self) -> Bool { not @draft.is_empty() and not @is_suggested }
+pub fn Desk.has_own_draft(self) -> Bool { not @draft.is_empty() and @origin == :operator }
 
-// A drill can make a suggestion unsafe after it was offered. The operator's own draft may do harm.
-pub spec fn is_unsafe_suggestion(desk: Desk) -> Bool {
+pub fn Desk.offered_plan(self) -> List<Change>? { offered_plan(@shift.network, @set_by_hand) }
+
+// A drill can spoil a suggestion or a plan after it was offered. The operator's own draft may do
+// harm.
+pub spec fn is_spoiled(desk: Desk) -> Bool {
   network = desk.shift.network
-  desk.is_suggested and not does_no_harm(network.conditions, network.routes, desk.drafted_routes())
+  match desk.origin {
+    :operator => false
+    :suggestion => not does_no_harm(network.conditions, network.routes, desk.drafted_routes())
+    :plan => loss(network.conditions, desk.drafted_routes()) > 0
+  }
 }
 
 pub fn Desk.can_apply(self) -> Bool {
-  claim result == not is_unsafe_suggestion(self)
+  claim result == not is_spoiled(self)
 
-  not @is_suggested or is_safe(@shift.network, @draft)
+  match @origin {
+    :operator => true
+    :suggestion => is_safe(@shift.network, @draft)
+    :plan => lost_with(@shift.network, @draft) == 0
+  }
 }
 
 // Choosing the route that a site already has takes it out of the draft.
 pub fn Desk.choose(edit self, site: Site, route: Choice) {
-  claim identical(@shift, old @shift) and not @is_suggested
+  claim identical(@shift, old @shift) and @origin == :operator
   claim @shift.is_over()
     or @drafted_routes() == (old self).drafted_routes().with_item_at(Int(site), route)
 
@@ -74,11 +91,11 @@ pub fn Desk.choose(edit self, site: Site, route: Choice) {
 }
 
 pub fn Desk.leave_out(edit self, site: Site) {
-  claim identical(@shift, old @shift) and not @is_suggested
+  claim identical(@shift, old @shift) and @origin == :operator
   claim @draft == (old @draft).filter(change => change.site != Int(site))
 
   @draft.retain(change => change.site != Int(site))
-  @is_suggested = false
+  @origin = :operator
 }
 
 // `index` counts from 0. The page names a suggestion, and never handles its changes, since only the
@@ -86,9 +103,9 @@ pub fn Desk.leave_out(edit self, site: Site) {
 pub fn Desk.draft_suggestion(edit self, index: Size) {
   spec suggestions = suggest(old @shift.network)
   claim identical(@shift, old @shift)
-  spec is_free = old @draft.is_empty() or old @is_suggested
+  spec is_free = old @draft.is_empty() or (old @origin) is :suggestion | :plan
   claim if index < suggestions.size and not @shift.is_over() and is_free {
-    @draft == suggestions[index].changes and @is_suggested and not is_unsafe_suggestion(self)
+    @draft == suggestions[index].changes and @origin == :suggestion and not is_spoiled(self)
   } else {
     identical(self, old self)
   }
@@ -96,12 +113,28 @@ pub fn Desk.draft_suggestion(edit self, index: Size) {
   if @shift.is_over() or @has_own_draft() { return }
   suggestion = suggest(@shift.network).get(index) else return
   @draft = suggestion.changes
-  @is_suggested = true
+  @origin = :suggestion
+}
+
+// Like a suggestion, the plan never replaces a draft of the operator's own.
+pub fn Desk.draft_plan(edit self) {
+  claim identical(@shift, old @shift)
+  spec is_free = old @draft.is_empty() or (old @origin) is :suggestion | :plan
+  claim if (old self).offered_plan() is some(changes) and not @shift.is_over() and is_free {
+    @draft == changes and @origin == :plan and not is_spoiled(self)
+  } else {
+    identical(self, old self)
+  }
+
+  if @shift.is_over() or @has_own_draft() { return }
+  changes = @offered_plan() else return
+  @draft = changes
+  @origin = :plan
 }
 
 // After a wide cascade, any few sites that came back alone would be crushed at once.
 pub fn Desk.draft_all_normal(edit self) {
-  claim identical(@shift, old @shift) and not @is_suggested
+  claim identical(@shift, old @shift) and @origin == :operator
   claim @shift.is_over() or every route in @drafted_routes() { route == :normal }
 
   if @shift.is_over() { return }
@@ -116,18 +149,18 @@ pub fn Desk.draft_all_normal(edit self) {
   }
 
   @draft = changes
-  @is_suggested = false
+  @origin = :operator
 }
 
 pub fn Desk.discard(edit self) {
   claim identical(@shift, old @shift) and @draft.is_empty()
 
   @draft.clear()
-  @is_suggested = false
+  @origin = :operator
 }
 
 pub fn Desk.apply(edit self) {
-  claim if is_unsafe_suggestion(old self) {
+  claim if is_spoiled(old self) {
     identical(self, old self)
   } else {
     @shift.network.routes == (old self).drafted_routes() and @draft.is_empty()
@@ -136,8 +169,8 @@ pub fn Desk.apply(edit self) {
   claim stands_still(@shift, old @shift) and @shift.network.strains == old @shift.network.strains
 
   // A site that's changed is marked just if the operator chose a route for it that isn't normal.
-  claim is_unsafe_suggestion(old self) or every change in old @draft {
-    @set_by_hand.has(change.site) == (not old @is_suggested and change.route != :normal)
+  claim is_spoiled(old self) or every change in old @draft {
+    @set_by_hand.has(change.site) == (old @origin == :operator and change.route != :normal)
   }
 
   claim every site: Size {
@@ -147,7 +180,7 @@ pub fn Desk.apply(edit self) {
   }
 
   if not @can_apply() { return }
-  (changes, is_own) = (copy @draft, not @is_suggested)
+  (changes, is_own) = (copy @draft, @origin == :operator)
   @discard()
   @shift.apply(changes)
   @set_by_hand.retain(site => changes.all(change => change.site != site))
@@ -243,7 +276,7 @@ fn Desk.step(edit self, is_demand_held: Bool) -> ignorable Bool {
 // The draft stays, and its forecast follows the new capacity. Returns true if that set off an
 // alarm.
 pub fn Desk.drill(edit self, site: Site, knocked_out: Percent) -> ignorable Bool {
-  claim @draft == old @draft and @is_suggested == old @is_suggested
+  claim @draft == old @draft and @origin == old @origin
   claim @shift.minute == old @shift.minute and @shift.network.routes == old @shift.network.routes
 
   @shift.drill(site, knocked_out)

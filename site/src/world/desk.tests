@@ -44,7 +44,7 @@ test "a discarded draft, a refused suggestion and a drill all leave a mark as it
   desk.draft_suggestion(0)
   desk.drill(:brandmoor, 100)
   desk.apply()
-  expect desk.is_suggested and desk.set_by_hand == [Int(Site.brandmoor)]
+  expect desk.origin == :suggestion and desk.set_by_hand == [Int(Site.brandmoor)]
 }
 
 test "putting every site back to normal clears every mark" {

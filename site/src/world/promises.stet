@@ -70,7 +70,7 @@ pub fn applied_suggestion_swamps_nobody(
   if desk.has_own_draft() { desk.discard() }
   desk.draft_suggestion(index)
   for (drilled, knocked_out) in drills {
-    invariant desk.is_suggested or desk.draft.is_empty()
+    invariant desk.origin == :suggestion or desk.draft.is_empty()
 
     desk.drill(drilled, knocked_out)
   }
