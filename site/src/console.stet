@@ -23,10 +23,13 @@ pub var is_autopilot_on = false
 // How many of the preview's waves the map has played.
 pub var waves_shown: Size = 0
 
+// The operator has asked to complete the preview as it now stands.
+var has_asked_to_complete = false
+
 pub live shift = @desk.shift
 pub live draft = @desk.draft
 pub live origin = @desk.origin
-pub live has_own_draft = @desk.has_own_draft()
+live has_own_changes = @desk.has_own_changes()
 live set_by_hand = @desk.set_by_hand
 pub live now = @shift.snapshot()
 pub live suggestions = suggest(@shift.network)
@@ -35,6 +38,8 @@ pub live forecast = @desk.forecast()
 pub live pictured = if @forecast is some(ahead) { ahead.after(@waves_shown) } else { @now }
 
 pub live can_apply = @desk.can_apply()
+pub live can_complete = @desk.can_complete()
+pub live has_no_completion = @has_asked_to_complete and @desk.completion() is none
 pub live can_run = @desk.can_run()
 pub live is_ticking = @can_run and @pace == :running and @overlay is none
 
@@ -127,14 +132,25 @@ pub fn leave_out(site: Site) {
 }
 
 pub fn propose_suggestion(index: Size) {
-  if index >= @suggestions.size or @has_own_draft { return }
+  if index >= @suggestions.size or @has_own_changes { return }
   @desk.draft_suggestion(index)
   replay()
 }
 
 pub fn propose_plan() {
-  if @plan is none or @has_own_draft { return }
-  @desk.draft_plan()
+  if @has_own_changes {
+    complete_draft()
+  } else if @plan is not none {
+    @desk.draft_plan()
+    replay()
+  }
+}
+
+pub fn complete_draft() {
+  if not @can_complete { return }
+  @has_asked_to_complete = true
+  if @has_no_completion { return }
+  @desk.complete_draft()
   replay()
 }
 
@@ -159,6 +175,7 @@ pub fn apply() {
 }
 
 fn replay() {
+  @has_asked_to_complete = false
   @waves_shown = 0
   play_waves()
 }

@@ -28,7 +28,7 @@ pub const commands: List<Command<Action>> = [
   Command { id: :route(:plus_30), label: "30 ms further", keys: "3" },
   Command { id: :route(:withdrawn), label: "Withdraw", keys: "w" },
   Command { id: :suggest, label: "Preview the first suggestion", keys: "s" },
-  Command { id: :plan, label: "Preview the plan", keys: "p" },
+  Command { id: :plan, label: "Preview the plan, or complete your draft", keys: "p" },
   Command { id: :apply, label: "Apply the preview", keys: "a" },
   Command { id: :discard, label: "Discard the preview", keys: "escape" },
   Command { id: :help, label: "How it works", keys: "?" },

@@ -1,6 +1,6 @@
 // Plans, as the advice offers them and the preview applies them.
 import test_tabs { BrowserTab, css, open_tab, wait }
-import ./operator { drill, routes, run_the_two_drills, select, set_by_hand }
+import ./operator { drill, open_quiet_day, routes, run_the_two_drills, select, set_by_hand }
 import ./world/atlas { Site }
 
 with test_tabs
@@ -145,4 +145,105 @@ test "`s` and `p` replace each other's drafts, until one is edited" {
 
   tab.click("Apply")
   expect tab.count(css("td .by-hand")) == 3
+}
+
+const complete = "Complete with a plan"
+
+test "a plan completes a draft, if there is one, and only the operator's change is marked" {
+  tab = open_quiet_day()
+  select(tab, :ishiro)
+  tab.click("Withdraw")
+  tab.click(complete)
+  expect tab.has_text(css("#no-completion"), "There's no plan.")
+    and drafted(tab) == ["Withdraw Ishiro"]
+  tab.click("Discard")
+
+  select(tab, :karsk)
+  tab.click("Withdraw")
+  expect tab.texts(css("#loss b, #no-completion")) == ["0 → 34 Gb/s"]
+  tab.click(complete)
+  completed = drafted(tab)
+  expect completed == [
+    "Withdraw Karsk Yours",
+    "Make Norhaven look 20 ms further",
+    "Make Vesper look 20 ms further",
+    "Make Zanbar look 20 ms further",
+    "Make Ishiro look 30 ms further",
+    "Make Meridew look 30 ms further",
+    "Make Lumen look 20 ms further",
+    "Make Oriel look 10 ms further",
+  ]
+  expect tab.texts(css("#holds")) == ["Holds until 16:40, when Norhaven runs out of room."]
+  for key in ["s", "p"] {
+    tab.press(key)
+    expect drafted(tab) == completed and not tab.is_visible(complete)
+  }
+
+  tab.click("Apply")
+  expect tab.texts(css("#lost")) == ["0 Gb/s"]
+  expect routes(tab).filter(route => route.contains("hand")) == ["Karsk: Withdrawn Set by hand"]
+}
+
+const round_brandmoor: List<Text> = [
+  "Withdraw Brandmoor Yours",
+  "Make Halcyon look 10 ms further",
+  "Make Solano look 10 ms further",
+  "Make Norhaven look 10 ms further",
+]
+
+fn open_completed_draft() -> BrowserTab {
+  tab = open_tab("/")
+  tab.press("w")
+  tab.press("p")
+  expect drafted(tab) == round_brandmoor
+  tab
+}
+
+test "`p` completes a draft that would topple sites, and `s` doesn't replace it" {
+  tab = open_completed_draft()
+  expect tab.texts(css("#holds, #waves li")) == ["Holds for the next 12 hours."]
+  tab.press("s")
+  expect drafted(tab) == round_brandmoor
+}
+
+test "once it's edited, all of a completed draft is the operator's own" {
+  tab = open_completed_draft()
+  tab.click("Leave out: Make Norhaven look 10 ms further")
+  expect tab.count(css(".yours")) == 0
+  tab.click("Apply")
+  expect routes(tab) == [
+    "Halcyon: +10 ms Set by hand",
+    "Brandmoor: Withdrawn Set by hand",
+    "Solano: +10 ms Set by hand",
+  ]
+}
+
+test "a completed draft that a drill spoils is refused, and can be completed afresh" {
+  tab = open_completed_draft()
+  drill(tab, :oriel, 60)
+  expect tab.is_disabled("Apply") and tab.has_text(css("#unsafe"), "would lose traffic")
+  tab.press("p")
+  expect drafted(tab) == round_brandmoor + ["Make Oriel look 20 ms further"]
+  tab.click("Apply")
+  expect tab.texts(css("#lost")) == ["0 Gb/s"] and tab.count(css("td .by-hand")) == 1
+}
+
+test "a draft that topples a site can be completed, even if nothing is lost in the end" {
+  tab = open_tab("/")
+  tab.press("1")
+  expect not tab.is_visible(complete)
+  drill(tab, :karsk, 100)
+  expect tab.texts(css("#loss b")) == ["340 → 0 Gb/s"]
+  tab.click(complete)
+  expect drafted(tab) == ["Make Brandmoor look 10 ms further Yours", "Withdraw Karsk"]
+}
+
+test "the preview stops saying that there's no plan once a drill's end allows one" {
+  tab = open_tab("/")
+  tab.press("w")
+  drill(tab, :tamarind, 60)
+  tab.press("p")
+  expect tab.count(css("#no-completion")) == 1
+  drill(tab, :tamarind, 0)
+  expect tab.count(css("#no-completion")) == 0 and drafted(tab) == ["Withdraw Brandmoor"]
 }

@@ -8,6 +8,7 @@ ul:empty { display: none; }
 li, .figures { display: flex; align-items: center; justify-content: space-between; gap: 8px; margin: 0; }
 small { color: var(--muted-foreground); white-space: nowrap; }
 #changes { gap: 0; font-weight: 600; }
+.yours { flex: none; margin-right: auto; }
 #moves { max-height: 190px; overflow-y: auto; font-size: 13px; }
 #moves li > :last-child { white-space: nowrap; }
 #loads li { display: grid; grid-template-columns: 92px 1fr 132px; }

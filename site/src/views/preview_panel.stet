@@ -23,9 +23,10 @@ pub view PreviewPanel(forecast: Forecast) {
       </button>
     </div>
     <Changes/>
-    if console.has_own_draft {
+    if console.origin is :operator | :completion(_) {
       <p id="own-draft" class="muted">
-        "This draft is your own. To preview a suggestion, apply or discard it first."
+        if console.origin == :operator { "This draft is your own. " } else { "A plan completes your draft. " }
+        "To preview a suggestion, apply or discard it first."
       </p>
     }
     if not console.can_apply {
@@ -55,6 +56,7 @@ pub view PreviewPanel(forecast: Forecast) {
     if forecast.is_lossless() {
       <p id="holds">{how_long_it_holds(console.shift, forecast.settled)}</p>
     }
+    if console.can_complete { <Complete/> }
     if not forecast.waves.is_empty() { <Waves waves={forecast.waves}/> }
     <Moves moves={forecast.moves}/>
     <Loads forecast={forecast}/>
@@ -67,6 +69,10 @@ view Changes() {
       text = change_text(change, console.shift.network.routes[change.site])
       <li>
         {text}
+        if console.origin is :completion(own) and own.has(change) {
+          " "
+          <span class="badge primary yours">"Yours"</span>
+        }
         <button
           class="ghost icon small"
           aria-label="Leave out: {text}"
@@ -77,6 +83,19 @@ view Changes() {
       </li>
     }
   </ul>
+}
+
+view Complete() {
+  <button on.click={
+    console.complete_draft()
+    Window.focus("preview")
+  }>"Complete with a plan"</button>
+  if console.has_no_completion {
+    <p id="no-completion" role="alert">
+      "There's no plan. With your changes, and any routes that are set by hand, no routes can serve "
+      "everyone at this demand."
+    </p>
+  }
 }
 
 view Waves(waves: List<Wave>) {

@@ -3,7 +3,7 @@
 import ../rules/advice { suggest }
 import ../rules/cascade { follows }
 import ../rules/network { Change, Choice, is_one_step, with_changes }
-import ../rules/plan { offered_plan }
+import ../rules/plan { find_plan, offered_plan }
 import ../rules/routing { Route }
 import ../rules/safety { does_no_harm, is_safe, loss, lost_with }
 import ./atlas { Site }
@@ -13,7 +13,8 @@ import ./scenarios { Scenario }
 import ./shift { Shift, stands_still, step_minutes }
 
 // Where a draft came from. The console answers for its own, until the operator edits it.
-pub type Origin = operator | suggestion | plan
+// A completion is the operator's `own` changes, and then a plan for the other sites.
+pub type Origin = operator | suggestion | plan | completion(own: List<Change>)
 
 pub type Desk {
   pub readonly shift: Shift,
@@ -27,6 +28,12 @@ pub type Desk {
   claim @origin == :operator or not @draft.is_empty()
   claim if @origin == :plan {
     every change in @draft { not @set_by_hand.has(change.site) }
+  }
+  claim if @origin is :completion(own) {
+    not own.is_empty()
+      and own.all_distinct(change => change.site)
+      and (every change in own { @draft.has(change) })
+      and every change in @draft { own.has(change) or not @set_by_hand.has(change.site) }
   }
   claim every site in @set_by_hand {
     @shift.network.routes.get(site) is not some(:normal | :toppled)
@@ -54,9 +61,30 @@ pub fn Desk.forecast(self) -> Forecast? {
 
 pub fn Desk.can_run(self) -> Bool { @draft.is_empty() and not @shift.is_over() }
 
-pub fn Desk.has_own_draft(self) -> Bool { not @draft.is_empty() and @origin == :operator }
+// The drafted changes that the operator chose.
+pub fn Desk.own_changes(self) -> List<Change> {
+  match @origin {
+    :operator => @draft
+    :completion(own) => own
+    :suggestion | :plan => []
+  }
+}
+
+pub fn Desk.has_own_changes(self) -> Bool { not @own_changes().is_empty() }
 
 pub fn Desk.offered_plan(self) -> List<Change>? { offered_plan(@shift.network, @set_by_hand) }
+
+// A site only topples if it's over capacity, so a draft that would topple one loses traffic first.
+pub fn Desk.can_complete(self) -> Bool {
+  @has_own_changes() and lost_with(@shift.network, @draft) > 0
+}
+
+// The plan for the other sites, if the operator's changes were made and set by hand.
+pub fn Desk.completion(self) -> List<Change>? {
+  (network, own) = (@shift.network, @own_changes())
+  fixed = own.map(change => change.site) + @set_by_hand
+  find_plan(network.conditions, with_changes(network.routes, own), fixed)
+}
 
 // A drill can spoil a suggestion or a plan after it was offered. The operator's own draft may do
 // harm.
@@ -65,7 +93,7 @@ pub spec fn is_spoiled(desk: Desk) -> Bool {
   match desk.origin {
     :operator => false
     :suggestion => not does_no_harm(network.conditions, network.routes, desk.drafted_routes())
-    :plan => loss(network.conditions, desk.drafted_routes()) > 0
+    :plan | :completion(_) => loss(network.conditions, desk.drafted_routes()) > 0
   }
 }
 
@@ -75,7 +103,7 @@ pub fn Desk.can_apply(self) -> Bool {
   match @origin {
     :operator => true
     :suggestion => is_safe(@shift.network, @draft)
-    :plan => lost_with(@shift.network, @draft) == 0
+    :plan | :completion(_) => lost_with(@shift.network, @draft) == 0
   }
 }
 
@@ -110,7 +138,7 @@ pub fn Desk.draft_suggestion(edit self, index: Size) {
     identical(self, old self)
   }
 
-  if @shift.is_over() or @has_own_draft() { return }
+  if @shift.is_over() or @has_own_changes() { return }
   suggestion = suggest(@shift.network).get(index) else return
   @draft = suggestion.changes
   @origin = :suggestion
@@ -126,10 +154,26 @@ pub fn Desk.draft_plan(edit self) {
     identical(self, old self)
   }
 
-  if @shift.is_over() or @has_own_draft() { return }
+  if @shift.is_over() or @has_own_changes() { return }
   changes = @offered_plan() else return
   @draft = changes
   @origin = :plan
+}
+
+// If a drill has spoiled an earlier completion, this replaces the changes that it added.
+pub fn Desk.complete_draft(edit self) {
+  claim identical(@shift, old @shift) and @own_changes() == (old self).own_changes()
+  claim if (old self).can_complete() and (old self).completion() is some(added) {
+    @draft == @own_changes() + added and @origin is :completion(_) and not is_spoiled(self)
+  } else {
+    identical(self, old self)
+  }
+
+  if not @can_complete() { return }
+  added = @completion() else return
+  own = @own_changes()
+  @draft = copy own + added
+  @origin = :completion(own)
 }
 
 // After a wide cascade, any few sites that came back alone would be crushed at once.
@@ -170,7 +214,7 @@ pub fn Desk.apply(edit self) {
 
   // A site that's changed is marked just if the operator chose a route for it that isn't normal.
   claim is_spoiled(old self) or every change in old @draft {
-    @set_by_hand.has(change.site) == (old @origin == :operator and change.route != :normal)
+    @set_by_hand.has(change.site) == ((old self).own_changes().has(change) and change.route != :normal)
   }
 
   claim every site: Size {
@@ -180,12 +224,12 @@ pub fn Desk.apply(edit self) {
   }
 
   if not @can_apply() { return }
-  (changes, is_own) = (copy @draft, @origin == :operator)
+  (changes, own) = (copy @draft, @own_changes())
   @discard()
   @shift.apply(changes)
   @set_by_hand.retain(site => changes.all(change => change.site != site))
-  for change in changes {
-    if is_own and change.route != :normal { @set_by_hand.push(change.site) }
+  for change in own {
+    if change.route != :normal { @set_by_hand.push(change.site) }
   }
 }
 

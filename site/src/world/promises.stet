@@ -67,7 +67,7 @@ pub fn applied_suggestion_swamps_nobody(
 
   if index >= advice.suggest(start.shift.network).size { return true }
   var desk = copy start
-  if desk.has_own_draft() { desk.discard() }
+  if desk.has_own_changes() { desk.discard() }
   desk.draft_suggestion(index)
   for (drilled, knocked_out) in drills {
     invariant desk.origin == :suggestion or desk.draft.is_empty()
