@@ -1,6 +1,8 @@
 // What the autopilot does as the day runs, and what it leaves to the operator.
 import test_tabs { BrowserTab, css, open_tab, wait }
-import ./operator { autopilot, clock, drill, open_quiet_day, routes, select, set_by_hand }
+import ./operator {
+  autopilot, clock, drill, open_quiet_day, routes, run_the_two_drills, select, set_by_hand,
+}
 import ./world/atlas { Site }
 
 with test_tabs
@@ -176,4 +178,78 @@ test "a route that's set by hand isn't blamed when no relief is safe, or when de
   drill(tab, :solano, 30)
   expect tab.has_text(css("#no-advice"), "found no small change")
   expect notes(tab) == ["Oriel is set by hand, and being left alone."]
+}
+
+const plans_too = "Follow plans too"
+
+test "a plan resumes the day and is applied in one step, only with both switches on" {
+  (first, second) = each((autopilot, plans_too), (plans_too, autopilot))
+  tab = open_tab("/")
+  expect not tab.is_checked(plans_too)
+  run_the_two_drills(tab)
+  tab.click(first)
+  wait(1s)
+  expect clock(tab) == "01:00 Stopped by an alarm"
+  tab.click(second)
+  wait(600ms)
+  expect clock(tab) == "01:05 Running"
+  expect routes(tab) == [
+    "Halcyon: +30 ms", "Brandmoor: +30 ms", "Solano: +30 ms", "Tamarind: +20 ms",
+    "Norhaven: +10 ms",
+  ]
+}
+
+test "the autopilot follows no plan while demand is held" {
+  tab = open_tab("/")
+  run_the_two_drills(tab)
+  for control in ["Hold demand", autopilot, plans_too] { tab.click(control) }
+  expect clock(tab) == "01:00 Stopped by an alarm"
+  tab.click("Run")
+  wait(5s)
+  expect clock(tab) == "01:00 Stopped by an alarm" and routes(tab) == ["Brandmoor: Toppled"]
+}
+
+test "following plans gets through Bad firmware with nothing toppled" {
+  set_time_limit(240s)
+  follows_plans = each(true, false)
+  tab = open_tab("/")
+  for control in ["Shift: First night", "Start Bad firmware", "Fast", autopilot] {
+    tab.click(control)
+  }
+
+  if follows_plans { tab.click(plans_too) }
+  var stops = List<Text>()
+  while tab.texts(css("#pace")) != ["Shift over"] {
+    if clock(tab).ends_with("alarm") {
+      stops.push(clock(tab))
+      tab.click("Run")
+    }
+
+    wait(2s)
+  }
+
+  expect stops.has("20:00 Stopped by an alarm") == not follows_plans
+  (served, falls) = (tab.texts(css(".score b"))[0], tab.texts(css("#report dd"))[1])
+  if follows_plans {
+    expect falls == "0" and (served.starts_with("99.9") or served == "100%")
+    expect tab.texts(css("#log .change")).filter(entry => entry.starts_with("20:00")) == [
+      "20:00 Route for Zanbar: +20 ms.",
+      "20:00 Route for Karsk: +20 ms.",
+      "20:00 Route for Vesper: +30 ms.",
+      "20:00 Route for Norhaven: +20 ms.",
+    ]
+  } else {
+    expect falls == "1" and served == "99.83%"
+  }
+}
+
+test "the choice isn't said to be the operator's when the autopilot has a plan to follow" {
+  tab = open_tab("/")
+  set_by_hand(tab, :halcyon, "+30 ms")
+  tab.click(autopilot)
+  expect tab.count(css("#your-choice")) == 1
+  tab.click(plans_too)
+  expect tab.count(css("#your-choice")) == 0
+  wait(600ms)
+  expect routes(tab)[0] == "Halcyon: +30 ms Set by hand" and tab.texts(css("#served")) == ["100%"]
 }

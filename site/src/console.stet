@@ -1,6 +1,7 @@
 // The console's state, and everything that an operator can do to it.
 import ./rules/advice { suggest }
 import ./rules/network { Choice }
+import ./rules/plan { suggestion_or_plan }
 import ./rules/routing { Route }
 import ./world/atlas { Site }
 import ./world/desk { Desk }
@@ -19,6 +20,7 @@ pub var overlay: Overlay? = none
 pub var is_fast = false
 pub var is_demand_held = false
 pub var is_autopilot_on = false
+pub var follows_plans = false
 
 // How many of the preview's waves the map has played.
 pub var waves_shown: Size = 0
@@ -33,7 +35,7 @@ live has_own_changes = @desk.has_own_changes()
 live set_by_hand = @desk.set_by_hand
 pub live now = @shift.snapshot()
 pub live suggestions = suggest(@shift.network)
-pub live plan = @desk.offered_plan()
+pub live offered_plan = @desk.offered_plan()
 pub live forecast = @desk.forecast()
 pub live pictured = if @forecast is some(ahead) { ahead.after(@waves_shown) } else { @now }
 
@@ -50,13 +52,15 @@ live open_to_autopilot = if @set_by_hand.is_empty() {
   suggest(@shift.network, fixed: @set_by_hand)
 }
 
-// There are safe reliefs, but each would change a route that's set by hand.
+live plan_to_follow = if @follows_plans { @offered_plan } else { none }
+
+// There are safe reliefs, but each would change a route that's set by hand, and no plan steps in.
 pub live is_relief_up_to_operator =
-  @suggestions.first()?.purpose == :relief and @open_to_autopilot.is_empty()
+  @suggestions.first()?.purpose == :relief and @open_to_autopilot.is_empty() and @plan_to_follow is none
 
 // The autopilot waits while demand is held, so an alarm can't be left to it then.
 live autopilot_next = if @is_autopilot_on and not @is_demand_held {
-  @open_to_autopilot.first()
+  suggestion_or_plan(@shift.network, @open_to_autopilot.first()?.changes, @plan_to_follow)
 } else {
   none
 }
@@ -72,8 +76,10 @@ task keep_time {
 
 fn tick() {
   // The desk searches again, so it's only asked when it will find something.
-  has_alarm = @desk.tick(@is_demand_held, @autopilot_next is not none)
-  if has_alarm and @autopilot_next?.purpose != :relief { sound_alarm() }
+  has_alarm = @desk.tick(@is_demand_held, @autopilot_next is not none, follows_plans: @follows_plans)
+
+  // While traffic is being lost, whatever the autopilot would do is a relief.
+  if has_alarm and (@autopilot_next is none or @now.lost == 0) { sound_alarm() }
 }
 
 fn sound_alarm() {
@@ -105,6 +111,15 @@ pub fn toggle_hold() { @is_demand_held = not @is_demand_held }
 
 pub fn set_autopilot(is_on: Bool) {
   @is_autopilot_on = is_on
+  resume_for_autopilot()
+}
+
+pub fn set_follows_plans(is_on: Bool) {
+  @follows_plans = is_on
+  if is_on { resume_for_autopilot() }
+}
+
+fn resume_for_autopilot() {
   if @pace == :alarmed and @autopilot_next is not none { @pace = :running }
 }
 
@@ -140,7 +155,7 @@ pub fn propose_suggestion(index: Size) {
 pub fn propose_plan() {
   if @has_own_changes {
     complete_draft()
-  } else if @plan is not none {
+  } else if @offered_plan is not none {
     @desk.draft_plan()
     replay()
   }

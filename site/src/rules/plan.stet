@@ -24,6 +24,12 @@ pub fn offered_plan(network: Network, fixed: [Size]) -> List<Change>? {
   if not changes.is_empty() and leaves_room(network, changes) { changes } else { none }
 }
 
+// The autopilot's choice. A restoration loses nothing, so it always comes before a plan.
+pub fn suggestion_or_plan(network: Network, suggestion: List<Change>?, plan: List<Change>?) -> List<Change>? {
+  changes = suggestion else return plan
+  if plan is none or lost_with(network, changes) == 0 { suggestion } else { plan }
+}
+
 // Every site that gains load ends at 90% or less.
 spec fn crowds_no_site(conditions: Conditions, before: [Route], after: [Route]) -> Bool {
   every site, capacity in conditions.capacities {

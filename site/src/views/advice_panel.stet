@@ -16,7 +16,7 @@ pub view AdvicePanel() {
       <Suggested suggestion={suggestion} index={index}/>
     }
     if console.suggestions.is_empty() { <p id="no-advice" class="muted">{why_no_advice()}</p> }
-    if console.plan is some(changes) {
+    if console.offered_plan is some(changes) {
       if not is_suggested(changes) { <Plan changes={changes}/> }
     } else if console.now.lost > 0 {
       <NoPlan/>
@@ -29,6 +29,15 @@ pub view AdvicePanel() {
         on.change={console.set_autopilot(checked)}
       />
       "Follow the first suggestion automatically"
+    </label>
+    <label class="autopilot">
+      <input
+        type="checkbox"
+        role="switch"
+        checked={console.follows_plans}
+        on.change={console.set_follows_plans(checked)}
+      />
+      "Follow plans too"
     </label>
     if console.is_autopilot_on and console.is_demand_held {
       <p id="autopilot-waits" class="muted">"It waits while demand is held."</p>
@@ -108,7 +117,7 @@ fn why_no_advice() -> Text {
   }
 
   found_none = "The console found no small change that helps and is safe for every healthy site."
-  if console.plan is none { "{found_none} You may have to choose who suffers." } else { found_none }
+  if console.offered_plan is none { "{found_none} You may have to choose who suffers." } else { found_none }
 }
 
 view Suggested(suggestion: Suggestion, index: Size) {

@@ -3,7 +3,7 @@
 import ../rules/advice { suggest }
 import ../rules/cascade { follows }
 import ../rules/network { Change, Choice, is_one_step, with_changes }
-import ../rules/plan { find_plan, offered_plan }
+import ../rules/plan { find_plan, offered_plan, suggestion_or_plan }
 import ../rules/routing { Route }
 import ../rules/safety { does_no_harm, is_safe, loss, lost_with }
 import ./atlas { Site }
@@ -234,7 +234,7 @@ pub fn Desk.apply(edit self) {
 }
 
 // All that happens by itself at each beat of the timer. Returns true if that set off an alarm.
-pub fn Desk.tick(edit self, is_demand_held: Bool, is_autopilot_on: Bool) -> ignorable Bool {
+pub fn Desk.tick(edit self, is_demand_held: Bool, is_autopilot_on: Bool, follows_plans: Bool = false) -> ignorable Bool {
   claim @draft == old @draft
   claim keeps_marks(self, old self)
 
@@ -244,12 +244,12 @@ pub fn Desk.tick(edit self, is_demand_held: Bool, is_autopilot_on: Bool) -> igno
     route == (old @shift.network.routes).get(site) or route == some(:toppled)
   }
 
-  // Apart from the sites that topple, the routes change by the autopilot's one suggestion or not at
-  // all.
+  // Apart from the sites that topple, the routes change by the autopilot's one suggestion or plan,
+  // or not at all.
   spec is_following = is_autopilot_on and not is_demand_held
   claim follows(
     @shift.network.routes,
-    if is_following { followed_routes(old self) } else { old @shift.network.routes },
+    if is_following { followed_routes(old self, follows_plans) } else { old @shift.network.routes },
   )
 
   // With demand held, only the fuses burn. Anything more would lead away from what was previewed.
@@ -257,7 +257,7 @@ pub fn Desk.tick(edit self, is_demand_held: Bool, is_autopilot_on: Bool) -> igno
     stands_still(@shift, old @shift) and is_one_step(@shift.network, old @shift.network)
   }
 
-  if is_autopilot_on and not is_demand_held { @follow_advice() }
+  if is_autopilot_on and not is_demand_held { @follow_advice(follows_plans: follows_plans) }
   @step(is_demand_held)
 }
 
@@ -269,22 +269,28 @@ spec fn keeps_marks(later: Desk, earlier: Desk) -> Bool {
   }
 }
 
-// The routes after the suggestion that comes first if those that are set by hand can't be changed.
-spec fn followed_routes(desk: Desk) -> [Route] {
-  network = desk.shift.network
-  if desk.can_run() and suggest(network, fixed: desk.set_by_hand).first() is some(best) {
-    with_changes(network.routes, best.changes)
-  } else {
-    network.routes
-  }
+spec fn followed_routes(desk: Desk, follows_plans: Bool) -> [Route] {
+  routes = desk.shift.network.routes
+  if followed_changes(desk, follows_plans) is some(changes) { with_changes(routes, changes) } else { routes }
 }
 
-// The autopilot's turn: it applies the whole of the first suggestion that's open to it, if any is.
-pub fn Desk.follow_advice(edit self) {
+// Its suggestion is the one that comes first if the routes that are set by hand can't be changed.
+spec fn followed_changes(desk: Desk, follows_plans: Bool) -> List<Change>? {
+  if not desk.can_run() { return none }
+  network = desk.shift.network
+  offered = if follows_plans { desk.offered_plan() } else { none }
+  best = suggest(network, fixed: desk.set_by_hand).first() else return offered
+  is_losing = loss(network.conditions, network.routes) > 0
+  saves_everything = loss(network.conditions, with_changes(network.routes, best.changes)) == 0
+  if offered is not none and is_losing and not saves_everything { offered } else { best.changes }
+}
+
+// The autopilot's turn: it applies the whole of one suggestion or plan, if any is open to it.
+pub fn Desk.follow_advice(edit self, follows_plans: Bool = false) {
   spec before = old @shift.network
   claim stands_still(@shift, old @shift) and @draft == old @draft
-  claim if (old self).can_run() and suggest(before, fixed: @set_by_hand).first() is some(best) {
-    @shift.network.routes == with_changes(before.routes, best.changes)
+  claim if followed_changes(old self, follows_plans) is some(changes) {
+    @shift.network.routes == with_changes(before.routes, changes)
   } else {
     identical(self, old self)
   }
@@ -292,8 +298,10 @@ pub fn Desk.follow_advice(edit self) {
   claim every site in @set_by_hand { @shift.network.routes.get(site) == before.routes.get(site) }
 
   if not @can_run() { return }
-  best = suggest(@shift.network, fixed: @set_by_hand).first() else return
-  @shift.apply(best.changes)
+  best = suggest(@shift.network, fixed: @set_by_hand).first()?.changes
+  offered = if follows_plans { @offered_plan() } else { none }
+  changes = suggestion_or_plan(@shift.network, best, offered) else return
+  @shift.apply(changes)
 }
 
 // One step of the clock. Returns true if that set off an alarm.

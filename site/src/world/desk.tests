@@ -57,3 +57,39 @@ test "putting every site back to normal clears every mark" {
   desk.apply()
   expect desk.set_by_hand.is_empty()
 }
+
+// The routes that aren't normal after the autopilot's first turn in First night, with one drill.
+fn followed_after(drilled: Site, knocked_out: Percent) -> List<Route> {
+  var desk = Desk(:first_night)
+  desk.drill(drilled, knocked_out)
+  desk.follow_advice(follows_plans: true)
+  desk.shift.network.routes.filter(route => route != :normal)
+}
+
+// The suggestion saves everything, though the plan would only make Oriel look 20 ms further.
+expect followed_after(:oriel, 60) == [Route.plus_10, :plus_30]
+
+// The suggestion, of two changes, saves only some.
+expect followed_after(:solano, 20) == [Route.plus_20, :plus_30, :plus_30, :plus_20, :plus_10]
+
+// There's no plan.
+expect followed_after(:tamarind, 20) == [Route.plus_10]
+
+test "while nothing is lost, the autopilot follows a plan only once it has no suggestion" {
+  var desk = Desk(:first_night)
+  for site in [Site.solano, Site.oriel] { desk.drill(site, if site == :oriel { 60 } else { 20 }) }
+  desk.follow_advice(follows_plans: true)
+  for site in [Site.solano, Site.oriel] { desk.drill(site, 0) }
+  expect not suggest(desk.shift.network).is_empty()
+  while suggest(desk.shift.network).first() is some(best) {
+    restored = with_changes(desk.shift.network.routes, best.changes)
+    desk.follow_advice(follows_plans: true)
+    expect desk.shift.network.routes == restored
+  }
+
+  stuck = copy desk
+  desk.follow_advice()
+  expect desk == stuck
+  desk.follow_advice(follows_plans: true)
+  expect desk != stuck and desk.shift.network.routes.filter(route => route != :normal) == [Route.plus_10]
+}

@@ -12,7 +12,12 @@ import ./snapshot { Snapshot, shows }
 // Apply a preview, and run the clock with demand held, with the autopilot on or off. The console
 // first shows the preview's first picture, and after one fuse for each wave it shows the settled
 // one, for good.
-pub fn applied_preview_comes_true(start: Desk, steps: Size, is_autopilot_on: Bool) -> Bool {
+pub fn applied_preview_comes_true(
+  start: Desk,
+  steps: Size,
+  is_autopilot_on: Bool,
+  follows_plans: Bool,
+) -> Bool {
   claim result
 
   forecast = start.forecast() else return true
@@ -43,7 +48,7 @@ pub fn applied_preview_comes_true(start: Desk, steps: Size, is_autopilot_on: Boo
     invariant keeps_pace(desk.shift.network, changed, promised.waves, step)
 
     spec earlier = desk.shift.network
-    desk.tick(true, is_autopilot_on)
+    desk.tick(true, is_autopilot_on, follows_plans: follows_plans)
     proof step_keeps_pace(desk.shift.network, earlier, changed, promised.waves, step)
   }
 
@@ -80,11 +85,39 @@ pub fn applied_suggestion_swamps_nobody(
   stays_healthy(before, desk.shift.snapshot(), site)
 }
 
-pub fn autopilot_swamps_nobody(start: Desk, site: Site) -> Bool {
+// Preview the plan, or complete your draft with one, run any drills, and apply it. Unless Apply
+// refuses, nothing is lost, and each route that you drafted or had set by hand is as you chose.
+pub fn applied_plan_loses_nothing(start: Desk, drills: [(Site, Percent)], site: Size) -> Bool {
   claim result
 
   var desk = copy start
-  desk.follow_advice()
+  if desk.has_own_changes() { desk.complete_draft() } else { desk.draft_plan() }
+  if desk.origin is :operator | :suggestion { return true }
+  spec planned = desk
+  for (drilled, knocked_out) in drills {
+    invariant desk.origin == planned.origin and desk.set_by_hand == start.set_by_hand
+    invariant desk.shift.network.routes == start.shift.network.routes
+
+    desk.drill(drilled, knocked_out)
+  }
+
+  desk.apply()
+  if not desk.draft.is_empty() { return true }
+  if desk.shift.snapshot().lost > 0 { return false }
+
+  route = desk.shift.network.routes.get(site) else return true
+  if start.own_changes().first_where(change => change.site == site) is some(own) {
+    return route == own.route
+  }
+
+  not start.set_by_hand.has(site) or route == start.shift.network.routes[site]
+}
+
+pub fn autopilot_swamps_nobody(start: Desk, site: Site, follows_plans: Bool) -> Bool {
+  claim result
+
+  var desk = copy start
+  desk.follow_advice(follows_plans: follows_plans)
   stays_healthy(start.shift.snapshot(), desk.shift.snapshot(), site)
 }
 
