@@ -55,8 +55,9 @@ live open_to_autopilot = if @set_by_hand.is_empty() {
 live plan_to_follow = if @follows_plans { @offered_plan } else { none }
 
 // There are safe reliefs, but each would change a route that's set by hand, and no plan steps in.
-pub live is_relief_up_to_operator =
-  @suggestions.first()?.purpose == :relief and @open_to_autopilot.is_empty() and @plan_to_follow is none
+pub live is_relief_up_to_operator = @suggestions.first()?.purpose == :relief
+  and @open_to_autopilot.is_empty()
+  and @plan_to_follow is none
 
 // The autopilot waits while demand is held, so an alarm can't be left to it then.
 live autopilot_next = if @is_autopilot_on and not @is_demand_held {
@@ -76,7 +77,8 @@ task keep_time {
 
 fn tick() {
   // The desk searches again, so it's only asked when it will find something.
-  has_alarm = @desk.tick(@is_demand_held, @autopilot_next is not none, follows_plans: @follows_plans)
+  has_alarm =
+    @desk.tick(@is_demand_held, @autopilot_next is not none, follows_plans: @follows_plans)
 
   // While traffic is being lost, whatever the autopilot would do is a relief.
   if has_alarm and (@autopilot_next is none or @now.lost == 0) { sound_alarm() }

@@ -43,6 +43,13 @@ fn expect_providers_on_map(tab: BrowserTab, world: PlainWorld) {
   }
 }
 
+fn expect_moves(tab: BrowserTab, before: PlainWorld, after: PlainWorld) {
+  expect tab.texts(css("#moves li"))
+    == Isp.all
+      .filter(isp => before.landing(isp) != after.landing(isp))
+      .map(isp => "{isp.title} {demand(isp)} Gb/s {before.lands_at(isp)} → {after.lands_at(isp)}")
+}
+
 fn column(tab: BrowserTab, number: Int) -> List<Text> {
   tab.texts(css("tbody td:nth-child({number})"))
 }
@@ -52,10 +59,6 @@ test "a preview lists every move and every wave, and the map shows each wave" {
   tab = open_tab("/")
   stages = enter(tab, each(calm, collapsing, stranding)).stages()
   (before, settled) = (PlainWorld {}, stages[stages.size - 1])
-  expect tab.texts(css("#moves li"))
-    == Isp.all
-      .filter(isp => before.landing(isp) != settled.landing(isp))
-      .map(isp => "{isp.title} {demand(isp)} Gb/s {before.lands_at(isp)} → {settled.lands_at(isp)}")
   expect tab.texts(css("#loss b")) == ["{before.lost()} → {settled.lost().with_commas()} Gb/s"]
 
   waves = stages[..stages.size - 1].map(stage => {
@@ -67,10 +70,12 @@ test "a preview lists every move and every wave, and the map shows each wave" {
   for index, button in buttons {
     tab.click(button)
     expect_sites_on_map(tab, stages[index])
+    expect_moves(tab, before, stages[index])
   }
 
   expect_sites_on_map(tab, settled)
   expect_providers_on_map(tab, settled)
+  expect_moves(tab, before, settled)
 }
 
 test "once it's applied, the map and the tables have every provider at its site, or unserved" {

@@ -25,7 +25,11 @@ pub view PreviewPanel(forecast: Forecast) {
     <Changes/>
     if console.origin is :operator | :completion(_) {
       <p id="own-draft" class="muted">
-        if console.origin == :operator { "This draft is your own. " } else { "A plan completes your draft. " }
+        if console.origin == :operator {
+          "This draft is your own. "
+        } else {
+          "A plan completes your draft. "
+        }
         "To preview a suggestion, apply or discard it first."
       </p>
     }
@@ -58,7 +62,7 @@ pub view PreviewPanel(forecast: Forecast) {
     }
     if console.can_complete { <Complete/> }
     if not forecast.waves.is_empty() { <Waves waves={forecast.waves}/> }
-    <Moves moves={forecast.moves}/>
+    <Moves moves={forecast.moves_after(console.waves_shown)}/>
     <Loads forecast={forecast}/>
   </section>
 }
@@ -86,10 +90,14 @@ view Changes() {
 }
 
 view Complete() {
-  <button on.click={
-    console.complete_draft()
-    Window.focus("preview")
-  }>"Complete with a plan"</button>
+  <button
+    on.click={
+      console.complete_draft()
+      Window.focus("preview")
+    }
+  >
+    "Complete with a plan"
+  </button>
   if console.has_no_completion {
     <p id="no-completion" role="alert">
       "There's no plan. With your changes, and any routes that are set by hand, no routes can serve "

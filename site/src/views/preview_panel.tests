@@ -165,3 +165,19 @@ test "a preview says how long it holds, unless it loses traffic or topples a sit
   tab.type("Knock out capacity", "100")
   expect tab.texts(css("#verdict, #loss b, #holds")) == ["Karsk would topple.", "340 → 0 Gb/s"]
 }
+
+test "who jumps where follows the wave that the map shows" {
+  tab = open_tab("/")
+  tab.click("Withdraw")
+  tab.click("Solano 122%")
+  expect tab.texts(css("#moves li")) == [
+    "Lakeland 77 Gb/s Brandmoor → Halcyon",
+    "Ironbridge 107 Gb/s Brandmoor → Solano",
+    "Beacon 137 Gb/s Brandmoor → Norhaven",
+    "Harborlight 158 Gb/s Brandmoor → Solano",
+  ]
+
+  tab.click("Settled")
+  moves = tab.texts(css("#moves li"))
+  expect moves.size == 46 and moves.all(move => move.ends_with("→ Unserved"))
+}

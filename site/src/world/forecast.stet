@@ -1,7 +1,7 @@
 // A preview, in the terms that the console shows it in.
 import ../rules/cascade { Conditions, after_waves, are_waves, topple }
 import ../rules/network { Change, Network, with_changes }
-import ../rules/preview { Jump, preview }
+import ../rules/preview { Jump, jumps_between, preview }
 import ../rules/routing { Route }
 import ./atlas { Isp, Site }
 import ./snapshot { IspReading, SiteReading, Snapshot, id_of, shows, site_at }
@@ -108,6 +108,19 @@ fn moves_of(jumps: [Jump], before: [IspReading], after: [IspReading]) -> List<Mo
 // The network after the first `count` waves.
 pub fn Forecast.after(self, count: Size) -> Snapshot {
   if count < @waves.size { @waves[count].before } else { @settled }
+}
+
+// Who has jumped where by then.
+pub fn Forecast.moves_after(self, count: Size) -> List<Move> {
+  require @now.isps.size == @after(count).isps.size == Isp.all.size
+  claim lists_moves(result, @now.isps, @after(count).isps)
+
+  later = @after(count).isps
+  moves_of(jumps_between(landings_of(@now.isps), landings_of(later)), @now.isps, later)
+}
+
+fn landings_of(isps: [IspReading]) -> List<Size?> {
+  isps.map(reading => reading.site.map(site => Size(Int(site))))
 }
 
 pub fn Forecast.fallen(self) -> List<Site> {
