@@ -1,5 +1,6 @@
 .map { container-type: inline-size; position: relative; overflow: hidden; border: 1px solid var(--border); border-radius: var(--radius); }
-.layers { position: relative; width: 100cqw; background: var(--ocean); }
+/* The zoom buttons need 42px below the land. The sea there is 3.5cqw deep, and a strip adds the rest. */
+.layers { position: relative; width: 100cqw; padding-bottom: max(0px, 42px - 3.5cqw); background: var(--ocean); }
 .layers svg { display: block; width: 100%; height: auto; }
 .traffic { position: absolute; inset: 0; pointer-events: none; will-change: transform; }
 
@@ -53,7 +54,6 @@
 @keyframes travel { to { stroke-dashoffset: -14; } }
 
 @media (max-width: 700px) {
-  /* The zoom buttons get a strip of their own, or they'd cover a site. */
   .layers { padding-bottom: 36px; }
   .body { scale: 1.9; }
   .name { display: none; }
