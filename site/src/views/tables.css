@@ -5,3 +5,9 @@
 .fullness { display: grid; grid-template-columns: 1fr 72px; gap: 8px; align-items: center; font-variant-numeric: tabular-nums; }
 button.link { color: inherit; text-decoration: none; }
 button.link:hover { text-decoration: underline; }
+
+/* On a phone, how full a site is stays in sight, and the other columns scroll under it. */
+@media (max-width: 860px) {
+  .sites :global(tr > :last-child) { position: sticky; right: 0; width: 96px !important; background: var(--card); box-shadow: inset 1px 0 var(--border), 16px 0 var(--card); }
+  .fullness { grid-template-columns: 1fr; gap: 3px; padding-top: 5px; }
+}

@@ -75,7 +75,7 @@ view SiteTable() {
   live rows = console.now.sites.map(reading => site_row(reading))
   live table = data_table.table(@rows, row => row.title, @columns, is_paged: false)
 
-  <data_table.Table table={@table} label="Sites" cards={false}>
+  <data_table.Table table={@table} label="Sites" cards={false} class="sites">
     view cell(row, field) {
       reading = console.now.of(row.site)
       match field {
