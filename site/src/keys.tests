@@ -93,6 +93,7 @@ test "the welcome leads to a preview, and the help gives the rule for toppling" 
   tab.press("?")
   expect tab.has_text(css("dialog"), "After 30 minutes above 120%")
   expect tab.has_text(css("dialog"), "A route from a draft of your own is set by hand")
+  expect tab.has_text(css("dialog"), "A plan changes any number of routes at once")
   tab.press("escape")
   expect tab.count(css("dialog")) == 0 and tab.count(css("#preview")) == 1
 }

@@ -42,10 +42,18 @@ view Explanation() {
       "preview said. Suggestions are safe at this moment's demand, but the evening keeps moving."
     </p>
     <p>
+      <b>"Plans serve everyone"</b>
+      "A plan changes any number of routes at once, to the shortest that serve every provider with "
+      "every site within capacity, and says how long that holds. It leaves alone any route that's set "
+      "by hand. To drain a site, withdraw it and choose Complete with a plan, which keeps your changes "
+      "and adds the rest. Apply refuses a plan that a drill has made lose traffic."
+    </p>
+    <p>
       <b>"The autopilot leaves your routes alone"</b>
       "A route from a draft of your own is set by hand until it topples, or you put it back to normal "
       "or apply a suggestion that changes it. The autopilot follows one suggestion a step that changes "
-      "no such route, leaves an alarm to you if it has none, and waits while demand is held."
+      "no such route, leaves an alarm to you if it has none, and waits while demand is held. "
+      "With Follow plans too, it applies the plan when it has no suggestion that loses nothing."
     </p>
   </div>
 }
