@@ -3,8 +3,10 @@
 import ./cascade { Conditions }
 import ./health { busy_percent }
 import ./network { Change, Choice, Network, with_changes }
-import ./routing { Gbps, Route, load_at, route_traffic }
+import ./routing { Gbps, Provider, Route, load_at, route_traffic }
 import ./safety { loss, lost_with }
+
+part proofs/plan
 
 // The plan, if it's worth offering. While traffic is being lost, any plan is.
 pub fn offered_plan(network: Network, fixed: [Size]) -> List<Change>? {
@@ -15,8 +17,15 @@ pub fn offered_plan(network: Network, fixed: [Size]) -> List<Change>? {
   }
 
   claim if result is none and is_losing { has_no_solution(conditions, network.routes, fixed) }
-  claim if result is some(changes) and not is_losing {
-    crowds_no_site(conditions, network.routes, with_changes(network.routes, changes))
+  claim if find_plan(conditions, network.routes, fixed) is some(changes) {
+    is_gentle = crowds_no_site(conditions, network.routes, with_changes(network.routes, changes))
+    if is_losing or (not changes.is_empty() and is_gentle) {
+      result == changes
+    } else {
+      result is none
+    }
+  } else {
+    result is none
   }
 
   changes = try find_plan(network.conditions, network.routes, fixed)
@@ -25,7 +34,11 @@ pub fn offered_plan(network: Network, fixed: [Size]) -> List<Change>? {
 }
 
 // The autopilot's choice. A restoration loses nothing, so it always comes before a plan.
-pub fn suggestion_or_plan(network: Network, suggestion: List<Change>?, plan: List<Change>?) -> List<Change>? {
+pub fn suggestion_or_plan(
+  network: Network,
+  suggestion: List<Change>?,
+  plan: List<Change>?,
+) -> List<Change>? {
   changes = suggestion else return plan
   if plan is none or lost_with(network, changes) == 0 { suggestion } else { plan }
 }
@@ -95,16 +108,43 @@ pub fn find_plan(conditions: Conditions, start: [Route], fixed: [Size]) -> List<
 
   claim if result is none { has_no_solution(conditions, start, fixed) }
 
+  claim if result is some(changes) {
+    closes_dead_sites(conditions, fixed, with_changes(start, changes))
+  }
+
   shortest = try shortest_solution(conditions, start, fixed)
   landings = route_traffic(conditions.providers, shortest).landings
-  var changes = List<Change>()
-  for site, current in start {
-    if fixed.has(site) { continue }
 
-    // Only a provider that sends nothing can land at a site with no capacity. It isn't cut off.
+  // Only a provider that sends nothing can land at a site with no capacity. It isn't cut off.
+  wanted = List.filled_by(start.size, site => {
     is_dead = conditions.capacities[site] == 0 and not landings.has(site)
-    route = if is_dead { Route.withdrawn } else { shortest[site] }
-    if length(route) != length(current) { changes.push(Change { site, route }) }
+    if is_dead and not fixed.has(site) { Route.withdrawn } else { shortest[site] }
+  })
+
+  changes = changes_between(start, wanted)
+  proof nobody_moves(conditions.providers, with_changes(start, changes), shortest)
+  changes
+}
+
+fn changes_between(start: [Route], wanted: [Route]) -> List<Change> {
+  require start.size == wanted.size
+  claim result.all_distinct(change => change.site)
+  claim every change in result {
+    change.site < start.size
+      and change.route == wanted[change.site]
+      and length(change.route) != length(start[change.site])
+  }
+
+  claim every site, route in with_changes(start, result) { length(route) == length(wanted[site]) }
+
+  var changes = List<Change>()
+  for site, route in wanted {
+    invariant every change in changes { change.site < site }
+    invariant every done in 0..site {
+      length(wanted[done]) == length(start[done]) or any change in changes { change.site == done }
+    }
+
+    if length(route) != length(start[site]) { changes.push(Change { site, route }) }
   }
 
   changes
@@ -142,6 +182,13 @@ spec fn is_shortest(
   }
 }
 
+spec fn closes_dead_sites(conditions: Conditions, fixed: [Size], routes: [Route]) -> Bool {
+  every site, capacity in conditions.capacities {
+    is_unused = every provider in conditions.providers { provider.landing(routes) != site }
+    if capacity == 0 and is_unused and not fixed.has(site) { routes[site] is :withdrawn | :toppled }
+  }
+}
+
 pub spec fn has_no_solution(conditions: Conditions, start: [Route], fixed: [Size]) -> Bool {
   every routes: List<Route> { not is_solution(conditions, start, fixed, routes) }
 }
@@ -150,19 +197,34 @@ pub spec fn has_no_solution(conditions: Conditions, start: [Route], fixed: [Size
 // Lengthening the others could only send that site more, so no solution can do without that step.
 fn shortest_solution(conditions: Conditions, start: [Route], fixed: [Size]) -> List<Route>? {
   require start.size == conditions.capacities.size
+  claim if result is some(routes) {
+    is_solution(conditions, start, fixed, routes)
+      and is_lower_bound(conditions, start, fixed, routes)
+  } else {
+    has_no_solution(conditions, start, fixed)
+  }
 
   var routes =
     List.filled_by(start.size, site => if fixed.has(site) { start[site] } else { Route.normal })
   loop {
+    invariant keeps(start, fixed, routes) and is_lower_bound(conditions, start, fixed, routes)
+
     traffic = route_traffic(conditions.providers, routes)
     if traffic.landings.has(none) { return none }
     site = first_over(traffic.loads, conditions.capacities) else return routes
+    proof has_to_be_longer(conditions, start, fixed, routes, site)
     if fixed.has(site) { return none }
     routes[site] = next_longer(routes[site])
   }
 }
 
 fn first_over(loads: [Gbps], capacities: [Gbps]) -> Size? {
+  require loads.size == capacities.size
+  claim match result {
+    some(site) => site < loads.size and loads[site] > capacities[site]
+    none => every site, load in loads { load <= capacities[site] }
+  }
+
   for site, load in loads {
     if load > capacities[site] { return site }
   }

@@ -1,5 +1,4 @@
 import ./examples { all_normal, network_of, random_network, row_of_sites }
-import ./routing { Provider }
 import ./safety { lost }
 
 const in_order: List<Route> = [:normal, :plus_10, :plus_20, :plus_30, :withdrawn]

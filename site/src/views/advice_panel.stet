@@ -117,7 +117,11 @@ fn why_no_advice() -> Text {
   }
 
   found_none = "The console found no small change that helps and is safe for every healthy site."
-  if console.offered_plan is none { "{found_none} You may have to choose who suffers." } else { found_none }
+  if console.offered_plan is none {
+    "{found_none} You may have to choose who suffers."
+  } else {
+    found_none
+  }
 }
 
 view Suggested(suggestion: Suggestion, index: Size) {

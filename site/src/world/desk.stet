@@ -2,8 +2,10 @@
 // these methods, so no handler can apply anything but a whole draft, suggestion or plan.
 import ../rules/advice { suggest }
 import ../rules/cascade { follows }
-import ../rules/network { Change, Choice, is_one_step, with_changes }
-import ../rules/plan { find_plan, offered_plan, suggestion_or_plan }
+import ../rules/network { Change, Choice, changes_add_up, is_one_step, with_changes }
+import ../rules/plan {
+  find_plan, has_no_solution, offered_plan, serves_everyone, suggestion_or_plan,
+}
 import ../rules/routing { Route }
 import ../rules/safety { does_no_harm, is_safe, loss, lost_with }
 import ./atlas { Site }
@@ -72,7 +74,14 @@ pub fn Desk.own_changes(self) -> List<Change> {
 
 pub fn Desk.has_own_changes(self) -> Bool { not @own_changes().is_empty() }
 
-pub fn Desk.offered_plan(self) -> List<Change>? { offered_plan(@shift.network, @set_by_hand) }
+pub fn Desk.offered_plan(self) -> List<Change>? {
+  spec now = @shift.network
+  claim if result is none and loss(now.conditions, now.routes) > 0 {
+    has_no_solution(now.conditions, now.routes, @set_by_hand)
+  }
+
+  offered_plan(@shift.network, @set_by_hand)
+}
 
 // A site only topples if it's over capacity, so a draft that would topple one loses traffic first.
 pub fn Desk.can_complete(self) -> Bool {
@@ -81,6 +90,27 @@ pub fn Desk.can_complete(self) -> Bool {
 
 // The plan for the other sites, if the operator's changes were made and set by hand.
 pub fn Desk.completion(self) -> List<Change>? {
+  spec drafted = with_changes(@shift.network.routes, @own_changes())
+  claim if result is none {
+    every routes: List<Route> {
+      if serves_everyone(@shift.network.conditions, routes) {
+        any site in 0..routes.size {
+          routes[site] != drafted[site]
+            and (@set_by_hand.has(site) or any change in @own_changes() { change.site == site })
+        }
+      }
+    }
+  }
+
+  claim if result is some(added) {
+    serves_everyone(@shift.network.conditions, with_changes(drafted, added))
+      and added.all_distinct(change => change.site)
+      and every change in added {
+        not @set_by_hand.has(change.site)
+          and every kept in @own_changes() { kept.site != change.site }
+      }
+  }
+
   (network, own) = (@shift.network, @own_changes())
   fixed = own.map(change => change.site) + @set_by_hand
   find_plan(network.conditions, with_changes(network.routes, own), fixed)
@@ -172,7 +202,8 @@ pub fn Desk.complete_draft(edit self) {
   if not @can_complete() { return }
   added = @completion() else return
   own = @own_changes()
-  @draft = copy own + added
+  @draft = copy own + copy added
+  proof changes_add_up(@shift.network.routes, own, added, @draft)
   @origin = :completion(own)
 }
 
@@ -214,7 +245,8 @@ pub fn Desk.apply(edit self) {
 
   // A site that's changed is marked just if the operator chose a route for it that isn't normal.
   claim is_spoiled(old self) or every change in old @draft {
-    @set_by_hand.has(change.site) == ((old self).own_changes().has(change) and change.route != :normal)
+    @set_by_hand.has(change.site)
+      == ((old self).own_changes().has(change) and change.route != :normal)
   }
 
   claim every site: Size {
@@ -234,7 +266,12 @@ pub fn Desk.apply(edit self) {
 }
 
 // All that happens by itself at each beat of the timer. Returns true if that set off an alarm.
-pub fn Desk.tick(edit self, is_demand_held: Bool, is_autopilot_on: Bool, follows_plans: Bool = false) -> ignorable Bool {
+pub fn Desk.tick(
+  edit self,
+  is_demand_held: Bool,
+  is_autopilot_on: Bool,
+  follows_plans: Bool = false,
+) -> ignorable Bool {
   claim @draft == old @draft
   claim keeps_marks(self, old self)
 
@@ -271,7 +308,11 @@ spec fn keeps_marks(later: Desk, earlier: Desk) -> Bool {
 
 spec fn followed_routes(desk: Desk, follows_plans: Bool) -> [Route] {
   routes = desk.shift.network.routes
-  if followed_changes(desk, follows_plans) is some(changes) { with_changes(routes, changes) } else { routes }
+  if followed_changes(desk, follows_plans) is some(changes) {
+    with_changes(routes, changes)
+  } else {
+    routes
+  }
 }
 
 // Its suggestion is the one that comes first if the routes that are set by hand can't be changed.

@@ -77,7 +77,10 @@ expect followed_after(:tamarind, 20) == [Route.plus_10]
 
 test "while nothing is lost, the autopilot follows a plan only once it has no suggestion" {
   var desk = Desk(:first_night)
-  for site in [Site.solano, Site.oriel] { desk.drill(site, if site == :oriel { 60 } else { 20 }) }
+  for site in [Site.solano, Site.oriel] {
+    desk.drill(site, if site == :oriel { 60 } else { 20 })
+  }
+
   desk.follow_advice(follows_plans: true)
   for site in [Site.solano, Site.oriel] { desk.drill(site, 0) }
   expect not suggest(desk.shift.network).is_empty()
@@ -91,5 +94,6 @@ test "while nothing is lost, the autopilot follows a plan only once it has no su
   desk.follow_advice()
   expect desk == stuck
   desk.follow_advice(follows_plans: true)
-  expect desk != stuck and desk.shift.network.routes.filter(route => route != :normal) == [Route.plus_10]
+  expect desk != stuck
+    and desk.shift.network.routes.filter(route => route != :normal) == [Route.plus_10]
 }

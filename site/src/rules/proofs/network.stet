@@ -44,3 +44,9 @@ pub proof fn arrives(network: Network, start: [Route], waves: [List<Size>], step
     network.routes == after_waves(start, waves, waves.size)
   }
 }
+
+// Changes to different sites can be made in two lots or in one.
+pub proof fn changes_add_up(routes: [Route], first: [Change], second: [Change], both: [Change]) {
+  require both == first + second and both.all_distinct(change => change.site)
+  claim with_changes(routes, both) == with_changes(with_changes(routes, first), second)
+}
