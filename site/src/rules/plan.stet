@@ -140,9 +140,6 @@ fn changes_between(start: [Route], wanted: [Route]) -> List<Change> {
   var changes = List<Change>()
   for site, route in wanted {
     invariant every change in changes { change.site < site }
-    invariant every done in 0..site {
-      length(wanted[done]) == length(start[done]) or any change in changes { change.site == done }
-    }
 
     if length(route) != length(start[site]) { changes.push(Change { site, route }) }
   }

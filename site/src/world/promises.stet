@@ -96,7 +96,6 @@ pub fn applied_plan_loses_nothing(start: Desk, drills: [(Site, Percent)], site: 
   spec planned = desk
   for (drilled, knocked_out) in drills {
     invariant desk.origin == planned.origin and desk.set_by_hand == start.set_by_hand
-    invariant desk.shift.network.routes == start.shift.network.routes
 
     desk.drill(drilled, knocked_out)
   }

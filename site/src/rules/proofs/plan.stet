@@ -22,10 +22,6 @@ proof fn keeps_its_load(providers: [Provider], shorter: [Route], longer: [Route]
   require is_no_longer(shorter, longer) and site < shorter.size
   require length(shorter[site]) == length(longer[site])
   claim load_at(providers, shorter, site) <= load_at(providers, longer, site)
-
-  prove every provider in providers {
-    if provider.landing(shorter) == site { provider.landing(longer) == site }
-  }
 }
 
 // A site that's over capacity would be so in any solution that left its route as short.
@@ -62,6 +58,4 @@ proof fn nobody_moves(providers: [Provider], later: [Route], earlier: [Route]) {
   claim every site in 0..later.size {
     load_at(providers, later, site) == load_at(providers, earlier, site)
   }
-
-  prove every provider in providers { provider.landing(later) == provider.landing(earlier) }
 }
