@@ -41,7 +41,7 @@ A plan changes any number of routes at once, so that every provider is served an
 
 ## The rules, and how they're kept
 
-The proofs cover the rules, for any network, and then the values that the page draws and changes: a snapshot of the figures, a forecast, and the desk, which holds the shift, its draft and the marks on routes that are set by hand. They're about calls that return. They stop at the page itself: which of the desk's methods a button, a key or the timer calls, and what a view draws, are only tested. site/src/world/promises.stet states the second and third rules from end to end.
+The proofs cover the rules, for any network, and then the values that the page draws and changes: a snapshot of the figures, a forecast, and the desk, which holds the shift, its draft and the marks on routes that are set by hand. They're about calls that return. They stop at the page itself: which of the desk's methods a button, a key or the timer calls, and what a view draws, are only tested. site/src/world/promises.stet states the second and third rules, and what applying a plan does, from end to end.
 
 **Each provider's traffic lands whole at one reachable site, or is shown as unserved.**
 
@@ -52,23 +52,31 @@ The proofs cover the rules, for any network, and then the values that the page d
 **A suggestion never pushes a healthy site over capacity at current demand.** A search proposes changes, and each proposal is checked as the page runs. The check is proved, and the search isn't.
 
 - Proved: every suggestion has one to three changes, no two of them to the same site. After it no site is about to topple, no site has gained load that it has no room for, and no provider has been cut off. A relief loses less traffic, and a restoration is offered only while none is lost, and loses none.
-- Proved: previewing a suggestion drafts all of it and nothing else, unless you have a draft of your own, which stays as it is. The autopilot applies all of one suggestion, listed or not, and that has passed the same check. Either way, a site that was within its capacity still is. That holds whatever drills you run before Apply, since a suggestion is checked again then, and refused just when it's no longer safe.
+- Proved: previewing a suggestion drafts all of it and nothing else, unless your draft has changes of your own, when it stays as it is. The autopilot applies all of one plan, or of one suggestion, listed or not, that has passed the same check. Either way, a site that was within its capacity still is. That holds whatever drills you run before Apply, since a suggestion is checked again then, and refused just when it's no longer safe.
 - Only tested: that the page offers nothing else as a suggestion, that the page gives the autopilot its turn at each step of a running day, that each change in a relief moves somebody, and that a restoration puts one route back to normal.
 - Only tested: that there are any suggestions, and that the best comes first. On generated networks, and on drawn states of this world, the first loses as little as the best of all the safe sets of up to three changes. That goes for the autopilot's too, among the sets that leave some routes alone.
 - Not promised: a draft in which you've chosen a route or left a change out. That's your own, and is never refused. Its preview shows what it would do. The same goes for **Preview every site back to normal**.
 
 **With demand unchanged, the preview matches the settled result.** The preview topples sites in waves, while the running network topples each on its own fuse, and so perhaps in another order.
 
-- Proved: while there's a draft, nothing but Apply or a drill can change the shift, short of starting a new one. Unless it refuses an unsafe suggestion, Apply sets just the drafted routes, and leaves the clock, the demand and the capacities alone. The figures are then those of the preview's first picture.
+- Proved: while there's a draft, nothing but Apply or a drill can change the shift, short of starting a new one. Unless it refuses a suggestion or a plan that a drill has spoiled, Apply sets just the drafted routes, and leaves the clock, the demand and the capacities alone. The figures are then those of the preview's first picture.
 - Proved: with demand held, the network settles within one fuse for each of the preview's waves. From then on, the snapshot is exactly the preview's settled one. That holds with the autopilot on or off, until you change something more.
-- Proved: each wave is just the sites that are overwhelmed once the waves before it have fallen, and every site that falls is in exactly one. The list of moves has every provider that moves, once, and no other. The verdict is "danger" just when a site would topple or a provider be unserved, and "success" just when neither would happen and every site has room.
-- Only tested: that a fuse is 30 minutes, that a drill changes one site's capacity and no demand, which wave the map is showing, and the verdict's words and color.
+- Proved: each wave is just the sites that are overwhelmed once the waves before it have fallen, and every site that falls is in exactly one. At each wave, the list of moves has every provider that has moved by then, once, and no other. The verdict is "danger" just when a site would topple or a provider be unserved, and "success" just when neither would happen and every site has room.
+- Only tested: that a fuse is 30 minutes, that a drill changes one site's capacity and no demand, which wave the map and the list of moves are showing, and the verdict's words and color.
 
 **The autopilot never changes a route that's set by hand.**
 
-- Proved: at a step of the clock, a route that's set by hand stays as it is, or topples. The others topple, or change by just one suggestion: the first that the search gives with those routes fixed. With the autopilot off or demand held, they only topple.
-- Proved: Apply marks just the routes that your own draft sets to anything but normal, and clears the mark of every other site that it changes. A step clears just the marks of sites that have toppled. A new desk has none, and nothing else that a desk does adds or clears one.
+- Proved: at a step of the clock, a route that's set by hand stays as it is, or topples. The others topple, or change by just one thing: the first suggestion that the search gives with those routes fixed, or the plan, just when the rules above say so. With the autopilot off or demand held, they only topple.
+- Proved: Apply marks just the routes that your own changes set to anything but normal, and clears the mark of every other site that it changes. A step clears just the marks of sites that have toppled. A new desk has none, and nothing else that a desk does adds or clears one.
 - Only tested: that the panel, the table and the advice show the marks, when the advice says that the choice is yours, and when an alarm stops the clock or the switch resumes it.
+
+**A plan loses nothing, is found whenever there is one, and leaves your routes alone.** The search starts every free route at normal, and lengthens one a step at a time, only while its site is over capacity. Longer routes elsewhere could only send that site more, so no such step can be avoided. That's at most 48 steps, and unlike the search for suggestions, it's proved.
+
+- Proved: after a plan, every provider is served and every site is within capacity. No routes that do the same, round the same fixed ones, are shorter at any site that has some capacity. A site with none ends withdrawn or toppled, unless its route is fixed or a provider that sends nothing lands there, and this world has no such provider. A plan never just withdraws a toppled site.
+- Proved: once an unedited plan or completed draft is applied, nothing is lost, whatever drills came between. Apply refuses one just when it would lose some traffic, which it never does when it's first drafted.
+- Proved: the desk has no plan while traffic is being lost, or none to complete a draft with, only if no routes at all serve everyone while keeping those that you set by hand or drafted.
+- Proved: a plan changes no route that's set by hand, and a completed draft keeps each of your changes. While nothing is lost, a plan is offered just when it changes something and every site that gains load ends at 90% or less.
+- Only tested: that the page says there's no plan only when the desk has none, when a plan is hidden as a repeat, when completing is offered, that a completed draft gets the shortest plan, and how long anything holds. On generated networks, the plan is also compared with a search of every set of routes.
 
 Also only tested: the wording of changes, the daily demand, incidents, the end of a shift, alarms, score, log and charts. That a snapshot is given 12 sites and 46 providers is checked as the page runs. Page tests compare every provider, site, move and wave with a plain model, in site/src/plain_world.tests, for three drafts at the start of First night. Other figures and drawings are compared with answers that were worked out separately.
 
@@ -80,12 +88,13 @@ Also only tested: the wording of changes, the daily demand, incidents, the end o
 - A change between two lengthened routes says which way it goes, as in "Shorten Brandmoor from +30 to +10 ms".
 - A suggestion has to leave nothing about to topple anywhere. So in a bad enough spot there's none, and the console says so.
 - A suggestion isn't promised to be safe later. The chart of the next 12 hours shows where a site's load is heading, if routes and incidents stay as they are.
+- On a narrow screen, the table's "How full" column stays in sight, and the others scroll under it.
 
 ## The code
 
 | In site/src | |
 |-|-|
-| rules/ | Routing, cascades, the running network, previews and suggestions, with their claims |
+| rules/ | Routing, cascades, the running network, previews, suggestions and plans, with their claims |
 | world/ | The invented world, its days and incidents, the figures that the console shows, and the desk |
 | rules/proofs/, world/proofs/ | The lemmas behind their claims |
 | console.stet, keys.stet | The page's state, and the controls that pass an operator's wishes to the desk |
