@@ -14,6 +14,7 @@ It's written in Stet, whose pages are experimental. It has only been tried in Ch
 - **Pick a site** on the map, and choose a route for it. The clock waits while the map previews who would jump where, and plays any cascade wave by wave. "Who jumps where" follows the wave that the map shows. Add changes at other sites if you like, and then **Apply** or **Discard**.
 - **Suggestions** appear when traffic is being lost, and again when a route can go back to normal. You can preview one, or let the autopilot follow them. The `s` key previews the first, but never in place of a draft of your own: apply or discard that first.
 - **Plans** change as many routes as it takes to serve everyone. The `p` key previews one, or completes your own draft with one.
+- **Apply later** books a preview for a time that you pick, so that you needn't watch the clock.
 - **Run** moves the day on, and an alarm stops it. **Hold demand** stops the sun but not the sites' fuses, so you can watch the network settle as the preview said. The autopilot waits meanwhile.
 - There are six **shifts**, each scored by the share of the day's traffic that was served. **Knock out capacity** breaks any site yourself. Press `?` for the keys.
 
@@ -30,6 +31,17 @@ A plan changes any number of routes at once, so that every provider is served an
 - **Apply checks again.** If a drill means that an unedited plan or completed draft would lose any traffic, it's refused. `p` then plans afresh, and keeps any changes that are yours.
 - **How long it holds.** An offered plan, and any preview that loses and topples nothing, says when a site would first be over capacity, and names each that would be then, or says that it holds for the next 12 hours. Like the chart, it assumes that routes, drills and incidents stay as they are.
 
+## Booking a change for later
+
+**Apply later**, or `l`, books any draft that Apply would take, for a whole or half hour that's after now and before the shift ends. If there's none left, it isn't offered. Booking closes the preview as Discard does, and changes no route.
+
+- There's one booking at a time, and a new one replaces the old. It stays in sight, with **Cancel booking**, or `c`. A new shift clears it. While it waits, everything else works as usual, and while demand is held, its time comes no nearer.
+- **When the clock reaches its time,** after that step's incidents and topples, the console presses Apply for you, and the booking is gone. The day goes on if no site is over capacity, and otherwise stops with an alarm, even if the autopilot has a relief.
+- It applies the changes that you booked, and doesn't plan afresh. A route that's already as booked is neither logged nor counted, but is marked as Apply would mark it.
+- **Apply checks again,** at that time's demand. An unedited suggestion is refused if it's no longer safe. An unedited plan or completed draft is refused if it would lose any traffic, or if its plan would change a route that you've since set by hand. A draft of your own is never refused.
+- A booking that's refused changes no route and no mark. It's gone too, and the same rule says whether the day goes on.
+- The log says when a booking is made, cancelled, replaced, applied or refused, and why it was refused.
+
 ## The autopilot, and routes that are set by hand
 
 - A draft is your own unless it's an unedited suggestion, plan or completed draft. When you apply changes of your own, each route that they set to anything but normal is **set by hand**, and the site's panel and its row in the table say so.
@@ -37,7 +49,7 @@ A plan changes any number of routes at once, so that every provider is served an
 - The autopilot never changes a route that's set by hand. At each step it does one thing. With **Follow plans too** off, as it is at first, it applies a suggestion: the one that would come first if those routes couldn't be changed, whether or not it's listed. The listed ones may change any route, since you're the one who applies them.
 - With both switches on, while traffic is being lost it applies the plan, unless its own suggestion saves everything or there's no plan. While none is being lost, it applies an offered plan if it has no suggestion.
 - While it's on, the advice names the sites that it's leaving alone. If there are safe reliefs and each would change one of them, it says that the choice is yours, unless it has a plan to follow.
-- An alarm as the day runs stops the clock, unless the autopilot has a relief that it may apply. Turning either switch on after an alarm resumes the day only if it then has a suggestion that it may apply. A plan that it would follow counts as a suggestion, and as a relief if traffic is being lost. An alarm that you set off yourself, by a drill or by Apply, stops the clock either way.
+- An alarm as the day runs stops the clock, unless the autopilot has a relief that it may apply. Turning either switch on after an alarm resumes the day only if it then has a suggestion that it may apply. A plan that it would follow counts as a suggestion, and as a relief if traffic is being lost. An alarm that you set off yourself, by a drill, by Apply or by a booking, stops the clock either way.
 
 ## The rules, and how they're kept
 
