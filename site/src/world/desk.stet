@@ -7,16 +7,13 @@ import ../rules/plan {
   find_plan, has_no_solution, offered_plan, serves_everyone, suggestion_or_plan,
 }
 import ../rules/routing { Route }
-import ../rules/safety { does_no_harm, is_safe, loss, lost_with }
+import ../rules/safety { loss, lost_with }
 import ./atlas { Site }
 import ./forecast { Forecast }
 import ./incidents { Percent }
+import ./origin { Origin, are_spoiled }
 import ./scenarios { Scenario }
 import ./shift { Shift, stands_still, step_minutes }
-
-// Where a draft came from. The console answers for its own, until the operator edits it.
-// A completion is the operator's `own` changes, and then a plan for the other sites.
-pub type Origin = operator | suggestion | plan | completion(own: List<Change>)
 
 pub type Desk {
   pub readonly shift: Shift,
@@ -64,13 +61,7 @@ pub fn Desk.forecast(self) -> Forecast? {
 pub fn Desk.can_run(self) -> Bool { @draft.is_empty() and not @shift.is_over() }
 
 // The drafted changes that the operator chose.
-pub fn Desk.own_changes(self) -> List<Change> {
-  match @origin {
-    :operator => @draft
-    :completion(own) => own
-    :suggestion | :plan => []
-  }
-}
+pub fn Desk.own_changes(self) -> List<Change> { @origin.own_among(@draft) }
 
 pub fn Desk.has_own_changes(self) -> Bool { not @own_changes().is_empty() }
 
@@ -116,25 +107,15 @@ pub fn Desk.completion(self) -> List<Change>? {
   find_plan(network.conditions, with_changes(network.routes, own), fixed)
 }
 
-// A drill can spoil a suggestion or a plan after it was offered. The operator's own draft may do
-// harm.
+// A drill can spoil a suggestion or a plan while it's being previewed.
 pub spec fn is_spoiled(desk: Desk) -> Bool {
-  network = desk.shift.network
-  match desk.origin {
-    :operator => false
-    :suggestion => not does_no_harm(network.conditions, network.routes, desk.drafted_routes())
-    :plan | :completion(_) => loss(network.conditions, desk.drafted_routes()) > 0
-  }
+  are_spoiled(desk.draft, desk.origin, desk.shift.network)
 }
 
 pub fn Desk.can_apply(self) -> Bool {
   claim result == not is_spoiled(self)
 
-  match @origin {
-    :operator => true
-    :suggestion => is_safe(@shift.network, @draft)
-    :plan | :completion(_) => lost_with(@shift.network, @draft) == 0
-  }
+  @origin.allows(@draft, @shift.network)
 }
 
 // Choosing the route that a site already has takes it out of the draft.
