@@ -6,3 +6,4 @@ h3 + p { padding-top: 8px; }
 .mended { --tone: var(--success); }
 .alarm { --tone: var(--alarm); }
 .change { --tone: var(--primary-text); }
+.booked { --tone: var(--muted-foreground); }

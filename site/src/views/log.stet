@@ -1,6 +1,7 @@
 // What has happened on this shift, with the newest first.
 import ../console
 import ../world/atlas { Site }
+import ../world/booking { BookingNews }
 import ../world/daylight { clock_text }
 import ../world/shift { Event }
 import ../world/words { incident_text, route_label }
@@ -33,6 +34,15 @@ fn describe(event: Event) -> Text {
     :changed(change) => {
       "Route for {Site.all[change.site].title}: {route_label(change.route).lower_ascii()}."
     }
+    :booking(news) => booking_text(news)
+  }
+}
+
+fn booking_text(news: BookingNews) -> Text {
+  match news {
+    :made(minute) => "A booking is made for {clock_text(minute)}."
+    :replaced(was, now) => "The booking for {clock_text(was)} is replaced by one for {clock_text(now)}."
+    :cancelled(minute) => "The booking for {clock_text(minute)} is cancelled."
   }
 }
 
@@ -41,4 +51,5 @@ table tone_of(event: Event) -> Literal {
   :ended(_)       => "mended"
   :worsened(_, _) => "alarm"
   :changed(_)     => "change"
+  :booking(_) => "booked"
 }

@@ -1,5 +1,6 @@
-// A shift, and the changes that are being previewed on it. The page reaches the shift only through
-// these methods, so no handler can apply anything but a whole draft, suggestion or plan.
+// A shift, and the changes that are being previewed or are booked on it. The page reaches the shift
+// only through these methods, so no handler can apply anything but a whole draft, suggestion or
+// plan.
 import ../rules/advice { suggest }
 import ../rules/cascade { follows }
 import ../rules/network { Change, Choice, changes_add_up, is_one_step, with_changes }
@@ -9,11 +10,12 @@ import ../rules/plan {
 import ../rules/routing { Route }
 import ../rules/safety { loss, lost_with }
 import ./atlas { Site }
+import ./booking { Booking, times_between }
 import ./forecast { Forecast }
 import ./incidents { Percent }
 import ./origin { Origin, are_spoiled }
 import ./scenarios { Scenario }
-import ./shift { Shift, stands_still, step_minutes }
+import ./shift { Shift, is_same_but_for_log, stands_still, step_minutes }
 
 pub type Desk {
   pub readonly shift: Shift,
@@ -21,6 +23,7 @@ pub type Desk {
   pub readonly origin: Origin = :operator,
   // The sites whose routes came from a draft of the operator's own.
   pub readonly set_by_hand: List<Size> = [],
+  pub readonly booking: Booking? = none,
 }
   claim @draft.all_distinct(change => change.site)
   claim @draft.is_empty() or not @shift.is_over()
@@ -38,13 +41,14 @@ pub type Desk {
     @shift.network.routes.get(site) is not some(:normal | :toppled)
   }
   // The network waits for a preview, so what's applied is what was shown.
-  claim every method except [apply, drill] {
+  claim every method except [apply, drill, book, cancel_booking] {
     (old self).draft.is_empty() or identical(@shift, (old self).shift)
   }
   claim every method except [apply, tick, step] { @set_by_hand == old @set_by_hand }
+  claim every method except [book, cancel_booking] { @booking == old @booking }
 
 pub fn Desk.new(scenario: Scenario, seed: u64 = 0) -> Desk {
-  claim result.set_by_hand.is_empty()
+  claim result.set_by_hand.is_empty() and result.booking is none
 
   Desk { shift: Shift(scenario, seed) }
 }
@@ -244,6 +248,35 @@ pub fn Desk.apply(edit self) {
   for change in own {
     if change.route != :normal { @set_by_hand.push(change.site) }
   }
+}
+
+pub fn Desk.booking_times(self) -> List<Int> { times_between(@shift.minute, @shift.end()) }
+
+// Puts the draft aside until `minute`, in place of any earlier booking.
+pub fn Desk.book(edit self, minute: Int) {
+  spec is_on_offer = old @shift.minute < minute < (old @shift).end() and minute % 30 == 0
+  claim is_same_but_for_log(@shift, old @shift)
+  claim if is_on_offer and not old @draft.is_empty() and not is_spoiled(old self) {
+    @booking == Booking { minute, changes: old @draft, origin: old @origin } and @draft.is_empty()
+  } else {
+    identical(self, old self)
+  }
+
+  if @draft.is_empty() or not @can_apply() or not @booking_times().has(minute) { return }
+  @shift.note_booking(
+    if @booking is some(earlier) { :replaced(earlier.minute, minute) } else { :made(minute) }
+  )
+
+  @booking = Booking { minute, changes: @draft, origin: @origin }
+  @discard()
+}
+
+pub fn Desk.cancel_booking(edit self) {
+  claim @booking is none and is_same_but_for_log(@shift, old @shift)
+  claim @draft == old @draft and @origin == old @origin
+
+  cancelled = @booking.take() else return
+  @shift.note_booking(:cancelled(cancelled.minute))
 }
 
 // All that happens by itself at each beat of the timer. Returns true if that set off an alarm.

@@ -3,6 +3,7 @@ import ../rules/health { Health, health_of }
 import ../rules/network { Change, Network, fuse_steps, is_one_step, with_changes }
 import ../rules/safety { lost }
 import ./atlas { Site }
+import ./booking { BookingNews }
 import ./daylight { day }
 import ./incidents { Incident, Percent }
 import ./scenarios { Scenario }
@@ -13,7 +14,12 @@ pub const step_minutes = 5
 // The Gb/s that were asked for and lost during one step.
 pub data Sample { demand: Int, lost: Int, lost_unattended: Int }
 
-pub type Event = began(Incident) | ended(Incident) | worsened(Site, Health) | changed(Change)
+pub type Event =
+  | began(Incident)
+  | ended(Incident)
+  | worsened(Site, Health)
+  | changed(Change)
+  | booking(BookingNews)
 
 pub data Entry { minute: Int, event: Event }
 
@@ -40,7 +46,9 @@ pub fn Shift.new(scenario: Scenario, seed: u64 = 0) -> Shift {
   shift
 }
 
-pub fn Shift.is_over(self) -> Bool { @minute >= @scenario.start() + day }
+pub fn Shift.end(self) -> Int { @scenario.start() + day }
+
+pub fn Shift.is_over(self) -> Bool { @minute >= @end() }
 
 pub fn Shift.snapshot(self) -> Snapshot {
   claim shows(result, @network.conditions, @network.routes)
@@ -122,6 +130,16 @@ pub fn Shift.apply(edit self, changes: [Change]) {
 pub spec fn stands_still(later: Shift, earlier: Shift) -> Bool {
   identical(later, Shift { ..earlier, network: later.network, log: later.log })
     and identical(later.network.conditions, earlier.network.conditions)
+}
+
+pub fn Shift.note_booking(edit self, news: BookingNews) {
+  claim is_same_but_for_log(self, old self)
+
+  @note(:booking(news))
+}
+
+pub spec fn is_same_but_for_log(later: Shift, earlier: Shift) -> Bool {
+  identical(later, Shift { ..earlier, log: later.log })
 }
 
 // Returns true if that set off an alarm.
