@@ -1,7 +1,7 @@
 // What has happened on this shift, with the newest first.
 import ../console
 import ../world/atlas { Site }
-import ../world/booking { BookingNews }
+import ../world/booking { BookingNews, Refusal }
 import ../world/daylight { clock_text }
 import ../world/shift { Event }
 import ../world/words { incident_text, route_label }
@@ -43,6 +43,16 @@ fn booking_text(news: BookingNews) -> Text {
     :made(minute) => "A booking is made for {clock_text(minute)}."
     :replaced(was, now) => "The booking for {clock_text(was)} is replaced by one for {clock_text(now)}."
     :cancelled(minute) => "The booking for {clock_text(minute)} is cancelled."
+    :applied(minute) => "The booking for {clock_text(minute)} is applied."
+    :refused(minute, why) => "The booking for {clock_text(minute)} is refused, since {refusal_text(why)}."
+  }
+}
+
+fn refusal_text(refusal: Refusal) -> Text {
+  match refusal {
+    :unsafe_suggestion => "it's no longer a safe suggestion"
+    :loses_traffic => "its plan would now lose traffic"
+    :changes_route_set_by_hand(site) => "its plan would change {Site.all[site].title}, which is set by hand"
   }
 }
 
@@ -51,5 +61,6 @@ table tone_of(event: Event) -> Literal {
   :ended(_)       => "mended"
   :worsened(_, _) => "alarm"
   :changed(_)     => "change"
+  :booking(:refused(_, _)) => "alarm"
   :booking(_) => "booked"
 }

@@ -1,3 +1,5 @@
+import ../rules/routing { Route }
+import ../rules/network { Choice }
 import ./atlas { Site }
 import ./desk { Desk }
 
@@ -44,4 +46,111 @@ test "neither an empty draft nor one that Apply would refuse can be booked" {
   desk.drill(:solano, 50)
   desk.book(90)
   expect desk.booking is none and desk.origin == :suggestion and news_of(desk).is_empty()
+}
+
+fn run_until(edit desk: Desk, minute: Int) {
+  while desk.shift.minute < minute { desk.tick(false, false) }
+}
+
+fn route_of(desk: Desk, site: Site) -> Route { desk.shift.network.routes[Int(site)] }
+
+fn set_by_hand(edit desk: Desk, site: Site, route: Choice) {
+  desk.choose(site, route)
+  desk.apply()
+}
+
+test "a booking is applied at its time, and only then" {
+  var desk = Desk(:quiet_day)
+  desk.choose(:halcyon, :withdrawn)
+  desk.book(930)
+  run_until(edit desk, 925)
+  expect route_of(desk, :halcyon) == :normal
+
+  // Neither held demand nor an open preview lets the clock reach it.
+  desk.tick(true, false)
+  desk.choose(:oriel, :plus_10)
+  desk.tick(false, false)
+  desk.discard()
+  expect route_of(desk, :halcyon) == :normal and desk.booking is not none
+
+  desk.tick(false, false)
+  expect route_of(desk, :halcyon) == :withdrawn and desk.booking is none
+  set_by_hand(edit desk, :halcyon, :normal)
+  run_until(edit desk, 1020)
+  expect route_of(desk, :halcyon) == :normal
+    and news_of(desk) == [BookingNews.made(930), :applied(930)]
+}
+
+test "a route that's already as booked isn't counted, but is marked as the operator's" {
+  var desk = Desk(:first_night)
+  desk.choose(:brandmoor, :plus_10)
+  desk.choose(:oriel, :plus_10)
+  desk.book(90)
+  desk.follow_advice()
+  expect route_of(desk, :brandmoor) == :plus_10 and desk.set_by_hand.is_empty()
+  run_until(edit desk, 90)
+  expect desk.shift.changes_made() == 2
+    and desk.set_by_hand == [Int(Site.brandmoor), Int(Site.oriel)]
+}
+
+test "a booked suggestion that's no longer safe is refused, and clears no mark" {
+  var desk = Desk(:quiet_day)
+  set_by_hand(edit desk, :halcyon, :withdrawn)
+  desk.draft_suggestion(0)
+  desk.book(930)
+  desk.drill(:halcyon, 80)
+  run_until(edit desk, 930)
+  expect route_of(desk, :halcyon) == :withdrawn and desk.set_by_hand == [Int(Site.halcyon)]
+  expect desk.booking is none
+    and news_of(desk).last() == BookingNews.refused(930, :unsafe_suggestion)
+}
+
+// The plan makes Halcyon, Brandmoor and Solano +30 ms, Tamarind +20 and Norhaven +10.
+fn with_a_plan_booked() -> Desk {
+  var desk = Desk(:first_night)
+  desk.drill(:halcyon, 30)
+  desk.drill(:solano, 30)
+  desk.draft_plan()
+  desk.book(90)
+  desk
+}
+
+test "a booked plan that would lose traffic is refused whole" {
+  var desk = with_a_plan_booked()
+  run_until(edit desk, 85)
+  desk.drill(:vesper, 50)
+  run_until(edit desk, 90)
+  expect desk.booking is none and desk.shift.changes_made() == 0
+  expect news_of(desk).last() == BookingNews.refused(90, :loses_traffic)
+}
+
+test "a booked plan is refused whole if it would change a route that's since been set by hand" {
+  var desk = with_a_plan_booked()
+  run_until(edit desk, 85)
+  set_by_hand(edit desk, :norhaven, :plus_20)
+  run_until(edit desk, 90)
+  norhaven = Int(Site.norhaven)
+  expect desk.shift.changes_made() == 1 and desk.set_by_hand == [norhaven]
+  expect news_of(desk).last() == BookingNews.refused(90, :changes_route_set_by_hand(norhaven))
+}
+
+test "a booked plan that agrees with a route set by hand is applied, and leaves its mark" {
+  var desk = with_a_plan_booked()
+  run_until(edit desk, 85)
+  set_by_hand(edit desk, :norhaven, :plus_10)
+  run_until(edit desk, 90)
+  expect desk.shift.changes_made() == 5 and desk.shift.snapshot().lost == 0
+  expect desk.set_by_hand == [Int(Site.norhaven)]
+}
+
+test "a booked completion marks just the operator's changes, which may replace one set by hand" {
+  var desk = Desk(:quiet_day)
+  desk.choose(:karsk, :withdrawn)
+  desk.complete_draft()
+  expect desk.draft.size > 1
+  drafted = desk.drafted_routes()
+  desk.book(930)
+  set_by_hand(edit desk, :karsk, :plus_10)
+  run_until(edit desk, 930)
+  expect desk.shift.network.routes == drafted and desk.set_by_hand == [Int(Site.karsk)]
 }

@@ -44,8 +44,10 @@ pub type Desk {
   claim every method except [apply, drill, book, cancel_booking] {
     (old self).draft.is_empty() or identical(@shift, (old self).shift)
   }
-  claim every method except [apply, tick, step] { @set_by_hand == old @set_by_hand }
-  claim every method except [book, cancel_booking] { @booking == old @booking }
+  claim every method except [apply, apply_booking, change_routes, tick, pass_step, step] {
+    @set_by_hand == old @set_by_hand
+  }
+  claim every method except [book, cancel_booking, tick] { @booking == old @booking }
 
 pub fn Desk.new(scenario: Scenario, seed: u64 = 0) -> Desk {
   claim result.set_by_hand.is_empty() and result.booking is none
@@ -241,10 +243,19 @@ pub fn Desk.apply(edit self) {
   }
 
   if not @can_apply() { return }
-  (changes, own) = (copy @draft, @own_changes())
+  (changes, origin) = (copy @draft, copy @origin)
   @discard()
+  @change_routes(changes, origin)
+}
+
+// What Apply does with changes that it takes, whether they're drafted or booked.
+fn Desk.change_routes(edit self, changes: [Change], origin: Origin) {
   @shift.apply(changes)
-  @set_by_hand.retain(site => changes.all(change => change.site != site))
+
+  // A plan changes no route that's set by hand, so it has no marks to clear.
+  own = origin.own_among(changes)
+  unmarked = if origin == :suggestion { changes } else { own[..] }
+  @set_by_hand.retain(site => unmarked.all(change => change.site != site))
   for change in own {
     if change.route != :normal { @set_by_hand.push(change.site) }
   }
@@ -279,12 +290,41 @@ pub fn Desk.cancel_booking(edit self) {
   @shift.note_booking(:cancelled(cancelled.minute))
 }
 
-// All that happens by itself at each beat of the timer. Returns true if that set off an alarm.
+// Whether the next tick brings the clock to the booked time.
+pub fn Desk.is_booking_due(self, is_demand_held: Bool) -> Bool {
+  @can_run() and not is_demand_held and @booking?.minute == @shift.minute + step_minutes
+}
+
+// All that happens by itself at each beat of the timer. Returns true if the step, before any
+// booking, set off an alarm.
 pub fn Desk.tick(
   edit self,
   is_demand_held: Bool,
   is_autopilot_on: Bool,
   follows_plans: Bool = false,
+) -> ignorable Bool {
+  due = if @is_booking_due(is_demand_held) { @booking.take() } else { none }
+  has_alarm = @pass_step(is_demand_held, is_autopilot_on, follows_plans)
+  if due is some(booking) { @apply_booking(booking) }
+  has_alarm
+}
+
+fn Desk.apply_booking(edit self, booking: Booking) {
+  if booking.refusal(@shift.network, @set_by_hand) is some(refusal) {
+    @shift.note_booking(:refused(booking.minute, refusal))
+    return
+  }
+
+  @shift.note_booking(:applied(booking.minute))
+  @change_routes(booking.changes, booking.origin)
+}
+
+// The autopilot's turn, and then a step of the clock. Returns true if that set off an alarm.
+fn Desk.pass_step(
+  edit self,
+  is_demand_held: Bool,
+  is_autopilot_on: Bool,
+  follows_plans: Bool,
 ) -> ignorable Bool {
   claim @draft == old @draft
   claim keeps_marks(self, old self)

@@ -120,9 +120,11 @@ pub fn Shift.apply(edit self, changes: [Change]) {
   claim stands_still(self, old self) and @network.strains == old @network.strains
   claim @network.routes == with_changes(old @network.routes, changes)
 
+  // A booked route may be so already, and is then neither logged nor counted.
+  made = changes.filter(change => @network.routes[change.site] != change.route)
   before = health_of(@network)
   @network.apply(changes)
-  for change in changes { @note(:changed(change)) }
+  for change in made { @note(:changed(change)) }
   _ = @note_alarms(before)
 }
 
