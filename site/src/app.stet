@@ -3,6 +3,7 @@ import widgets/tooltips { Tooltips }
 import ./console
 import ./keys
 import ./views/advice_panel { AdvicePanel }
+import ./views/booking { BookingPanel, TimePicker }
 import ./views/help { Help }
 import ./views/log { Log }
 import ./views/map { WorldMap }
@@ -28,6 +29,7 @@ view Page() {
     <main>
       <div class="stage"><WorldMap/><SitePanel/><Tables/></div>
       <aside>
+        if console.booking is some(waiting) { <BookingPanel booking={waiting}/> }
         <Vitals/>
         if console.shift.is_over() {
           <Report/>
@@ -41,6 +43,7 @@ view Page() {
     </main>
     if console.overlay == :shifts { <ShiftPicker/> }
     if console.overlay == :help { <Help/> }
+    if console.overlay == :booking { <TimePicker/> }
     <Tooltips/>
   </div>
 }

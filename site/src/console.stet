@@ -11,7 +11,7 @@ import ./world/scenarios { Scenario }
 // An alarm stops the clock, so that there's time to think.
 pub type Pace = paused | alarmed | running
 
-pub type Overlay = shifts | help
+pub type Overlay = shifts | help | booking
 
 var desk = Desk(:first_night)
 pub var selected = Site.brandmoor
@@ -31,6 +31,8 @@ var has_asked_to_complete = false
 pub live shift = @desk.shift
 pub live draft = @desk.draft
 pub live origin = @desk.origin
+pub live booking = @desk.booking
+pub live booking_times = @desk.booking_times()
 live has_own_changes = @desk.has_own_changes()
 live set_by_hand = @desk.set_by_hand
 pub live now = @shift.snapshot()
@@ -76,9 +78,17 @@ task keep_time {
 }
 
 fn tick() {
+  is_booking_due = @desk.is_booking_due(@is_demand_held)
+
   // The desk searches again, so it's only asked when it will find something.
   has_alarm =
     @desk.tick(@is_demand_held, @autopilot_next is not none, follows_plans: @follows_plans)
+
+  // As after Apply, all that matters after a booking is whether a site is over capacity.
+  if is_booking_due {
+    if @now.most_urgent() is not none { sound_alarm() }
+    return
+  }
 
   // While traffic is being lost, whatever the autopilot would do is a relief.
   if has_alarm and (@autopilot_next is none or @now.lost == 0) { sound_alarm() }
@@ -190,6 +200,18 @@ pub fn apply() {
     @pace = if @now.most_urgent() is none { :running } else { :alarmed }
   }
 }
+
+pub fn pick_time() {
+  if not @draft.is_empty() and @can_apply and not @booking_times.is_empty() { open(:booking) }
+}
+
+pub fn book(minute: Int) {
+  @desk.book(minute)
+  close()
+  replay()
+}
+
+pub fn cancel_booking() { @desk.cancel_booking() }
 
 fn replay() {
   @has_asked_to_complete = false

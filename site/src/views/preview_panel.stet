@@ -1,4 +1,4 @@
-// What the drafted changes would do, with the buttons to apply or discard them.
+// What the drafted changes would do, with the buttons to apply, book or discard them.
 import icons { Icon }
 import ../console
 import ../world/atlas { Site }
@@ -14,6 +14,9 @@ pub view PreviewPanel(forecast: Forecast) {
     <div class="heading">
       <h2>"Preview"</h2>
       <button class="ghost" on.click={console.discard()}>"Discard"</button>
+      if not console.booking_times.is_empty() {
+        <button disabled={not console.can_apply} on.click={console.pick_time()}>"Apply later"</button>
+      }
       <button
         class={if @verdict.tone == :danger { "danger" } else { "primary" }}
         disabled={not console.can_apply}

@@ -21,7 +21,7 @@ pub fn change_text(change: Change, current: Route) -> Text {
     if current == :toppled { "Restart {title}" } else { "Put {title} back to normal" }
   } else if current is :toppled | :withdrawn {
     "{verb} {title}, looking {padding} ms further"
-  } else if routing.padding(current) is some(before) and before > 0 {
+  } else if routing.padding(current) is some(before) and before > 0 and before != padding {
     "{if padding < before { "Shorten" } else { "Lengthen" }} {title} from +{before} to +{padding} ms"
   } else {
     "Make {title} look {padding} ms further"
@@ -62,5 +62,8 @@ expect change_text(Change { site: 6, route: :plus_20 }, :plus_10)
 
 expect change_text(Change { site: 6, route: :plus_20 }, :plus_30)
   == "Shorten Karsk from +30 to +20 ms"
+
+// A booked route may be so already.
+expect change_text(Change { site: 6, route: :plus_20 }, :plus_20) == "Make Karsk look 20 ms further"
 
 expect listed([:karsk, :lumen, :oriel]) == "Karsk, Lumen and Oriel"

@@ -1,0 +1,61 @@
+// Picking a time for the draft, and the booking that's then waiting.
+import icons { Icon }
+import widgets/dialog { Dialog }
+import ../console
+import ../world/booking { Booking }
+import ../world/daylight { clock_text }
+import ../world/words { change_text }
+
+pub view TimePicker() {
+  var minute = console.booking_times[0]
+
+  <Dialog aria-label="Pick a time" on.close={console.close()}>
+    <h2>"Apply later"</h2>
+    <form
+      on.submit={
+        console.book(@minute)
+        Window.focus("booking")
+      }
+    >
+      <label>
+        "Time"
+        <select autofocus value={edit @minute}>
+          for time in console.booking_times {
+            <option value={time}>{clock_text(time)}</option>
+          }
+        </select>
+      </label>
+      <p id="caution" class="muted">
+        "The preview is for the demand now. "
+        if console.origin == :operator {
+          "This draft is your own, so it will be applied whatever the demand is then."
+        } else {
+          "These changes will be checked again then, and refused if they no longer pass."
+        }
+      </p>
+      if console.booking is some(earlier) {
+        <p id="replaces" class="alert warning">
+          "This replaces the booking for {clock_text(earlier.minute)}."
+        </p>
+      }
+      <footer>
+        <button type="button" on.click={console.close()}>"Back"</button>
+        <button class="primary">"Book"</button>
+      </footer>
+    </form>
+  </Dialog>
+}
+
+pub view BookingPanel(booking: Booking) {
+  <section id="booking" class="panel" aria-label="Booking" tabindex="-1">
+    <div class="heading">
+      <h2><Icon name={icons.clock}/>"Booked for {clock_text(booking.minute)}"</h2>
+      <button class="small" on.click={console.cancel_booking()}>"Cancel booking"</button>
+    </div>
+    <ul>
+      for change in booking.changes key change.site {
+        <li>{change_text(change, console.shift.network.routes[change.site])}</li>
+      }
+    </ul>
+  </section>
+}

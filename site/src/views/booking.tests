@@ -1,0 +1,195 @@
+import test_tabs { BrowserTab, css, open_tab, wait }
+import ../operator { autopilot, clock, drill, open_quiet_day, routes, select, set_by_hand }
+import ../world/atlas { Site }
+
+with test_tabs
+
+fn draft(tab: BrowserTab, site: Site, button: Str) {
+  select(tab, site)
+  tab.click(button)
+}
+
+fn book_for(tab: BrowserTab, time: Str) {
+  tab.click("Apply later")
+  tab.type("Time", time)
+  tab.click("Book")
+}
+
+fn booked(tab: BrowserTab) -> List<Text> { tab.texts(css("#booking h2, #booking li")) }
+
+fn logged(tab: BrowserTab) -> List<Text> { tab.texts(css("#log li")).reversed() }
+
+fn fullness(tab: BrowserTab, sites: [Site]) -> List<Text> {
+  sites.flat_map(site => tab.texts(css("#site-{site.name} .figure")))
+}
+
+// Runs a stopped clock for some steps, at the usual pace.
+fn run_for(tab: BrowserTab, steps: Int) {
+  tab.click("Run")
+  wait(500ms * steps + 100ms)
+}
+
+test "a withdrawal that's booked for the small hours is applied then, on Fast" {
+  set_time_limit(120s)
+  tab = open_quiet_day()
+  draft(tab, :karsk, "Withdraw")
+  expect tab.texts(css("#loss b")) == ["0 → 34 Gb/s"]
+  tab.click("Apply later")
+  times = tab.texts(css("dialog option"))
+  expect times.size == 47 and times[..2] == ["15:30", "16:00"] and times[46] == "14:30"
+  tab.type("Time", "03:00")
+  tab.click("Book")
+  expect booked(tab) == ["Booked for 03:00", "Withdraw Karsk"]
+  expect clock(tab) == "15:00 Paused" and tab.count(css("#preview, dialog")) == 0
+
+  tab.click("Fast")
+  tab.click("Run")
+  wait(14350ms)
+  expect clock(tab) == "02:55 Running" and routes(tab).is_empty()
+  wait(100ms)
+  expect clock(tab) == "03:00 Running" and routes(tab) == ["Karsk: Withdrawn Set by hand"]
+  expect fullness(tab, [:ishiro, :meridew]) == ["62%", "56%"]
+  expect tab.texts(css("#lost")) == ["0 Gb/s"] and booked(tab).is_empty()
+  expect logged(tab) == [
+    "15:00 A booking is made for 03:00.",
+    "03:00 The booking for 03:00 is applied.",
+    "03:00 Route for Karsk: withdrawn.",
+  ]
+}
+
+test "a booking that's cancelled, or cleared by a new shift, changes nothing" {
+  tab = open_quiet_day()
+  draft(tab, :halcyon, "Withdraw")
+  book_for(tab, "16:00")
+  run_for(tab, 11)
+  expect clock(tab) == "15:55 Running"
+  tab.click("Cancel booking")
+  wait(3500ms)
+  expect clock(tab) == "16:30 Running" and routes(tab).is_empty() and booked(tab).is_empty()
+  expect logged(tab)[1..] == ["15:55 The booking for 16:00 is cancelled."]
+
+  draft(tab, :halcyon, "Withdraw")
+  book_for(tab, "17:00")
+  expect booked(tab) == ["Booked for 17:00", "Withdraw Halcyon"]
+  tab.click("Shift: Quiet day")
+  tab.click("Start Quiet day")
+  expect booked(tab).is_empty()
+  wait(15100ms)
+  expect clock(tab) == "17:30 Running" and routes(tab).is_empty()
+}
+
+test "a new booking replaces the old, which stays in sight until then" {
+  tab = open_quiet_day()
+  draft(tab, :ishiro, "Withdraw")
+  book_for(tab, "15:30")
+  draft(tab, :halcyon, "Withdraw")
+  expect booked(tab) == ["Booked for 15:30", "Withdraw Ishiro"]
+  tab.click("Apply later")
+  expect tab.texts(css("#replaces")) == ["This replaces the booking for 15:30."]
+  tab.click("Back")
+  book_for(tab, "16:00")
+  expect booked(tab) == ["Booked for 16:00", "Withdraw Halcyon"]
+  expect logged(tab)[1..] == ["15:00 The booking for 15:30 is replaced by one for 16:00."]
+
+  run_for(tab, 12)
+  expect clock(tab) == "16:00 Running" and routes(tab) == ["Halcyon: Withdrawn Set by hand"]
+  expect fullness(tab, [:brandmoor, :solano]) == ["70%", "69%"]
+}
+
+// The autopilot has a relief for this, but the operator set the alarm off.
+test "a booking that leaves a site over capacity stops the clock, with the autopilot on or off" {
+  tab = open_quiet_day()
+  if each(false, true) { tab.click(autopilot) }
+  draft(tab, :ishiro, "Withdraw")
+  book_for(tab, "15:30")
+  run_for(tab, 10)
+  expect clock(tab) == "15:30 Stopped by an alarm"
+    and routes(tab) == ["Ishiro: Withdrawn Set by hand"]
+  expect fullness(tab, [:meridew]) == ["110%"] and tab.texts(css("#lost")) == ["50 Gb/s"]
+}
+
+test "a booked suggestion clears a mark, as Apply does" {
+  tab = open_quiet_day()
+  set_by_hand(tab, :oriel, "+10 ms")
+  tab.click("Preview suggestion 1")
+  book_for(tab, "17:00")
+  expect booked(tab) == ["Booked for 17:00", "Put Oriel back to normal"]
+  run_for(tab, 23)
+  expect clock(tab) == "16:55 Running" and routes(tab) == ["Oriel: +10 ms Set by hand"]
+  wait(500ms)
+  expect clock(tab) == "17:00 Running" and routes(tab).is_empty()
+}
+
+test "a booking restarts a site that topples in the same step, and the day goes on" {
+  tab = open_tab("/")
+  draft(tab, :brandmoor, "+10 ms")
+  book_for(tab, "01:30")
+  expect clock(tab) == "01:00 Stopped by an alarm"
+  run_for(tab, 6)
+  expect clock(tab) == "01:30 Running" and routes(tab) == ["Brandmoor: +10 ms Set by hand"]
+  expect logged(tab).has("01:30 Brandmoor has toppled.")
+  expect fullness(tab, [:brandmoor, :solano]) == ["87%", "92%"]
+  expect tab.texts(css("#lost")) == ["0 Gb/s"]
+}
+
+test "a route that's already as booked isn't logged again" {
+  tab = open_quiet_day()
+  draft(tab, :halcyon, "Withdraw")
+  book_for(tab, "17:00")
+  set_by_hand(tab, :halcyon, "Withdraw")
+  expect booked(tab) == ["Booked for 17:00", "Withdraw Halcyon"]
+  run_for(tab, 24)
+  expect clock(tab) == "17:00 Running" and booked(tab).is_empty()
+  expect tab.texts(css("#log .change")) == ["15:00 Route for Halcyon: withdrawn."]
+}
+
+test "the last time on offer is half an hour before the shift ends" {
+  set_time_limit(240s)
+  tab = open_quiet_day()
+  tab.click("Fast")
+  tab.click("Run")
+  wait(28150ms)
+  draft(tab, :oriel, "+10 ms")
+  tab.click("Apply later")
+  expect tab.texts(css(".clock time, dialog option")) == ["14:25", "14:30"]
+  tab.click("Back")
+  tab.click("Discard")
+  wait(150ms)
+  draft(tab, :oriel, "+10 ms")
+  expect clock(tab) == "14:30 Waiting on the preview"
+  expect tab.texts(css("#preview .heading button")) == ["Discard", "Apply"]
+}
+
+test "a suggestion that a drill has spoiled can't be booked, and is refused if it was" {
+  tab = open_quiet_day()
+  set_by_hand(tab, :halcyon, "Withdraw")
+  tab.click("Preview suggestion 1")
+  drill(tab, :halcyon, 80)
+  expect tab.is_disabled("Apply later")
+  drill(tab, :halcyon, 0)
+  book_for(tab, "15:30")
+  drill(tab, :halcyon, 80)
+  run_for(tab, 6)
+  expect clock(tab) == "15:30 Running" and routes(tab) == ["Halcyon: Withdrawn Set by hand"]
+  expect booked(tab).is_empty()
+  expect logged(tab).last()
+    == "15:30 The booking for 15:30 is refused, since it's no longer a safe suggestion."
+}
+
+test "the log says why a booked plan was refused, and a site that's left over capacity stops the clock" {
+  (site, reason) = each(
+    (Site.norhaven, "would change Norhaven, which is set by hand"),
+    (Site.vesper, "would now lose traffic"),
+  )
+
+  tab = open_tab("/")
+  operator.run_the_two_drills(tab)
+  tab.press("p")
+  book_for(tab, "01:30")
+  run_for(tab, 5)
+  tab.click("Pause")
+  if site == :norhaven { set_by_hand(tab, site, "+20 ms") } else { drill(tab, site, 50) }
+  run_for(tab, 3)
+  expect clock(tab) == "01:30 Stopped by an alarm" and routes(tab).has("Brandmoor: Toppled")
+  expect logged(tab).last() == "01:30 The booking for 01:30 is refused, since its plan {reason}."
+}
