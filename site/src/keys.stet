@@ -13,6 +13,8 @@ pub type Action =
   | suggest
   | plan
   | apply
+  | apply_later
+  | cancel_booking
   | discard
   | help
 
@@ -30,6 +32,8 @@ pub const commands: List<Command<Action>> = [
   Command { id: :suggest, label: "Preview the first suggestion", keys: "s" },
   Command { id: :plan, label: "Preview the plan, or complete your draft", keys: "p" },
   Command { id: :apply, label: "Apply the preview", keys: "a" },
+  Command { id: :apply_later, label: "Apply the preview later", keys: "l" },
+  Command { id: :cancel_booking, label: "Cancel the booking", keys: "c" },
   Command { id: :discard, label: "Discard the preview", keys: "escape" },
   Command { id: :help, label: "How it works", keys: "?" },
 ]
@@ -45,6 +49,8 @@ pub fn perform(chosen: Action) {
     :suggest => console.propose_suggestion(0)
     :plan => console.propose_plan()
     :apply => console.apply()
+    :apply_later => console.pick_time()
+    :cancel_booking => console.cancel_booking()
     :discard => console.discard()
     :help => console.open(:help)
   }

@@ -94,6 +94,7 @@ test "the welcome leads to a preview, and the help gives the rule for toppling" 
   expect tab.has_text(css("dialog"), "After 30 minutes above 120%")
   expect tab.has_text(css("dialog"), "A route from a draft of your own is set by hand")
   expect tab.has_text(css("dialog"), "A plan changes any number of routes at once")
+  expect tab.has_text(css("dialog"), "Apply later books a preview")
   tab.press("escape")
   expect tab.count(css("dialog")) == 0 and tab.count(css("#preview")) == 1
 }
@@ -118,4 +119,23 @@ test "no shortcut acts on the console from inside the search box" {
     tab.press_in("Find a provider or a site", command.keys)
     expect tab.texts(state) == before
   }
+}
+
+test "a change can be booked and cancelled from the keyboard" {
+  tab = open_tab("/")
+  tab.press("l")
+  expect tab.count(css("dialog")) == 0
+  tab.press("w")
+  tab.press("l")
+  expect tab.is_focused("Time")
+
+  // Keys in the dialog are its own, and Escape closes it without discarding the draft.
+  tab.press("a")
+  tab.press("escape")
+  expect tab.count(css("dialog")) == 0 and tab.texts(css("#changes li")) == ["Withdraw Brandmoor"]
+
+  for key in ["l", "down", "tab", "tab", "enter"] { tab.press(key) }
+  expect tab.texts(css("#booking h2")) == ["Booked for 02:00"] and tab.is_focused(css("#booking"))
+  tab.press("c")
+  expect tab.count(css("#booking")) == 0 and tab.count(css("#log .booked")) == 2
 }

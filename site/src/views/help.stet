@@ -49,6 +49,13 @@ view Explanation() {
       "and adds the rest. Apply refuses a plan that a drill has made lose traffic."
     </p>
     <p>
+      <b>"Book a change for later"</b>
+      "Apply later books a preview for a whole or half hour. There's one booking at a time, and you "
+      "can cancel it. At its time the console presses Apply for you, and stops the clock only if a "
+      "site is then over capacity. A suggestion or a plan is checked again then, and is refused whole "
+      "if it no longer passes, or if the plan would change a route that you've since set by hand."
+    </p>
+    <p>
       <b>"The autopilot leaves your routes alone"</b>
       "A route from a draft of your own is set by hand until it topples, or you put it back to normal "
       "or apply a suggestion that changes it. The autopilot follows one suggestion a step that changes "
