@@ -20,8 +20,11 @@
 }
 
 .console { max-width: 1760px; margin: 0 auto; padding: 0 16px 16px; }
-.console > main { display: grid; grid-template-columns: minmax(0, 1fr) 380px; gap: 12px; align-items: start; }
+.console > main { display: grid; grid-template-columns: minmax(0, 1fr) 380px; gap: 12px; }
 .stage, .console aside { display: grid; grid-template-columns: minmax(0, 1fr); gap: 12px; align-content: start; }
+
+/* Whatever has the focus is scrolled clear of the booking. */
+:root:has(#booking) { scroll-padding-top: 25vh; }
 
 .panel { padding: 14px 16px; border: 1px solid var(--border); border-radius: var(--radius); background: var(--card); }
 .panel h2 { margin: 0; font-size: 16px; }
@@ -34,8 +37,10 @@
   .console { padding-inline: 10px; }
   .console > main { grid-template-columns: minmax(0, 1fr); }
   .stage, .console aside { display: contents; }
+  #booking { order: -4; }
   .map { order: -3; }
   #advice, #report { order: -2; }
   #site { order: -1; }
   .console:has(#preview) { padding-bottom: 42vh; }
+  :root:has(#preview) { scroll-padding-bottom: 42vh; }
 }

@@ -52,7 +52,11 @@ pub view BookingPanel(booking: Booking) {
       <h2><Icon name={icons.clock}/>"Booked for {clock_text(booking.minute)}"</h2>
       <button class="small" on.click={console.cancel_booking()}>"Cancel booking"</button>
     </div>
-    <ul>
+    // A long list scrolls, and a phone doesn't show that there's more.
+    if booking.changes.size > 3 {
+      <small class="muted">"{booking.changes.size} changes"</small>
+    }
+    <ul tabindex="0" aria-label="Booked changes">
       for change in booking.changes key change.site {
         <li>{change_text(change, console.shift.network.routes[change.site])}</li>
       }

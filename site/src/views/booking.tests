@@ -193,3 +193,27 @@ test "the log says why a booked plan was refused, and a site that's left over ca
   expect clock(tab) == "01:30 Stopped by an alarm" and routes(tab).has("Brandmoor: Toppled")
   expect logged(tab).last() == "01:30 The booking for 01:30 is refused, since its plan {reason}."
 }
+
+test "a booking of every site stays in sight, clear of another preview, on any screen" {
+  set_time_limit(120s)
+  (width, height) = each((320, 640), (390, 800), (1280, 720))
+  tab = open_tab("/")
+  tab.resize(width, height)
+  for _ in Site.all {
+    tab.press("2")
+    tab.press("j")
+  }
+
+  book_for(tab, "02:00")
+  tab.press("1")
+  tab.focus(css("#log"))
+  expect tab.count(css("#booking li")) == 12 and tab.texts(css("#booking small")) == ["12 changes"]
+  for target in ["#booking", "#booking button"] {
+    box = tab.bounding_box(css(target))
+    expect box.x + box.width <= F64(width) and 0.0 <= box.y <= F64(height) / 3.0 - box.height
+  }
+
+  expect not tab.overflows_horizontally(css("#preview"))
+  tab.click("Cancel booking")
+  expect booked(tab).is_empty() and tab.count(css("#preview")) == 1
+}

@@ -25,3 +25,8 @@ small { color: var(--muted-foreground); white-space: nowrap; }
   #preview { position: fixed; inset: auto 0 0; z-index: 10; max-height: 40vh; overflow-y: auto; border-radius: 14px 14px 0 0; box-shadow: 0 -8px 30px black; }
   #moves { max-height: none; overflow-y: visible; }
 }
+
+@media (max-width: 360px) {
+  .heading button { padding-inline: 8px; }
+  #loads li { grid-template-columns: 86px 1fr 112px; }
+}
