@@ -41,10 +41,12 @@ fn describe(event: Event) -> Text {
 fn booking_text(news: BookingNews) -> Text {
   match news {
     :made(minute) => "A booking is made for {clock_text(minute)}."
-    :replaced(was, now) => "The booking for {clock_text(was)} is replaced by one for {clock_text(now)}."
+    :replaced(was, now) =>
+      "The booking for {clock_text(was)} is replaced by one for {clock_text(now)}."
     :cancelled(minute) => "The booking for {clock_text(minute)} is cancelled."
     :applied(minute) => "The booking for {clock_text(minute)} is applied."
-    :refused(minute, why) => "The booking for {clock_text(minute)} is refused, since {refusal_text(why)}."
+    :refused(minute, why) =>
+      "The booking for {clock_text(minute)} is refused, since {refusal_text(why)}."
   }
 }
 
@@ -52,15 +54,16 @@ fn refusal_text(refusal: Refusal) -> Text {
   match refusal {
     :unsafe_suggestion => "it's no longer a safe suggestion"
     :loses_traffic => "its plan would now lose traffic"
-    :changes_route_set_by_hand(site) => "its plan would change {Site.all[site].title}, which is set by hand"
+    :changes_route_set_by_hand(site) =>
+      "its plan would change {Site.all[site].title}, which is set by hand"
   }
 }
 
 table tone_of(event: Event) -> Literal {
-  :began(_)       => "incident"
-  :ended(_)       => "mended"
-  :worsened(_, _) => "alarm"
-  :changed(_)     => "change"
+  :began(_)                => "incident"
+  :ended(_)                => "mended"
+  :worsened(_, _)          => "alarm"
+  :changed(_)              => "change"
   :booking(:refused(_, _)) => "alarm"
-  :booking(_) => "booked"
+  :booking(_)              => "booked"
 }

@@ -15,7 +15,9 @@ pub view PreviewPanel(forecast: Forecast) {
       <h2>"Preview"</h2>
       <button class="ghost" on.click={console.discard()}>"Discard"</button>
       if not console.booking_times.is_empty() {
-        <button disabled={not console.can_apply} on.click={console.pick_time()}>"Apply later"</button>
+        <button disabled={not console.can_apply} on.click={console.pick_time()}>
+          "Apply later"
+        </button>
       }
       <button
         class={if @verdict.tone == :danger { "danger" } else { "primary" }}

@@ -7,13 +7,13 @@ import ../rules/network { Change, Choice, changes_add_up, is_one_step, with_chan
 import ../rules/plan {
   find_plan, has_no_solution, offered_plan, serves_everyone, suggestion_or_plan,
 }
-import ../rules/routing { Route }
+import ../rules/routing { Route, load_at }
 import ../rules/safety { loss, lost_with }
 import ./atlas { Site }
-import ./booking { Booking, times_between }
+import ./booking { Booking, is_refused, times_between }
 import ./forecast { Forecast }
 import ./incidents { Percent }
-import ./origin { Origin, are_spoiled }
+import ./origin { Origin, are_spoiled, is_made_up_of }
 import ./scenarios { Scenario }
 import ./shift { Shift, is_same_but_for_log, stands_still, step_minutes }
 
@@ -40,6 +40,12 @@ pub type Desk {
   claim every site in @set_by_hand {
     @shift.network.routes.get(site) is not some(:normal | :toppled)
   }
+  // The clock never passes a booking, and the shift never ends with one waiting.
+  claim @shift.minute % step_minutes == 0
+  claim if @booking is some(waiting) {
+    @shift.minute < waiting.minute < @shift.end() and waiting.minute % 30 == 0
+  }
+  claim if @booking is some(waiting) { is_made_up_of(waiting.changes, waiting.origin) }
   // The network waits for a preview, so what's applied is what was shown.
   claim every method except [apply, drill, book, cancel_booking] {
     (old self).draft.is_empty() or identical(@shift, (old self).shift)
@@ -250,6 +256,16 @@ pub fn Desk.apply(edit self) {
 
 // What Apply does with changes that it takes, whether they're drafted or booked.
 fn Desk.change_routes(edit self, changes: [Change], origin: Origin) {
+  proved require @draft.is_empty() and is_made_up_of(changes, origin)
+  proved require origin is :operator | :suggestion or every change in changes {
+    origin.own_among(changes).has(change)
+      or not @set_by_hand.has(change.site)
+      or @shift.network.routes.get(change.site) is none
+      or @shift.network.routes[change.site] == change.route
+  }
+
+  claim has_applied(self, old self, changes, origin)
+
   @shift.apply(changes)
 
   // A plan changes no route that's set by hand, so it has no marks to clear.
@@ -259,6 +275,28 @@ fn Desk.change_routes(edit self, changes: [Change], origin: Origin) {
   for change in own {
     if change.route != :normal { @set_by_hand.push(change.site) }
   }
+}
+
+// Every change is made and no other, at the same demand. The operator's own are marked unless
+// they're back to normal, a suggestion's lose their marks, and all other marks stay.
+spec fn has_applied(later: Desk, earlier: Desk, changes: [Change], origin: Origin) -> Bool {
+  later.shift.network.routes == with_changes(earlier.shift.network.routes, changes)
+    and stands_still(later.shift, earlier.shift)
+    and later.shift.network.strains == earlier.shift.network.strains
+    and later.draft == earlier.draft
+    and (every change in changes {
+      later.set_by_hand.has(change.site)
+        == if origin.own_among(changes).has(change) {
+          change.route != :normal
+        } else {
+          origin != :suggestion and earlier.set_by_hand.has(change.site)
+        }
+    })
+    and every site: Size {
+      if changes.all(change => change.site != site) {
+        later.set_by_hand.has(site) == earlier.set_by_hand.has(site)
+      }
+    }
 }
 
 pub fn Desk.booking_times(self) -> List<Int> { times_between(@shift.minute, @shift.end()) }
@@ -303,13 +341,66 @@ pub fn Desk.tick(
   is_autopilot_on: Bool,
   follows_plans: Bool = false,
 ) -> ignorable Bool {
+  spec stepped = after_step(old self, is_demand_held, is_autopilot_on, follows_plans)
+  claim @draft == old @draft
+
+  // Until the clock reads the booked time, a booking does nothing but wait. Then it's gone.
+  claim if (old @booking) is some(waiting) and @shift.minute == waiting.minute {
+    @booking is none and has_met(self, stepped, waiting)
+  } else {
+    @booking == old @booking and identical(self, Desk { ..stepped, booking: @booking })
+  }
+
+  // However the day has gone, a booked suggestion swamps no healthy site, and a booked plan loses
+  // nothing and moves no route that's set by hand.
+  spec was = stepped.shift.network
+  claim if (old @booking)?.origin == :suggestion {
+    now = @shift.network
+    every site, capacity in now.conditions.capacities {
+      load_at(was.conditions.providers, was.routes, site) > capacity
+        or load_at(now.conditions.providers, now.routes, site) <= capacity
+    }
+  }
+
+  claim if (old @booking) is some(waiting) and waiting.origin is :plan | :completion(_) {
+    (now, own) = (@shift.network, waiting.origin.own_among(waiting.changes))
+    (now.routes == was.routes or loss(now.conditions, now.routes) == 0)
+      and every site in stepped.set_by_hand {
+        now.routes.get(site) == was.routes.get(site) or any change in own { change.site == site }
+      }
+  }
+
   due = if @is_booking_due(is_demand_held) { @booking.take() } else { none }
   has_alarm = @pass_step(is_demand_held, is_autopilot_on, follows_plans)
   if due is some(booking) { @apply_booking(booking) }
   has_alarm
 }
 
+spec fn after_step(
+  start: Desk,
+  is_demand_held: Bool,
+  is_autopilot_on: Bool,
+  follows_plans: Bool,
+) -> Desk {
+  var desk = copy start
+  if desk.is_booking_due(is_demand_held) { desk.booking = none }
+  desk.pass_step(is_demand_held, is_autopilot_on, follows_plans)
+  desk
+}
+
+// A booking is applied whole, or else it's refused and only the log changes.
+spec fn has_met(later: Desk, earlier: Desk, booking: Booking) -> Bool {
+  if is_refused(booking, earlier.shift.network, earlier.set_by_hand) {
+    is_same_but_for_log(later.shift, earlier.shift) and later.set_by_hand == earlier.set_by_hand
+  } else {
+    has_applied(later, earlier, booking.changes, booking.origin)
+  }
+}
+
 fn Desk.apply_booking(edit self, booking: Booking) {
+  proved require @draft.is_empty() and is_made_up_of(booking.changes, booking.origin)
+  claim has_met(self, old self, booking) and @draft.is_empty()
+
   if booking.refusal(@shift.network, @set_by_hand) is some(refusal) {
     @shift.note_booking(:refused(booking.minute, refusal))
     return
@@ -326,6 +417,7 @@ fn Desk.pass_step(
   is_autopilot_on: Bool,
   follows_plans: Bool,
 ) -> ignorable Bool {
+  proved require not @is_booking_due(is_demand_held)
   claim @draft == old @draft
   claim keeps_marks(self, old self)
 
@@ -401,6 +493,7 @@ pub fn Desk.follow_advice(edit self, follows_plans: Bool = false) {
 
 // One step of the clock. Returns true if that set off an alarm.
 fn Desk.step(edit self, is_demand_held: Bool) -> ignorable Bool {
+  proved require not @is_booking_due(is_demand_held)
   claim @draft == old @draft
   claim keeps_marks(self, old self)
   claim if (old self).can_run() {

@@ -15,6 +15,12 @@ pub fn Origin.own_among(self, changes: [Change]) -> List<Change> {
   }
 }
 
+// No two changes are to the same site, and a completion has all of the operator's own.
+pub spec fn is_made_up_of(changes: [Change], origin: Origin) -> Bool {
+  changes.all_distinct(change => change.site)
+    and every change in origin.own_among(changes) { changes.has(change) }
+}
+
 // A suggestion or a plan can be spoiled after it was offered. The operator's own changes may do
 // harm.
 pub spec fn are_spoiled(changes: [Change], origin: Origin, network: Network) -> Bool {

@@ -120,6 +120,33 @@ pub fn autopilot_swamps_nobody(start: Desk, site: Site, follows_plans: Bool) -> 
   stays_healthy(start.shift.snapshot(), desk.shift.snapshot(), site)
 }
 
+// Book a draft in place of any other booking, perhaps cancel it, and let the day run with the
+// autopilot off. Until the booked time, or for good if it's cancelled, routes only topple.
+pub fn booking_waits(
+  start: Desk,
+  minute: Int,
+  is_cancelled: Bool,
+  steps: Size,
+  site: Size,
+) -> Bool {
+  claim result
+
+  var desk = copy start
+  desk.book(minute)
+  if start.draft.is_empty() or not desk.draft.is_empty() { return true }
+  if is_cancelled { desk.cancel_booking() }
+  for _ in 0..steps {
+    invariant desk.booking?.minute == if is_cancelled { none } else { some(minute) }
+    invariant cascade.follows(desk.shift.network.routes, start.shift.network.routes)
+
+    desk.tick(false, false)
+    if not is_cancelled and desk.shift.minute >= minute { return true }
+  }
+
+  route = desk.shift.network.routes.get(site)
+  route == start.shift.network.routes.get(site) or route == some(:toppled)
+}
+
 fn stays_healthy(before: Snapshot, after: Snapshot, site: Site) -> Bool {
   (was, now) = (before.of(site), after.of(site))
   was.site == site and now.site == site and (was.load > was.capacity or now.load <= now.capacity)
