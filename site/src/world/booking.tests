@@ -2,6 +2,9 @@ import ../rules/routing { Route }
 import ../rules/network { Choice }
 import ./atlas { Site }
 import ./desk { Desk }
+import ./incidents { Percent }
+import ./promises
+import ./scenarios { Scenario }
 
 fn news_of(desk: Desk) -> List<BookingNews> {
   desk.shift.log.filter_map(entry => if entry.event is :booking(news) { news } else { none })
@@ -153,4 +156,74 @@ test "a booked completion marks just the operator's changes, which may replace o
   set_by_hand(edit desk, :karsk, :plus_10)
   run_until(edit desk, 930)
   expect desk.shift.network.routes == drafted and desk.set_by_hand == [Int(Site.karsk)]
+}
+
+type Move =
+  | choose(Site, Choice)
+  | drill(Site, Percent)
+  | suggestion
+  | plan
+  | complete
+  | apply
+  | cancel
+
+type Moves = List<Move> where it.size <= 4
+data Turn { before: Moves, is_an_hour_ahead: Bool, after: Moves, is_autopilot_on: Bool }
+type Turns = List<Turn> where it.size <= 3
+
+fn play(edit desk: Desk, moves: [Move]) {
+  for move in moves {
+    match move {
+      :choose(site, route) => desk.choose(site, route)
+      :drill(site, lost) => desk.drill(site, lost)
+      :suggestion => desk.draft_suggestion(0)
+      :plan => desk.draft_plan()
+      :complete => desk.complete_draft()
+      :apply => desk.apply()
+      :cancel => desk.cancel_booking()
+    }
+  }
+}
+
+// The proofs say nothing about a call that panics, or about the log. `twin` never has a booking.
+test "a day with bookings differs from one without only by a whole booking at its time" (
+  scenario: Scenario,
+  turns: Turns,
+) {
+  set_time_limit(120s)
+  var desk = Desk(scenario)
+  for turn in turns {
+    play(edit desk, turn.before)
+    minute = desk.shift.minute + if turn.is_an_hour_ahead { 60 } else { 30 }
+    for is_cancelled in [false, true] {
+      expect promises.booking_waits(desk, minute, is_cancelled, 12, Int(Site.brandmoor))
+    }
+
+    desk.book(minute)
+    play(edit desk, turn.after)
+    desk.discard()
+    for _ in 0..6 {
+      waiting = copy desk.booking
+      var twin = copy desk
+      twin.cancel_booking()
+      twin.tick(false, turn.is_autopilot_on, follows_plans: true)
+      desk.tick(false, turn.is_autopilot_on, follows_plans: true)
+
+      var routes = copy twin.shift.network.routes, count = twin.shift.changes_made()
+      if waiting is some(due) and due.minute == desk.shift.minute {
+        is_applied = news_of(desk).last() == BookingNews.applied(due.minute)
+        expect desk.booking is none and (is_applied or due.origin != :operator)
+        for change in due.changes {
+          if is_applied and routes[change.site] != change.route {
+            routes[change.site] = change.route
+            count += 1
+          }
+        }
+      } else {
+        expect desk.booking == waiting
+      }
+
+      expect desk.shift.network.routes == routes and desk.shift.changes_made() == count
+    }
+  }
 }
