@@ -37,7 +37,7 @@ A plan changes any number of routes at once, so that every provider is served an
 
 - There's one booking at a time, and a new one replaces the old. It stays in sight, with **Cancel booking**, or `c`. A new shift clears it. While it waits, everything else works as usual, and while demand is held, its time comes no nearer.
 - **When the clock reaches its time,** after that step's incidents and topples, the console presses Apply for you, and the booking is gone. The day goes on if no site is over capacity, and otherwise stops with an alarm, even if the autopilot has a relief.
-- It applies the changes that you booked, and doesn't plan afresh. A route that's already as booked is neither logged nor counted, but is marked as Apply would mark it.
+- It applies the changes that you booked, and doesn't plan afresh. A route that's already as booked is neither logged nor counted, but is marked as Apply would mark it. If a plan only agrees with a route that's set by hand, the mark stays.
 - **Apply checks again,** at that time's demand. An unedited suggestion is refused if it's no longer safe. An unedited plan or completed draft is refused if it would lose any traffic, or if its plan would change a route that you've since set by hand. A draft of your own is never refused.
 - A booking that's refused changes no route and no mark. It's gone too, and the same rule says whether the day goes on.
 - The log says when a booking is made, cancelled, replaced, applied or refused, and why it was refused.
@@ -53,7 +53,7 @@ A plan changes any number of routes at once, so that every provider is served an
 
 ## The rules, and how they're kept
 
-The proofs cover the rules, for any network, and then the values that the page draws and changes: a snapshot of the figures, a forecast, and the desk, which holds the shift, its draft and the marks on routes that are set by hand. They're about calls that return. They stop at the page itself: which of the desk's methods a button, a key or the timer calls, and what a view draws, are only tested. site/src/world/promises.stet states the second and third rules, and what applying a plan does, from end to end.
+The proofs cover the rules, for any network, and then the values that the page draws and changes: a snapshot of the figures, a forecast, and the desk, which holds the shift, its draft, its booking and the marks on routes that are set by hand. They're about calls that return. They stop at the page itself: which of the desk's methods a button, a key or the timer calls, and what a view draws, are only tested. site/src/world/promises.stet states the second and third rules, what applying a plan does, and that a booking waits, from end to end.
 
 **Each provider's traffic lands whole at one reachable site, or is shown as unserved.**
 
@@ -71,15 +71,15 @@ The proofs cover the rules, for any network, and then the values that the page d
 
 **With demand unchanged, the preview matches the settled result.** The preview topples sites in waves, while the running network topples each on its own fuse, and so perhaps in another order.
 
-- Proved: while there's a draft, nothing but Apply or a drill can change the shift, short of starting a new one. Unless it refuses a suggestion or a plan that a drill has spoiled, Apply sets just the drafted routes, and leaves the clock, the demand and the capacities alone. The figures are then those of the preview's first picture.
+- Proved: while there's a draft, nothing but Apply or a drill can change the shift, short of starting a new one, or of booking or cancelling, which change only its log. Unless it refuses a suggestion or a plan that a drill has spoiled, Apply sets just the drafted routes, and leaves the clock, the demand and the capacities alone. The figures are then those of the preview's first picture.
 - Proved: with demand held, the network settles within one fuse for each of the preview's waves. From then on, the snapshot is exactly the preview's settled one. That holds with the autopilot on or off, until you change something more.
 - Proved: each wave is just the sites that are overwhelmed once the waves before it have fallen, and every site that falls is in exactly one. At each wave, the list of moves has every provider that has moved by then, once, and no other. The verdict is "danger" just when a site would topple or a provider be unserved, and "success" just when neither would happen and every site has room.
 - Only tested: that a fuse is 30 minutes, that a drill changes one site's capacity and no demand, which wave the map and the list of moves are showing, and the verdict's words and color.
 
 **The autopilot never changes a route that's set by hand.**
 
-- Proved: at a step of the clock, a route that's set by hand stays as it is, or topples. The others topple, or change by just one thing: the first suggestion that the search gives with those routes fixed, or the plan, just when the rules above say so. With the autopilot off or demand held, they only topple.
-- Proved: Apply marks just the routes that your own changes set to anything but normal, and clears the mark of every other site that it changes. A step clears just the marks of sites that have toppled. A new desk has none, and nothing else that a desk does adds or clears one.
+- Proved: at a step of the clock, a route that's set by hand stays as it is, or topples. The others topple, or change by just one thing: the first suggestion that the search gives with those routes fixed, or the plan, just when the rules above say so. With the autopilot off or demand held, they only topple. A booking that's due comes after all that.
+- Proved: Apply marks just the routes that your own changes set to anything but normal, and clears the mark of every other site that it changes. A step clears just the marks of sites that have toppled. A new desk has none, and nothing else that a desk does adds or clears one, apart from applying a booking.
 - Only tested: that the panel, the table and the advice show the marks, when the advice says that the choice is yours, and when an alarm stops the clock or the switch resumes it.
 
 **A plan loses nothing, is found whenever there is one, and leaves your routes alone.** The search starts every free route at normal, and lengthens one a step at a time, only while its site is over capacity. Longer routes elsewhere could only send that site more, so no such step can be avoided. That's at most 48 steps, and unlike the search for suggestions, it's proved.
@@ -89,6 +89,13 @@ The proofs cover the rules, for any network, and then the values that the page d
 - Proved: the desk has no plan while traffic is being lost, or none to complete a draft with, only if no routes at all serve everyone while keeping those that you set by hand or drafted.
 - Proved: a plan changes no route that's set by hand, and a completed draft keeps each of your changes. While nothing is lost, a plan is offered just when it changes something and every site that gains load ends at 90% or less.
 - Only tested: that the page says there's no plan only when the desk has none, when a plan is hidden as a repeat, when completing is offered, that a completed draft gets the shortest plan, and how long anything holds. On generated networks, the plan is also compared with a search of every set of routes.
+
+**A booking changes no route before its time, or once it's cancelled or replaced. It's applied whole or not at all, and never twice.**
+
+- Proved: a draft is booked just when Apply would take it and the time is a whole or half hour that's after now and before the shift ends. The booking is then the whole draft, in place of any other. Booking and cancelling change nothing in the shift but its log, and a new desk has no booking.
+- Proved: the clock never passes a booking. Until it reads the booked time, a step changes routes only by topples and the autopilot, as it does with no booking. At that time the booking is gone, and after the step, either all of its changes are made and no others, or no route or mark changes.
+- Proved: it's refused just when the rules above say so. So a booked suggestion pushes no healthy site over capacity at that time's demand, and a booked plan that's applied loses nothing and changes no route that's set by hand. Your own changes are marked unless they're back to normal, a suggestion's lose their marks, and all other marks stay.
+- Only tested: the log and the count of changes, the reason that's given for a refusal, whether the clock stops, and what the page offers and shows.
 
 Also only tested: the wording of changes, the daily demand, incidents, the end of a shift, alarms, score, log and charts. That a snapshot is given 12 sites and 46 providers is checked as the page runs. Page tests compare every provider, site, move and wave with a plain model, in site/src/plain_world.tests, for three drafts at the start of First night. Other figures and drawings are compared with answers that were worked out separately.
 
@@ -107,9 +114,9 @@ Also only tested: the wording of changes, the daily demand, incidents, the end o
 | In site/src | |
 |-|-|
 | rules/ | Routing, cascades, the running network, previews, suggestions and plans, with their claims |
-| world/ | The invented world, its days and incidents, the figures that the console shows, and the desk |
+| world/ | The invented world, its days and incidents, the figures that the console shows, bookings, and the desk |
 | rules/proofs/, world/proofs/ | The lemmas behind their claims |
 | console.stet, keys.stet | The page's state, and the controls that pass an operator's wishes to the desk |
 | views/, app.stet | The map and the panels, each with its styles |
 
-The page uses Stet's look, icons, data table, zoomable frame, dialogs, tabs, tooltips and shortcuts. It leaves out toasts, since an alarm stops the clock and stays on the screen; panes, since the map has a fixed shape; menus, since the shifts need room for their descriptions; and undo, since every change is previewed and the day can't be taken back.
+The page uses Stet's look, icons, data table, zoomable frame, dialogs, tabs, tooltips and shortcuts. It leaves out toasts, since an alarm stops the clock and stays on the screen; panes, since the map has a fixed shape; menus, since the shifts need room for their descriptions; the combobox, since a plain select suits a short list of times, and brings up a phone's own picker; and undo, since every change is previewed and the day can't be taken back.

@@ -1,4 +1,4 @@
-// The brief's rules, from one press of a button to what the operator then sees. Each function plays
+// The main rules, from one press of a button to what the operator then sees. Each function plays
 // the operator's part on any desk, and is proved to return true. The page doesn't call them.
 import ../rules/advice
 import ../rules/cascade
