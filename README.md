@@ -37,7 +37,7 @@ A plan changes any number of routes at once, so that every provider is served an
 
 - There's one booking at a time, and a new one replaces the old. It stays in sight, with **Cancel booking**, or `c`. A new shift clears it. While it waits, everything else works as usual, and while demand is held, its time comes no nearer.
 - **When the clock reaches its time,** after that step's incidents and topples, the console presses Apply for you, and the booking is gone. The day goes on if no site is over capacity, and otherwise stops with an alarm, even if the autopilot has a relief.
-- It applies the changes that you booked, and doesn't plan afresh. A route that's already as booked is neither logged nor counted, but is marked as Apply would mark it. If a plan only agrees with a route that's set by hand, the mark stays.
+- It applies the changes that you booked, and doesn't plan afresh, so a site among them that has toppled since gets its booked route too. A route that's already as booked is neither logged nor counted, but is marked as Apply would mark it. If a plan only agrees with a route that's set by hand, the mark stays.
 - **Apply checks again,** at that time's demand. An unedited suggestion is refused if it's no longer safe. An unedited plan or completed draft is refused if it would lose any traffic, or if its plan would change a route that you've since set by hand. A draft of your own is never refused.
 - A booking that's refused changes no route and no mark. It's gone too, and the same rule says whether the day goes on.
 - The log says when a booking is made, cancelled, replaced, applied or refused, and why it was refused.
