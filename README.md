@@ -29,7 +29,7 @@ A plan changes any number of routes at once, so that every provider is served an
 - **Complete with a plan** is offered while a draft of your own would lose traffic or topple a site, and with your own draft open `p` does only that. Your changes stay, as if set by hand, and the plan for the other sites is added. If there's none, the preview says so, and the draft stays as it is.
 - A completed draft shows which changes are yours, and applying it marks only those. `s` never replaces it. If you edit it, all of it becomes your own.
 - **Apply checks again.** If a drill means that an unedited plan or completed draft would lose any traffic, it's refused. `p` then plans afresh, and keeps any changes that are yours.
-- **How long it holds.** An offered plan, and any preview that loses and topples nothing, says when a site would first be over capacity, and names each that would be then, or says that it holds for the next 12 hours. Like the chart, it assumes that routes, drills and incidents stay as they are.
+- **How long it holds.** An offered plan, and any preview that loses and topples nothing, says when a site would first be over capacity, and names each that would be then, or says that it holds for the next 12 hours. Like the chart, it assumes that routes, drills and incidents stay as they are, so neither counts a booking that's waiting.
 
 ## Booking a change for later
 
@@ -53,51 +53,60 @@ A plan changes any number of routes at once, so that every provider is served an
 
 ## The rules, and how they're kept
 
-The proofs cover the rules, for any network, and then the values that the page draws and changes: a snapshot of the figures, a forecast, and the desk, which holds the shift, its draft, its booking and the marks on routes that are set by hand. They're about calls that return. They stop at the page itself: which of the desk's methods a button, a key or the timer calls, and what a view draws, are only tested. site/src/world/promises.stet states the second and third rules, what applying a plan does, and that a booking waits, from end to end.
+The proofs cover the rules, for any network, and the figures and state that the page is given. site/src/world/promises.stet states the main rules from end to end. Three limits apply to all of them:
+
+- **The page itself is only tested:** what each button, key and beat of the timer asks for, and everything that's drawn or worded.
+- **The proofs are about answers that are given.** That the console always gives one, and never hangs or stops with an error, is only tested.
+- **A suggestion or a plan is proved safe at the moment that it's applied,** and not for later demand. Apply and a booking check again that it's safe, but not that a relief still helps, or that a plan is still the shortest.
 
 **Each provider's traffic lands whole at one reachable site, or is shown as unserved.**
 
 - Proved: a provider lands at the site that looks nearest, with exactly 10, 20 or 30 ms added for a longer route. It never lands at one that's out of reach, withdrawn or toppled, and is unserved only when there's no other.
-- Proved: a snapshot lists every provider once, where it really lands. Each site's load is the whole demand of the providers that are listed there, and the loads and the unserved traffic add up to the demand.
-- Only tested: the delays and the 65 ms reach, for all 552 pairs of a provider and a site, and that the map and the tables show the snapshot.
+- Proved: the figures list every provider once, where it really lands. Each site's load is the whole demand of the providers that are listed there, and the loads and the unserved traffic add up to the demand.
+- Only tested: the delays and the 65 ms reach, for all 552 pairs of a provider and a site.
 
 **A suggestion never pushes a healthy site over capacity at current demand.** A search proposes changes, and each proposal is checked as the page runs. The check is proved, and the search isn't.
 
-- Proved: every suggestion has one to three changes, no two of them to the same site. After it no site is about to topple, no site has gained load that it has no room for, and no provider has been cut off. A relief loses less traffic, and a restoration is offered only while none is lost, and loses none.
-- Proved: previewing a suggestion drafts all of it and nothing else, unless your draft has changes of your own, when it stays as it is. The autopilot applies all of one plan, or of one suggestion, listed or not, that has passed the same check. Either way, a site that was within its capacity still is. That holds whatever drills you run before Apply, since a suggestion is checked again then, and refused just when it's no longer safe.
-- Only tested: that the page offers nothing else as a suggestion, that the page gives the autopilot its turn at each step of a running day, that each change in a relief moves somebody, and that a restoration puts one route back to normal.
+- Proved: every suggestion has one to three changes, no two of them to the same site. After it no site is about to topple, no site has gained load that it has no room for, and no provider has been cut off. When it's offered, it's either a relief, which loses less traffic, or a restoration, with nothing lost before or after.
+- Proved: previewing a suggestion drafts all of it and nothing else, and never replaces changes of your own. Apply checks it again, and refuses it just when a drill has made it unsafe.
+- Proved: after you apply a suggestion, or the autopilot applies a suggestion or a plan, every site that was within its capacity still is.
+- Only tested: that each change in a relief moves somebody, and that a restoration puts one route back to normal.
 - Only tested: that there are any suggestions, and that the best comes first. On generated networks, and on drawn states of this world, the first loses as little as the best of all the safe sets of up to three changes. That goes for the autopilot's too, among the sets that leave some routes alone.
 - Not promised: a draft in which you've chosen a route or left a change out. That's your own, and is never refused. Its preview shows what it would do. The same goes for **Preview every site back to normal**.
 
-**With demand unchanged, the preview matches the settled result.** The preview topples sites in waves, while the running network topples each on its own fuse, and so perhaps in another order.
+**With demand unchanged, the preview matches the settled result.** The preview topples sites in waves. The running network topples each when its own fuse ends, after 30 minutes above 120%, and so perhaps in another order.
 
-- Proved: while there's a draft, nothing but Apply or a drill can change the shift, short of starting a new one, or of booking or cancelling, which change only its log. Unless it refuses a suggestion or a plan that a drill has spoiled, Apply sets just the drafted routes, and leaves the clock, the demand and the capacities alone. The figures are then those of the preview's first picture.
-- Proved: with demand held, the network settles within one fuse for each of the preview's waves. From then on, the snapshot is exactly the preview's settled one. That holds with the autopilot on or off, until you change something more.
+- Proved: while a preview is open, the clock and the network stand still until you apply it, run a drill or start a new shift.
+- Proved: unless it refuses, Apply sets just the drafted routes, and leaves the clock, the demand and the capacities alone. The figures are then those of the preview's first picture.
+- Proved: with demand held, the network settles within one fuse for each of the preview's waves. From then on, the figures are exactly the preview's settled ones. That holds with the autopilot on or off, until you change something more.
 - Proved: each wave is just the sites that are overwhelmed once the waves before it have fallen, and every site that falls is in exactly one. At each wave, the list of moves has every provider that has moved by then, once, and no other. The verdict is "danger" just when a site would topple or a provider be unserved, and "success" just when neither would happen and every site has room.
-- Only tested: that a fuse is 30 minutes, that a drill changes one site's capacity and no demand, which wave the map and the list of moves are showing, and the verdict's words and color.
+- Only tested: that a fuse is 30 minutes, that a drill changes one site's capacity and no demand, and which wave the map and the list of moves are showing.
 
 **The autopilot never changes a route that's set by hand.**
 
-- Proved: at a step of the clock, a route that's set by hand stays as it is, or topples. The others topple, or change by just one thing: the first suggestion that the search gives with those routes fixed, or the plan, just when the rules above say so. With the autopilot off or demand held, they only topple. A booking that's due comes after all that.
-- Proved: Apply marks just the routes that your own changes set to anything but normal, and clears the mark of every other site that it changes. A step clears just the marks of sites that have toppled. A new desk has none, and nothing else that a desk does adds or clears one, apart from applying a booking.
-- Only tested: that the panel, the table and the advice show the marks, when the advice says that the choice is yours, and when an alarm stops the clock or the switch resumes it.
+- Proved: at a step of the clock, a route that's set by hand stays as it is, or topples. Apart from topples, the others change only by the one whole suggestion or plan that the rules above give the autopilot, and never while it's off or demand is held. A booking that's due comes after that, and has its own rules, below.
+- Proved: Apply marks just the routes that your own changes set to anything but normal, and clears the mark of every other site that it changes. A step clears just the marks of sites that have toppled. A new shift has no marks, and nothing else adds or clears one, apart from applying a booking.
+- Only tested: that the autopilot gets its turn at each step, when the advice says that the choice is yours, and when an alarm stops the clock or the switch resumes it.
 
-**A plan loses nothing, is found whenever there is one, and leaves your routes alone.** The search starts every free route at normal, and lengthens one a step at a time, only while its site is over capacity. Longer routes elsewhere could only send that site more, so no such step can be avoided. That's at most 48 steps, and unlike the search for suggestions, it's proved.
+**A plan loses nothing, is found whenever there is one, and leaves your routes alone.** The search starts every free route at normal, and lengthens one a step at a time, only while its site is over capacity. Longer routes elsewhere could only send that site more, so no such step can be avoided. Unlike the search for suggestions, its answer is proved.
 
-- Proved: after a plan, every provider is served and every site is within capacity. No routes that do the same, round the same fixed ones, are shorter at any site that has some capacity. A site with none ends withdrawn or toppled, unless its route is fixed or a provider that sends nothing lands there, and this world has no such provider. A plan never just withdraws a toppled site.
+- Proved: after a plan, every provider is served and every site is within capacity. No other routes that do that, and keep yours, are shorter at any site that has some capacity.
+- Proved: a site with no capacity ends withdrawn or toppled, unless you set its route or a provider that sends nothing lands there. This world has no such provider. A plan is never offered that withdraws a site that's already toppled.
 - Proved: once an unedited plan or completed draft is applied, nothing is lost, whatever drills came between. Apply refuses one just when it would lose some traffic, which it never does when it's first drafted.
-- Proved: the desk has no plan while traffic is being lost, or none to complete a draft with, only if no routes at all serve everyone while keeping those that you set by hand or drafted.
+- Proved: while traffic is being lost, or when you complete a draft, a plan is found if any routes can serve everyone and keep those that you set by hand or drafted.
 - Proved: a plan changes no route that's set by hand, and a completed draft keeps each of your changes. While nothing is lost, a plan is offered just when it changes something and every site that gains load ends at 90% or less.
-- Only tested: that the page says there's no plan only when the desk has none, when a plan is hidden as a repeat, when completing is offered, that a completed draft gets the shortest plan, and how long anything holds. On generated networks, the plan is also compared with a search of every set of routes.
+- Only tested: when a plan is hidden as a repeat, when completing is offered, that a completed draft gets the shortest plan, and how long anything holds. On generated networks, the plan is also compared with a search of every set of routes.
 
 **A booking changes no route before its time, or once it's cancelled or replaced. It's applied whole or not at all, and never twice.**
 
-- Proved: a draft is booked just when Apply would take it and the time is a whole or half hour that's after now and before the shift ends. The booking is then the whole draft, in place of any other. Booking and cancelling change nothing in the shift but its log, and a new desk has no booking.
+- Proved: a draft is booked just when Apply would take it and the time is a whole or half hour that's after now and before the shift ends. The booking is then the whole draft, in place of any other. Booking and cancelling change nothing in the shift but its log, and a new shift has no booking.
 - Proved: the clock never passes a booking. Until it reads the booked time, a step changes routes only by topples and the autopilot, as it does with no booking. At that time the booking is gone, and after the step, either all of its changes are made and no others, or no route or mark changes.
-- Proved: it's refused just when the rules above say so. So a booked suggestion pushes no healthy site over capacity at that time's demand, and a booked plan that's applied loses nothing and changes no route that's set by hand. Your own changes are marked unless they're back to normal, a suggestion's lose their marks, and all other marks stay.
-- Only tested: the log and the count of changes, the reason that's given for a refusal, whether the clock stops, and what the page offers and shows.
+- Proved: it's refused just when the rules above say so. So a booked suggestion pushes no healthy site over capacity at that time's demand, and a booked plan that's applied loses nothing and changes no route that's set by hand.
+- Proved: when it's applied, your own changes are marked as set by hand unless they're back to normal, a suggestion's lose their marks, and all other marks stay.
+- Not promised: that a route you set by hand after booking is kept. A booking is refused only if its plan would change one. A booked suggestion replaces it, and so do your own booked changes, even in a completed draft.
+- Only tested: the log and the count of changes, the reason that's given for a refusal, and whether the clock stops.
 
-Also only tested: the wording of changes, the daily demand, incidents, the end of a shift, alarms, score, log and charts. That a snapshot is given 12 sites and 46 providers is checked as the page runs. Page tests compare every provider, site, move and wave with a plain model, in site/src/plain_world.tests, for three drafts at the start of First night. Other figures and drawings are compared with answers that were worked out separately.
+Also only tested: the daily demand, incidents, the end of a shift, alarms, score, log and charts. That the figures are for 12 sites and 46 providers is checked as the page runs. Page tests compare every provider, site, move and wave with a plain model, in site/src/plain_world.tests, for three drafts at the start of First night. Other figures and drawings are compared with answers that were worked out separately.
 
 ## What the brief left open
 
@@ -114,7 +123,7 @@ Also only tested: the wording of changes, the daily demand, incidents, the end o
 | In site/src | |
 |-|-|
 | rules/ | Routing, cascades, the running network, previews, suggestions and plans, with their claims |
-| world/ | The invented world, its days and incidents, the figures that the console shows, bookings, and the desk |
+| world/ | The invented world, its days and incidents, the figures that the console shows, bookings, and the desk, which holds the shift, its draft, its booking and its marks |
 | rules/proofs/, world/proofs/ | The lemmas behind their claims |
 | console.stet, keys.stet | The page's state, and the controls that pass an operator's wishes to the desk |
 | views/, app.stet | The map and the panels, each with its styles |
