@@ -120,6 +120,31 @@ test "a booked suggestion clears a mark, as Apply does" {
   expect clock(tab) == "17:00 Running" and routes(tab).is_empty()
 }
 
+test "a booked suggestion is refused if it would change a route that's since been set by hand" {
+  tab = open_quiet_day()
+  set_by_hand(tab, :oriel, "+10 ms")
+  tab.click("Preview suggestion 1")
+  book_for(tab, "17:00")
+  set_by_hand(tab, :oriel, "Withdraw")
+  run_for(tab, 24)
+  expect routes(tab) == ["Oriel: Withdrawn Set by hand"]
+  expect logged(tab).last()
+    == "17:00 The booking for 17:00 is refused, since it would change Oriel, which is set by hand."
+}
+
+test "a booked suggestion that agrees with a route since set by hand leaves its mark" {
+  tab = open_tab("/")
+  tab.click("Preview suggestion 1")
+  book_for(tab, "01:30")
+  expect booked(tab) == ["Booked for 01:30", "Make Brandmoor look 10 ms further"]
+  set_by_hand(tab, :brandmoor, "+10 ms")
+  wait(3100ms)
+  expect clock(tab) == "01:30 Running" and routes(tab) == ["Brandmoor: +10 ms Set by hand"]
+  expect fullness(tab, [:brandmoor]) == ["87%"]
+  expect logged(tab).has("01:30 The booking for 01:30 is applied.")
+  expect tab.texts(css("#log .change")) == ["01:00 Route for Brandmoor: +10 ms."]
+}
+
 test "a booking restarts a site that topples in the same step, and the day goes on" {
   tab = open_tab("/")
   draft(tab, :brandmoor, "+10 ms")
