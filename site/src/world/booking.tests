@@ -227,3 +227,24 @@ test "a day with bookings differs from one without only by a whole booking at it
     }
   }
 }
+
+test "no booked suggestion or plan undoes a later route by hand, at any site that it names" (
+  scenario: Scenario,
+  moves: Moves,
+  route: Choice,
+  is_autopilot_on: Bool,
+) {
+  set_time_limit(120s)
+  for offer in [Move.suggestion, :plan] {
+    var desk = Desk(scenario)
+    play(edit desk, moves + [Move.apply, offer])
+    named = desk.draft.map(change => change.site)
+    desk.book(desk.shift.minute + 30)
+    for site in named {
+      var later = copy desk
+      later.choose(Site.all[site], route)
+      change = Change { site, route }
+      expect promises.later_route_outlasts_booking(later, change, 6, is_autopilot_on, true)
+    }
+  }
+}

@@ -2,7 +2,7 @@
 // the operator's part on any desk, and is proved to return true. The page doesn't call them.
 import ../rules/advice
 import ../rules/cascade
-import ../rules/network { arrives, fuse_steps, keeps_pace, step_keeps_pace }
+import ../rules/network { Change, arrives, fuse_steps, keeps_pace, step_keeps_pace }
 import ../rules/preview { preview }
 import ./atlas { Site }
 import ./desk { Desk }
@@ -145,6 +145,35 @@ pub fn booking_waits(
 
   route = desk.shift.network.routes.get(site)
   route == start.shift.network.routes.get(site) or route == some(:toppled)
+}
+
+// While any booking waits, set a route by hand, and let the day run with the autopilot on or off.
+// The route and its mark stay, unless the site's fuse runs out or you booked a change to it
+// yourself.
+pub fn later_route_outlasts_booking(
+  start: Desk,
+  change: Change,
+  steps: Size,
+  is_autopilot_on: Bool,
+  follows_plans: Bool,
+) -> Bool {
+  claim result
+
+  (site, waiting) = (change.site, start.booking else return true)
+  if waiting.origin.own_among(waiting.changes).any(own => own.site == site) { return true }
+  if not start.own_changes().has(change) or change.route == :normal { return true }
+  if site >= start.shift.network.routes.size or not start.can_apply() { return true }
+  var desk = copy start
+  desk.apply()
+  for _ in 0..steps {
+    invariant desk.booking is none or desk.booking == waiting
+    invariant desk.shift.network.routes.get(site) == change.route and desk.set_by_hand.has(site)
+
+    if desk.shift.network.strains[site] == fuse_steps - 1 { return true }
+    desk.tick(false, is_autopilot_on, follows_plans: follows_plans)
+  }
+
+  desk.shift.network.routes[site] == change.route and desk.set_by_hand.has(site)
 }
 
 fn stays_healthy(before: Snapshot, after: Snapshot, site: Site) -> Bool {
