@@ -37,8 +37,8 @@ A plan changes any number of routes at once, so that every provider is served an
 
 - There's one booking at a time, and a new one replaces the old. It stays in sight, with **Cancel booking**, or `c`. A new shift clears it. While it waits, everything else works as usual, and while demand is held, its time comes no nearer.
 - **When the clock reaches its time,** after that step's incidents and topples, the console presses Apply for you, and the booking is gone. The day goes on if no site is over capacity, and otherwise stops with an alarm, even if the autopilot has a relief.
-- It applies the changes that you booked, and doesn't plan afresh, so a site among them that has toppled since gets its booked route too. A route that's already as booked is neither logged nor counted, but is marked as Apply would mark it. If a plan only agrees with a route that's set by hand, the mark stays.
-- **Apply checks again,** at that time's demand. An unedited suggestion is refused if it's no longer safe. An unedited plan or completed draft is refused if it would lose any traffic, or if its plan would change a route that you've since set by hand. A draft of your own is never refused.
+- It applies the changes that you booked, and doesn't plan afresh, so a site among them that has toppled since gets its booked route too. A route that's already as booked is neither logged nor counted, but is marked as Apply would mark it. If a plan only agrees with a route that's set by hand, or a suggestion with one that you set by hand after booking, the mark stays.
+- **Apply checks again,** at that time's demand. An unedited suggestion is refused if it's no longer safe, or if it would change a route that you set by hand after booking it, and that's still marked. It may change one that you set before booking and have left alone since. An unedited plan or completed draft is refused if it would lose any traffic, or if its plan would change a route that you've since set by hand. A draft of your own is never refused.
 - A booking that's refused changes no route and no mark. It's gone too, and the same rule says whether the day goes on.
 - The log says when a booking is made, cancelled, replaced, applied or refused, and why it was refused.
 
@@ -102,8 +102,9 @@ The proofs cover the rules, for any network, and the figures and state that the 
 - Proved: a draft is booked just when Apply would take it and the time is a whole or half hour that's after now and before the shift ends. The booking is then the whole draft, in place of any other. Booking and cancelling change nothing in the shift but its log, and a new shift has no booking.
 - Proved: the clock never passes a booking. Until it reads the booked time, a step changes routes only by topples and the autopilot, as it does with no booking. At that time the booking is gone, and after the step, either all of its changes are made and no others, or no route or mark changes.
 - Proved: it's refused just when the rules above say so. So a booked suggestion pushes no healthy site over capacity at that time's demand, and a booked plan that's applied loses nothing and changes no route that's set by hand.
-- Proved: when it's applied, your own changes are marked as set by hand unless they're back to normal, a suggestion's lose their marks, and all other marks stay.
-- Not promised: that a route you set by hand after booking is kept. A booking is refused only if its plan would change one. A booked suggestion replaces it, and so do your own booked changes, even in a completed draft.
+- Proved: when it's applied, your own changes are marked as set by hand unless they're back to normal, a suggestion's lose their marks unless you set them after booking, and all other marks stay.
+- Proved: a booked suggestion or plan never changes or unmarks a route that you set by hand after booking it, while that's still marked. A site that topples loses its mark, even in the booking's own step.
+- Not promised: that such a route is kept from your own booked changes. They replace it, even in a completed draft.
 - Only tested: the log and the count of changes, the reason that's given for a refusal, and whether the clock stops.
 
 Also only tested: the daily demand, incidents, the end of a shift, alarms, score, log and charts. That the figures are for 12 sites and 46 providers is checked as the page runs. Page tests compare every provider, site, move and wave with a plain model, in site/src/plain_world.tests, for three drafts at the start of First night. Other figures and drawings are compared with answers that were worked out separately.

@@ -54,7 +54,9 @@ fn refusal_text(refusal: Refusal) -> Text {
   match refusal {
     :unsafe_suggestion => "it's no longer a safe suggestion"
     :loses_traffic => "its plan would now lose traffic"
-    :changes_route_set_by_hand(site) =>
+    :suggestion_changes_route(site) =>
+      "it would change {Site.all[site].title}, which is set by hand"
+    :plan_changes_route(site) =>
       "its plan would change {Site.all[site].title}, which is set by hand"
   }
 }

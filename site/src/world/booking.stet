@@ -6,40 +6,33 @@ const slot_minutes = 30
 
 pub data Booking { minute: Int, changes: List<Change>, origin: Origin }
 
-pub type Refusal = unsafe_suggestion | loses_traffic | changes_route_set_by_hand(site: Size)
+pub type Refusal =
+  | unsafe_suggestion
+  | loses_traffic
+  | suggestion_changes_route(site: Size)
+  | plan_changes_route(site: Size)
 
-// Why it can't be applied as things now stand, if it can't. Apply never meets a plan that would
-// change a route set by hand, but a booking can, since the operator carries on while it waits.
-pub fn Booking.refusal(self, network: Network, set_by_hand: [Size]) -> Refusal? {
-  claim (result is not none) == is_refused(self, network, set_by_hand)
+// Why it can't be applied as things now stand, if it can't. `kept` has the sites that are set by
+// hand, and that only the operator's own changes may change.
+pub fn Booking.refusal(self, network: Network, kept: [Size]) -> Refusal? {
+  claim (result is none)
+    == (not are_spoiled(@changes, @origin, network) and every change in @changes {
+      @origin.own_among(@changes).has(change)
+        or not kept.has(change.site)
+        or network.routes.get(change.site) == some(change.route)
+    })
 
-  if @origin is :plan | :completion(_) {
-    own = @origin.own_among(@changes)
-    for change in @changes {
-      if set_by_hand.has(change.site)
-          and not own.has(change)
-          and network.routes[change.site] != change.route {
-        return :changes_route_set_by_hand(change.site)
-      }
+  is_suggestion = @origin == :suggestion
+  own = @origin.own_among(@changes)
+  for change in @changes {
+    site = change.site
+    if kept.has(site) and not own.has(change) and network.routes[site] != change.route {
+      return if is_suggestion { :suggestion_changes_route(site) } else { :plan_changes_route(site) }
     }
   }
 
   if @origin.allows(@changes, network) { return none }
-  if @origin == :suggestion { :unsafe_suggestion } else { :loses_traffic }
-}
-
-pub spec fn is_refused(booking: Booking, network: Network, set_by_hand: [Size]) -> Bool {
-  are_spoiled(booking.changes, booking.origin, network) or any change in booking.changes {
-    is_planned = match booking.origin {
-      :operator | :suggestion => false
-      :plan => true
-      :completion(own) => not own.has(change)
-    }
-
-    is_planned
-      and set_by_hand.has(change.site)
-      and network.routes.get(change.site) != some(change.route)
-  }
+  if is_suggestion { :unsafe_suggestion } else { :loses_traffic }
 }
 
 // What the log says of a booking. Each number is the minute that one is booked for.

@@ -108,6 +108,45 @@ test "a booked suggestion that's no longer safe is refused, and clears no mark" 
     and news_of(desk).last() == BookingNews.refused(930, :unsafe_suggestion)
 }
 
+fn with_oriel_booked_back_to_normal() -> Desk {
+  var desk = Desk(:quiet_day)
+  set_by_hand(edit desk, :oriel, :plus_10)
+  desk.draft_suggestion(0)
+  desk.book(960)
+  desk
+}
+
+test "a route that's set by hand again after booking counts as later, even if it ends as it was" {
+  var desk = with_oriel_booked_back_to_normal()
+  set_by_hand(edit desk, :oriel, :plus_20)
+  set_by_hand(edit desk, :oriel, :plus_10)
+  run_until(edit desk, 960)
+  oriel = Int(Site.oriel)
+  expect route_of(desk, :oriel) == :plus_10 and desk.set_by_hand == [oriel]
+  expect news_of(desk).last() == BookingNews.refused(960, :suggestion_changes_route(oriel))
+}
+
+test "a booked suggestion may change a route that was set before it replaced another booking" {
+  var desk = with_oriel_booked_back_to_normal()
+  set_by_hand(edit desk, :oriel, :withdrawn)
+  desk.draft_suggestion(0)
+  desk.book(960)
+  set_by_hand(edit desk, :halcyon, :plus_10)
+  run_until(edit desk, 960)
+  expect route_of(desk, :oriel) == :normal and desk.set_by_hand == [Int(Site.halcyon)]
+}
+
+test "a booked suggestion may change a later route that has lost its mark by toppling" {
+  var desk = with_oriel_booked_back_to_normal()
+  set_by_hand(edit desk, :oriel, :plus_20)
+  desk.drill(:oriel, 100)
+  run_until(edit desk, 930)
+  expect route_of(desk, :oriel) == :toppled
+  desk.drill(:oriel, 0)
+  run_until(edit desk, 960)
+  expect route_of(desk, :oriel) == :normal and news_of(desk).last() == BookingNews.applied(960)
+}
+
 // The plan makes Halcyon, Brandmoor and Solano +30 ms, Tamarind +20 and Norhaven +10.
 fn with_a_plan_booked() -> Desk {
   var desk = Desk(:first_night)
@@ -134,7 +173,7 @@ test "a booked plan is refused whole if it would change a route that's since bee
   run_until(edit desk, 90)
   norhaven = Int(Site.norhaven)
   expect desk.shift.changes_made() == 1 and desk.set_by_hand == [norhaven]
-  expect news_of(desk).last() == BookingNews.refused(90, :changes_route_set_by_hand(norhaven))
+  expect news_of(desk).last() == BookingNews.refused(90, :plan_changes_route(norhaven))
 }
 
 test "a booked plan that agrees with a route set by hand is applied, and leaves its mark" {

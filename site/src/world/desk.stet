@@ -3,14 +3,14 @@
 // plan.
 import ../rules/advice { suggest }
 import ../rules/cascade { follows }
-import ../rules/network { Change, Choice, changes_add_up, is_one_step, with_changes }
+import ../rules/network { Change, Choice, changes_add_up, fuse_steps, is_one_step, with_changes }
 import ../rules/plan {
   find_plan, has_no_solution, offered_plan, serves_everyone, suggestion_or_plan,
 }
 import ../rules/routing { Route, load_at }
 import ../rules/safety { loss, lost_with }
 import ./atlas { Site }
-import ./booking { Booking, is_refused, times_between }
+import ./booking { Booking, times_between }
 import ./forecast { Forecast }
 import ./incidents { Percent }
 import ./origin { Origin, are_spoiled, is_made_up_of }
@@ -24,6 +24,8 @@ pub type Desk {
   // The sites whose routes came from a draft of the operator's own.
   pub readonly set_by_hand: List<Size> = [],
   pub readonly booking: Booking? = none,
+  // The sites for which the operator has applied a route of their own since they last booked.
+  pub readonly chosen_since_booking: List<Size> = [],
 }
   claim @draft.all_distinct(change => change.site)
   claim @draft.is_empty() or not @shift.is_over()
@@ -54,6 +56,7 @@ pub type Desk {
     @set_by_hand == old @set_by_hand
   }
   claim every method except [book, cancel_booking, tick] { @booking == old @booking }
+  claim every method except [book, apply] { @chosen_since_booking == old @chosen_since_booking }
 
 pub fn Desk.new(scenario: Scenario, seed: u64 = 0) -> Desk {
   claim result.set_by_hand.is_empty() and result.booking is none
@@ -248,38 +251,57 @@ pub fn Desk.apply(edit self) {
     }
   }
 
+  claim is_spoiled(old self) or every site: Size {
+    @chosen_since_booking.has(site)
+      == ((old @chosen_since_booking).has(site)
+        or any change in (old self).own_changes() { change.site == site })
+  }
+
   if not @can_apply() { return }
   (changes, origin) = (copy @draft, copy @origin)
+  @chosen_since_booking += @own_changes().map(change => change.site)
   @discard()
-  @change_routes(changes, origin)
+  @change_routes(changes, origin, [])
 }
 
-// What Apply does with changes that it takes, whether they're drafted or booked.
-fn Desk.change_routes(edit self, changes: [Change], origin: Origin) {
+// What Apply does with changes that it takes, whether they're drafted or booked. A suggestion
+// leaves the marks of the sites in `kept`.
+fn Desk.change_routes(edit self, changes: [Change], origin: Origin, kept: [Size]) {
   proved require @draft.is_empty() and is_made_up_of(changes, origin)
-  proved require origin is :operator | :suggestion or every change in changes {
+  proved require every change in changes {
     origin.own_among(changes).has(change)
       or not @set_by_hand.has(change.site)
+      or (origin == :suggestion and not kept.has(change.site))
       or @shift.network.routes.get(change.site) is none
       or @shift.network.routes[change.site] == change.route
   }
 
-  claim has_applied(self, old self, changes, origin)
+  claim has_applied(self, old self, changes, origin, kept)
 
   @shift.apply(changes)
 
   // A plan changes no route that's set by hand, so it has no marks to clear.
   own = origin.own_among(changes)
   unmarked = if origin == :suggestion { changes } else { own[..] }
-  @set_by_hand.retain(site => unmarked.all(change => change.site != site))
+  @set_by_hand.retain(site => {
+    (origin == :suggestion and kept.has(site)) or unmarked.all(change => change.site != site)
+  })
+
   for change in own {
     if change.route != :normal { @set_by_hand.push(change.site) }
   }
 }
 
 // Every change is made and no other, at the same demand. The operator's own are marked unless
-// they're back to normal, a suggestion's lose their marks, and all other marks stay.
-spec fn has_applied(later: Desk, earlier: Desk, changes: [Change], origin: Origin) -> Bool {
+// they're back to normal, a suggestion's lose their marks unless they're `kept`, and all other
+// marks stay.
+spec fn has_applied(
+  later: Desk,
+  earlier: Desk,
+  changes: [Change],
+  origin: Origin,
+  kept: [Size],
+) -> Bool {
   later.shift.network.routes == with_changes(earlier.shift.network.routes, changes)
     and stands_still(later.shift, earlier.shift)
     and later.shift.network.strains == earlier.shift.network.strains
@@ -289,7 +311,7 @@ spec fn has_applied(later: Desk, earlier: Desk, changes: [Change], origin: Origi
         == if origin.own_among(changes).has(change) {
           change.route != :normal
         } else {
-          origin != :suggestion and earlier.set_by_hand.has(change.site)
+          earlier.set_by_hand.has(change.site) and (origin != :suggestion or kept.has(change.site))
         }
     })
     and every site: Size {
@@ -306,7 +328,9 @@ pub fn Desk.book(edit self, minute: Int) {
   spec is_on_offer = old @shift.minute < minute < (old @shift).end() and minute % 30 == 0
   claim is_same_but_for_log(@shift, old @shift)
   claim if is_on_offer and not old @draft.is_empty() and not is_spoiled(old self) {
-    @booking == Booking { minute, changes: old @draft, origin: old @origin } and @draft.is_empty()
+    @booking == Booking { minute, changes: old @draft, origin: old @origin }
+      and @draft.is_empty()
+      and @chosen_since_booking.is_empty()
   } else {
     identical(self, old self)
   }
@@ -317,6 +341,7 @@ pub fn Desk.book(edit self, minute: Int) {
   )
 
   @booking = Booking { minute, changes: @draft, origin: @origin }
+  @chosen_since_booking.clear()
   @discard()
 }
 
@@ -370,6 +395,17 @@ pub fn Desk.tick(
       }
   }
 
+  // Only the operator's own booked changes can change or unmark a route that they set by hand
+  // after booking.
+  claim if (old @booking) is some(waiting) {
+    own = waiting.origin.own_among(waiting.changes)
+    every site in stepped.set_by_hand {
+      if (old @chosen_since_booking).has(site) and own.all(change => change.site != site) {
+        @shift.network.routes.get(site) == was.routes.get(site) and @set_by_hand.has(site)
+      }
+    }
+  }
+
   due = if @is_booking_due(is_demand_held) { @booking.take() } else { none }
   has_alarm = @pass_step(is_demand_held, is_autopilot_on, follows_plans)
   if due is some(booking) { @apply_booking(booking) }
@@ -390,10 +426,28 @@ spec fn after_step(
 
 // A booking is applied whole, or else it's refused and only the log changes.
 spec fn has_met(later: Desk, earlier: Desk, booking: Booking) -> Bool {
-  if is_refused(booking, earlier.shift.network, earlier.set_by_hand) {
+  if is_refused(booking, earlier) {
     is_same_but_for_log(later.shift, earlier.shift) and later.set_by_hand == earlier.set_by_hand
   } else {
-    has_applied(later, earlier, booking.changes, booking.origin)
+    has_applied(later, earlier, booking.changes, booking.origin, earlier.chosen_since_booking)
+  }
+}
+
+// Apply would refuse it, or it would change a route that's set by hand: any, if a plan made that
+// change, and one that was set after booking, if a suggestion did.
+spec fn is_refused(booking: Booking, desk: Desk) -> Bool {
+  network = desk.shift.network
+  are_spoiled(booking.changes, booking.origin, network) or any change in booking.changes {
+    has_to_yield = match booking.origin {
+      :operator => false
+      :suggestion => desk.chosen_since_booking.has(change.site)
+      :plan => true
+      :completion(own) => not own.has(change)
+    }
+
+    has_to_yield
+      and desk.set_by_hand.has(change.site)
+      and network.routes.get(change.site) != some(change.route)
   }
 }
 
@@ -401,13 +455,16 @@ fn Desk.apply_booking(edit self, booking: Booking) {
   proved require @draft.is_empty() and is_made_up_of(booking.changes, booking.origin)
   claim has_met(self, old self, booking) and @draft.is_empty()
 
-  if booking.refusal(@shift.network, @set_by_hand) is some(refusal) {
+  // A suggestion was offered with the earlier marks in sight, so it only yields to later ones.
+  kept =
+    @set_by_hand.filter(site => booking.origin != :suggestion or @chosen_since_booking.has(site))
+  if booking.refusal(@shift.network, kept) is some(refusal) {
     @shift.note_booking(:refused(booking.minute, refusal))
     return
   }
 
   @shift.note_booking(:applied(booking.minute))
-  @change_routes(booking.changes, booking.origin)
+  @change_routes(booking.changes, booking.origin, kept)
 }
 
 // The autopilot's turn, and then a step of the clock. Returns true if that set off an alarm.
@@ -421,10 +478,11 @@ fn Desk.pass_step(
   claim @draft == old @draft
   claim keeps_marks(self, old self)
 
-  // A route that's set by hand changes only by toppling.
+  // A route that's set by hand changes only by toppling, at the end of its fuse.
   claim every site in old @set_by_hand {
     route = @shift.network.routes.get(site)
-    route == (old @shift.network.routes).get(site) or route == some(:toppled)
+    route == (old @shift.network.routes).get(site)
+      or (route == some(:toppled) and (old @shift.network.strains).get(site) == fuse_steps - 1)
   }
 
   // Apart from the sites that topple, the routes change by the autopilot's one suggestion or plan,

@@ -167,6 +167,7 @@ pub fn later_route_outlasts_booking(
   desk.apply()
   for _ in 0..steps {
     invariant desk.booking is none or desk.booking == waiting
+    invariant desk.chosen_since_booking.has(site)
     invariant desk.shift.network.routes.get(site) == change.route and desk.set_by_hand.has(site)
 
     if desk.shift.network.strains[site] == fuse_steps - 1 { return true }
