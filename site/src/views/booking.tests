@@ -17,10 +17,17 @@ fn book_for(tab: BrowserTab, time: Str) {
 
 fn booked(tab: BrowserTab) -> List<Text> { tab.texts(css("#booking h2, #booking li")) }
 
+fn notice(tab: BrowserTab) -> List<Text> { tab.texts(css("#refusal h2, #refusal p")) }
+
 fn logged(tab: BrowserTab) -> List<Text> { tab.texts(css("#log li")).reversed() }
 
 fn fullness(tab: BrowserTab, sites: [Site]) -> List<Text> {
   sites.flat_map(site => tab.texts(css("#site-{site.name} .figure")))
+}
+
+fn turn_on_both_switches(tab: BrowserTab) {
+  tab.click(autopilot)
+  tab.click("Follow plans too")
 }
 
 // Runs a stopped clock for some steps, at the usual pace.
@@ -127,7 +134,10 @@ test "a booked suggestion is refused if it would change a route that's since bee
   book_for(tab, "17:00")
   set_by_hand(tab, :oriel, "Withdraw")
   run_for(tab, 24)
-  expect routes(tab) == ["Oriel: Withdrawn Set by hand"]
+  expect clock(tab) == "17:00 Stopped by an alarm"
+    and routes(tab) == ["Oriel: Withdrawn Set by hand"]
+  expect notice(tab)
+    == ["Booking for 17:00 refused", "It would change Oriel, which is set by hand."]
   expect logged(tab).last()
     == "17:00 The booking for 17:00 is refused, since it would change Oriel, which is set by hand."
 }
@@ -195,8 +205,10 @@ test "a suggestion that a drill has spoiled can't be booked, and is refused if i
   book_for(tab, "15:30")
   drill(tab, :halcyon, 80)
   run_for(tab, 6)
-  expect clock(tab) == "15:30 Running" and routes(tab) == ["Halcyon: Withdrawn Set by hand"]
+  expect clock(tab) == "15:30 Stopped by an alarm"
+    and routes(tab) == ["Halcyon: Withdrawn Set by hand"]
   expect booked(tab).is_empty()
+  expect notice(tab) == ["Booking for 15:30 refused", "It's no longer a safe suggestion."]
   expect logged(tab).last()
     == "15:30 The booking for 15:30 is refused, since it's no longer a safe suggestion."
 }
@@ -217,6 +229,33 @@ test "the log says why a booked plan was refused, and a site that's left over ca
   run_for(tab, 3)
   expect clock(tab) == "01:30 Stopped by an alarm" and routes(tab).has("Brandmoor: Toppled")
   expect logged(tab).last() == "01:30 The booking for 01:30 is refused, since its plan {reason}."
+}
+
+test "a refusal stops the clock and says why, until Run is pressed, with the autopilot on or off" {
+  set_time_limit(120s)
+  tab = open_quiet_day()
+  if each(false, true) { turn_on_both_switches(tab) }
+  draft(tab, :karsk, "Withdraw")
+  tab.click("Complete with a plan")
+  book_for(tab, "01:00")
+  tab.click("Fast")
+  tab.click("Run")
+  wait(13s)
+  expect clock(tab) == "01:00 Stopped by an alarm" and routes(tab).is_empty()
+  expect tab.texts(css("#lost")) == ["0 Gb/s"]
+  expect notice(tab) == ["Booking for 01:00 refused", "Its plan would now lose traffic."]
+
+  tab.resize(390, 800)
+  for place in ["h1", "#log"] {
+    tab.hover(css(place))
+    box = tab.bounding_box(css("#refusal"))
+    expect box.x + box.width <= 390.0 and 0.0 <= box.y <= 300.0 - box.height
+  }
+
+  tab.click("Run")
+  expect notice(tab).is_empty()
+  wait(150ms)
+  expect clock(tab) == "01:05 Running"
 }
 
 test "a booking of every site stays in sight, clear of another preview, on any screen" {
