@@ -78,20 +78,13 @@ task keep_time {
 }
 
 fn tick() {
-  is_booking_due = @desk.is_booking_due(@is_demand_held)
-
   // The desk searches again, so it's only asked when it will find something.
-  has_alarm =
-    @desk.tick(@is_demand_held, @autopilot_next is not none, follows_plans: @follows_plans)
-
-  // As after Apply, all that matters after a booking is whether a site is over capacity.
-  if is_booking_due {
-    if @now.most_urgent() is not none { sound_alarm() }
-    return
-  }
+  has_advice = @autopilot_next is not none
+  alarm = @desk.tick(@is_demand_held, has_advice, follows_plans: @follows_plans) else return
 
   // While traffic is being lost, whatever the autopilot would do is a relief.
-  if has_alarm and (@autopilot_next is none or @now.lost == 0) { sound_alarm() }
+  if alarm == :step and @autopilot_next is not none and @now.lost > 0 { return }
+  sound_alarm()
 }
 
 fn sound_alarm() {

@@ -17,6 +17,9 @@ import ./origin { Origin, are_spoiled, is_made_up_of }
 import ./scenarios { Scenario }
 import ./shift { Shift, is_same_but_for_log, stands_still, step_minutes }
 
+// What set off an alarm. Only a step with no booking in it may be left to the autopilot.
+pub type Alarm = step | booking
+
 pub type Desk {
   pub readonly shift: Shift,
   pub readonly draft: List<Change> = [],
@@ -354,18 +357,17 @@ pub fn Desk.cancel_booking(edit self) {
 }
 
 // Whether the next tick brings the clock to the booked time.
-pub fn Desk.is_booking_due(self, is_demand_held: Bool) -> Bool {
+fn Desk.is_booking_due(self, is_demand_held: Bool) -> Bool {
   @can_run() and not is_demand_held and @booking?.minute == @shift.minute + step_minutes
 }
 
-// All that happens by itself at each beat of the timer. Returns true if the step, before any
-// booking, set off an alarm.
+// All that happens by itself at each beat of the timer. Returns the alarm that it set off, if any.
 pub fn Desk.tick(
   edit self,
   is_demand_held: Bool,
   is_autopilot_on: Bool,
   follows_plans: Bool = false,
-) -> ignorable Bool {
+) -> ignorable Alarm? {
   spec stepped = after_step(old self, is_demand_held, is_autopilot_on, follows_plans)
   claim @draft == old @draft
 
@@ -408,8 +410,11 @@ pub fn Desk.tick(
 
   due = if @is_booking_due(is_demand_held) { @booking.take() } else { none }
   has_alarm = @pass_step(is_demand_held, is_autopilot_on, follows_plans)
-  if due is some(booking) { @apply_booking(booking) }
-  has_alarm
+  booking = due else return if has_alarm { :step } else { none }
+  @apply_booking(booking)
+
+  // As after Apply, all that matters after a booking is whether a site is over capacity.
+  if @shift.snapshot().sites.any(reading => reading.is_over()) { :booking } else { none }
 }
 
 spec fn after_step(
