@@ -408,6 +408,13 @@ pub fn Desk.tick(
     }
   }
 
+  // No booking goes without its changes being made, unless that sets off an alarm that the
+  // autopilot can't take.
+  claim if (old @booking) is some(waiting) and @booking is none {
+    @shift.network.routes == with_changes(was.routes, waiting.changes)
+      or result is not (none | some(:step))
+  }
+
   due = if @is_booking_due(is_demand_held) { @booking.take() } else { none }
   has_alarm = @pass_step(is_demand_held, is_autopilot_on, follows_plans)
   booking = due else return if has_alarm { :step } else { none }
