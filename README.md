@@ -39,7 +39,7 @@ A plan changes any number of routes at once, so that every provider is served an
 - **When the clock reaches its time,** after that step's incidents and topples, the console presses Apply for you, and the booking is gone. The day goes on if no site is over capacity, and otherwise stops with an alarm, even if the autopilot has a relief.
 - It applies the changes that you booked, and doesn't plan afresh, so a site among them that has toppled since gets its booked route too. A route that's already as booked is neither logged nor counted, but is marked as Apply would mark it. If a plan only agrees with a route that's set by hand, or a suggestion with one that you set by hand after booking, the mark stays.
 - **Apply checks again,** at that time's demand. An unedited suggestion is refused if it's no longer safe, or if it would change a route that you set by hand after booking it, and that's still marked. It may change one that you set before booking and have left alone since. An unedited plan or completed draft is refused if it would lose any traffic, or if its plan would change a route that you've since set by hand. A draft of your own is never refused.
-- A booking that's refused changes no route and no mark. It's gone too, and the same rule says whether the day goes on.
+- **A booking that's refused** changes no route and no mark, and always stops the clock with an alarm. The day resumes as after any other. In the booking's place, the page says that it was refused, with its time and the reason, until the clock runs again, even with demand held, or you make another booking, or a new shift starts.
 - The log says when a booking is made, cancelled, replaced, applied or refused, and why it was refused.
 
 ## The autopilot, and routes that are set by hand
@@ -105,7 +105,8 @@ The proofs cover the rules, for any network, and the figures and state that the 
 - Proved: when it's applied, your own changes are marked as set by hand unless they're back to normal, a suggestion's lose their marks unless you set them after booking, and all other marks stay.
 - Proved: a booked suggestion or plan never changes or unmarks a route that you set by hand after booking it, while that's still marked. A site that topples loses its mark, even in the booking's own step.
 - Not promised: that such a route is kept from your own booked changes. They replace it, even in a completed draft.
-- Only tested: the log and the count of changes, the reason that's given for a refusal, and whether the clock stops.
+- Proved: every refusal sets off an alarm that gives the booking's time, and that isn't of the kind that's left to the autopilot.
+- Only tested: that the page stops the clock for that alarm and shows the refusal, the reason that's given, the log and the count of changes, and whether the clock stops for a booking that's applied.
 
 Also only tested: the daily demand, incidents, the end of a shift, alarms, score, log and charts. That the figures are for 12 sites and 46 providers is checked as the page runs. Page tests compare every provider, site, move and wave with a plain model, in site/src/plain_world.tests, for three drafts at the start of First night. Other figures and drawings are compared with answers that were worked out separately.
 

@@ -23,8 +23,8 @@
 .console > main { display: grid; grid-template-columns: minmax(0, 1fr) 380px; gap: 12px; }
 .stage, .console aside { display: grid; grid-template-columns: minmax(0, 1fr); gap: 12px; align-content: start; }
 
-/* Whatever has the focus is scrolled clear of the booking. */
-:root:has(#booking) { scroll-padding-top: 25vh; }
+/* Whatever has the focus is scrolled clear of the booking, or of its refusal. */
+:root:has(#booking, #refusal) { scroll-padding-top: 25vh; }
 
 .panel { padding: 14px 16px; border: 1px solid var(--border); border-radius: var(--radius); background: var(--card); }
 .panel h2 { margin: 0; font-size: 16px; }
@@ -37,7 +37,7 @@
   .console { padding-inline: 10px; }
   .console > main { grid-template-columns: minmax(0, 1fr); }
   .stage, .console aside { display: contents; }
-  #booking { order: -4; }
+  #booking, #refusal { order: -4; }
   .map { order: -3; }
   #advice, #report { order: -2; }
   #site { order: -1; }

@@ -3,7 +3,7 @@ import widgets/tooltips { Tooltips }
 import ./console
 import ./keys
 import ./views/advice_panel { AdvicePanel }
-import ./views/booking { BookingPanel, TimePicker }
+import ./views/booking { BookingPanel, RefusalNotice, TimePicker }
 import ./views/help { Help }
 import ./views/log { Log }
 import ./views/map { WorldMap }
@@ -30,6 +30,7 @@ view Page() {
       <div class="stage"><WorldMap/><SitePanel/><Tables/></div>
       <aside>
         if console.booking is some(waiting) { <BookingPanel booking={waiting}/> }
+        if console.refused is some(refused) { <RefusalNotice refused={refused}/> }
         <Vitals/>
         if console.shift.is_over() {
           <Report/>

@@ -4,6 +4,7 @@ import ./rules/network { Choice }
 import ./rules/plan { suggestion_or_plan }
 import ./rules/routing { Route }
 import ./world/atlas { Site }
+import ./world/booking { RefusedBooking }
 import ./world/desk { Desk }
 import ./world/incidents { Percent }
 import ./world/scenarios { Scenario }
@@ -21,6 +22,9 @@ pub var is_fast = false
 pub var is_demand_held = false
 pub var is_autopilot_on = false
 pub var follows_plans = false
+
+// This is shown in the booking's place, until the clock runs again or there's another booking.
+pub var refused: RefusedBooking? = none
 
 // How many of the preview's waves the map has played.
 pub var waves_shown: Size = 0
@@ -84,7 +88,13 @@ fn tick() {
 
   // While traffic is being lost, whatever the autopilot would do is a relief.
   if alarm == :step and @autopilot_next is not none and @now.lost > 0 { return }
+  if alarm is :refusal(refused) { @refused = refused }
   sound_alarm()
+}
+
+fn run_clock() {
+  @pace = :running
+  @refused = none
 }
 
 fn sound_alarm() {
@@ -97,7 +107,7 @@ pub fn start(scenario: Scenario) {
   replay()
   close()
   @is_demand_held = false
-  @pace = :running
+  run_clock()
   if @now.most_urgent() is not none { sound_alarm() }
 }
 
@@ -107,7 +117,7 @@ pub fn close() { @overlay = none }
 
 pub fn toggle_running() {
   if not @can_run { return }
-  @pace = if @pace == :running { :paused } else { :running }
+  if @pace == :running { @pace = :paused } else { run_clock() }
 }
 
 pub fn toggle_fast() { @is_fast = not @is_fast }
@@ -125,7 +135,7 @@ pub fn set_follows_plans(is_on: Bool) {
 }
 
 fn resume_for_autopilot() {
-  if @pace == :alarmed and @autopilot_next is not none { @pace = :running }
+  if @pace == :alarmed and @autopilot_next is not none { run_clock() }
 }
 
 pub fn drill(site: Site, knocked_out: Percent) {
@@ -189,9 +199,8 @@ pub fn apply() {
   if @draft.is_empty() or not @can_apply { return }
   @desk.apply()
   replay()
-  if @pace != :paused {
-    @pace = if @now.most_urgent() is none { :running } else { :alarmed }
-  }
+  if @pace == :paused { return }
+  if @now.most_urgent() is none { run_clock() } else { @pace = :alarmed }
 }
 
 pub fn pick_time() {
@@ -200,6 +209,7 @@ pub fn pick_time() {
 
 pub fn book(minute: Int) {
   @desk.book(minute)
+  @refused = none
   close()
   replay()
 }

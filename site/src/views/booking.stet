@@ -1,10 +1,10 @@
-// Picking a time for the draft, and the booking that's then waiting.
+// Picking a time for the draft, the booking that's then waiting, and the notice if it's refused.
 import icons { Icon }
 import widgets/dialog { Dialog }
 import ../console
-import ../world/booking { Booking }
+import ../world/booking { Booking, RefusedBooking }
 import ../world/daylight { clock_text }
-import ../world/words { change_text }
+import ../world/words { change_text, refusal_text }
 
 pub view TimePicker() {
   var minute = console.booking_times[0]
@@ -61,5 +61,14 @@ pub view BookingPanel(booking: Booking) {
         <li>{change_text(change, console.shift.network.routes[change.site])}</li>
       }
     </ul>
+  </section>
+}
+
+pub view RefusalNotice(refused: RefusedBooking) {
+  reason = refusal_text(refused.reason)
+
+  <section id="refusal" class="panel" role="alert">
+    <h2><Icon name={icons.triangle_alert}/>"Booking for {clock_text(refused.minute)} refused"</h2>
+    <p>"{reason[..1].upper_ascii()}{reason[1..]}."</p>
   </section>
 }

@@ -258,6 +258,64 @@ test "a refusal stops the clock and says why, until Run is pressed, with the aut
   expect clock(tab) == "01:05 Running"
 }
 
+fn open_after_a_refusal() -> BrowserTab {
+  tab = open_quiet_day()
+  set_by_hand(tab, :halcyon, "Withdraw")
+  tab.click("Preview suggestion 1")
+  book_for(tab, "15:30")
+  drill(tab, :halcyon, 80)
+  run_for(tab, 6)
+  tab
+}
+
+test "a refusal stays for as long as the clock is stopped, and goes when Apply resumes the day" {
+  tab = open_after_a_refusal()
+  refusal: List<Text> = ["Booking for 15:30 refused", "It's no longer a safe suggestion."]
+  for key in ["c", "f", "f", "h", "h", "?", "escape", "1", "l", "escape", "escape"] {
+    tab.press(key)
+    expect notice(tab) == refusal
+  }
+
+  // The autopilot has nothing to do, and this leaves Meridew over capacity.
+  turn_on_both_switches(tab)
+  set_by_hand(tab, :ishiro, "Withdraw")
+  wait(2s)
+  expect clock(tab) == "15:30 Stopped by an alarm" and notice(tab) == refusal
+  set_by_hand(tab, :ishiro, "Normal")
+  expect clock(tab) == "15:30 Running" and notice(tab).is_empty()
+  tab.click("Pause")
+  expect notice(tab).is_empty()
+}
+
+type Ending = booking | new_shift | autopilot
+
+test "a refusal goes with another booking, a new shift, or a switch that resumes the day" {
+  set_time_limit(120s)
+  tab = open_after_a_refusal()
+  expect notice(tab).size == 2
+  match each(Ending.booking, :new_shift, :autopilot) {
+    :booking => {
+      draft(tab, :oriel, "+10 ms")
+      book_for(tab, "16:00")
+      expect notice(tab).is_empty()
+      tab.click("Cancel booking")
+      expect clock(tab) == "15:30 Stopped by an alarm"
+    }
+    :new_shift => {
+      tab.click("Shift: Quiet day")
+      tab.click("Start First night")
+      expect clock(tab) == "01:00 Stopped by an alarm"
+    }
+    :autopilot => {
+      drill(tab, :oriel, 70)
+      tab.click(autopilot)
+      expect clock(tab) == "15:30 Running"
+    }
+  }
+
+  expect notice(tab).is_empty()
+}
+
 test "a booking of every site stays in sight, clear of another preview, on any screen" {
   set_time_limit(120s)
   (width, height) = each((320, 640), (390, 800), (1280, 720))

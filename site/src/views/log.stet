@@ -1,10 +1,10 @@
 // What has happened on this shift, with the newest first.
 import ../console
 import ../world/atlas { Site }
-import ../world/booking { BookingNews, Refusal }
+import ../world/booking { BookingNews }
 import ../world/daylight { clock_text }
 import ../world/shift { Event }
-import ../world/words { incident_text, route_label }
+import ../world/words { incident_text, refusal_text, route_label }
 
 pub view Log() {
   <section class="panel" aria-label="Log">
@@ -47,17 +47,6 @@ fn booking_text(news: BookingNews) -> Text {
     :applied(minute) => "The booking for {clock_text(minute)} is applied."
     :refused(minute, why) =>
       "The booking for {clock_text(minute)} is refused, since {refusal_text(why)}."
-  }
-}
-
-fn refusal_text(refusal: Refusal) -> Text {
-  match refusal {
-    :unsafe_suggestion => "it's no longer a safe suggestion"
-    :loses_traffic => "its plan would now lose traffic"
-    :suggestion_changes_route(site) =>
-      "it would change {Site.all[site].title}, which is set by hand"
-    :plan_changes_route(site) =>
-      "its plan would change {Site.all[site].title}, which is set by hand"
   }
 }
 

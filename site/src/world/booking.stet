@@ -12,6 +12,9 @@ pub type Refusal =
   | suggestion_changes_route(site: Size)
   | plan_changes_route(site: Size)
 
+// `minute` is the time that it was booked for.
+pub data RefusedBooking { minute: Int, reason: Refusal }
+
 // Why it can't be applied as things now stand, if it can't. `kept` has the sites that are set by
 // hand, and that only the operator's own changes may change.
 pub fn Booking.refusal(self, network: Network, kept: [Size]) -> Refusal? {

@@ -10,7 +10,7 @@ import ../rules/plan {
 import ../rules/routing { Route, load_at }
 import ../rules/safety { loss, lost_with }
 import ./atlas { Site }
-import ./booking { Booking, times_between }
+import ./booking { Booking, Refusal, RefusedBooking, times_between }
 import ./forecast { Forecast }
 import ./incidents { Percent }
 import ./origin { Origin, are_spoiled, is_made_up_of }
@@ -18,7 +18,7 @@ import ./scenarios { Scenario }
 import ./shift { Shift, is_same_but_for_log, stands_still, step_minutes }
 
 // What set off an alarm. Only a step with no booking in it may be left to the autopilot.
-pub type Alarm = step | booking
+pub type Alarm = step | booking | refusal(RefusedBooking)
 
 pub type Desk {
   pub readonly shift: Shift,
@@ -415,10 +415,19 @@ pub fn Desk.tick(
       or result is not (none | some(:step))
   }
 
+  // An alarm tells of a refusal just when there's been one.
+  claim if (old @booking) is some(waiting) and @booking is none and is_refused(waiting, stepped) {
+    result is some(:refusal(refused)) and refused.minute == waiting.minute
+  } else {
+    result is not some(:refusal(_))
+  }
+
   due = if @is_booking_due(is_demand_held) { @booking.take() } else { none }
   has_alarm = @pass_step(is_demand_held, is_autopilot_on, follows_plans)
   booking = due else return if has_alarm { :step } else { none }
-  @apply_booking(booking)
+  if @apply_booking(booking) is some(reason) {
+    return :refusal(RefusedBooking { minute: booking.minute, reason })
+  }
 
   // As after Apply, all that matters after a booking is whether a site is over capacity.
   if @shift.snapshot().sites.any(reading => reading.is_over()) { :booking } else { none }
@@ -463,20 +472,23 @@ spec fn is_refused(booking: Booking, desk: Desk) -> Bool {
   }
 }
 
-fn Desk.apply_booking(edit self, booking: Booking) {
+// Returns why it was refused, if it was.
+fn Desk.apply_booking(edit self, booking: Booking) -> Refusal? {
   proved require @draft.is_empty() and is_made_up_of(booking.changes, booking.origin)
   claim has_met(self, old self, booking) and @draft.is_empty()
+  claim (result is not none) == is_refused(booking, old self)
 
   // A suggestion was offered with the earlier marks in sight, so it only yields to later ones.
   kept =
     @set_by_hand.filter(site => booking.origin != :suggestion or @chosen_since_booking.has(site))
   if booking.refusal(@shift.network, kept) is some(refusal) {
     @shift.note_booking(:refused(booking.minute, refusal))
-    return
+    return refusal
   }
 
   @shift.note_booking(:applied(booking.minute))
   @change_routes(booking.changes, booking.origin, kept)
+  none
 }
 
 // The autopilot's turn, and then a step of the clock. Returns true if that set off an alarm.

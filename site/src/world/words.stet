@@ -2,6 +2,7 @@
 import ../rules/network { Change }
 import ../rules/routing { Route }
 import ./atlas { Site }
+import ./booking { Refusal }
 import ./incidents { Incident }
 
 pub table route_label(route: Route) -> Str {
@@ -32,6 +33,17 @@ pub fn incident_text(incident: Incident) -> Text {
   match incident.trouble {
     :outage(lost) => "{incident.cause}, and {incident.site.title} loses {lost}% of its capacity."
     :surge(extra) => "{incident.cause}, and demand round {incident.site.title} is up {extra}%."
+  }
+}
+
+pub fn refusal_text(refusal: Refusal) -> Text {
+  match refusal {
+    :unsafe_suggestion => "it's no longer a safe suggestion"
+    :loses_traffic => "its plan would now lose traffic"
+    :suggestion_changes_route(site) =>
+      "it would change {Site.all[site].title}, which is set by hand"
+    :plan_changes_route(site) =>
+      "its plan would change {Site.all[site].title}, which is set by hand"
   }
 }
 
