@@ -115,6 +115,17 @@ test "a booking that leaves a site over capacity stops the clock, with the autop
   expect fullness(tab, [:meridew]) == ["110%"] and tab.texts(css("#lost")) == ["50 Gb/s"]
 }
 
+test "a booking that leaves a site over capacity stops the clock with both switches on" {
+  tab = open_quiet_day()
+  turn_on_both_switches(tab)
+  draft(tab, :karsk, "Withdraw")
+  book_for(tab, "15:30")
+  run_for(tab, 10)
+  expect clock(tab) == "15:30 Stopped by an alarm" and tab.count(css(".suggestion, #plan")) > 0
+  expect fullness(tab, [:ishiro, :meridew]) == ["103%", "103%"]
+  expect tab.texts(css("#lost")) == ["32 Gb/s"]
+}
+
 test "a booked suggestion clears a mark, as Apply does" {
   tab = open_quiet_day()
   set_by_hand(tab, :oriel, "+10 ms")
@@ -165,6 +176,44 @@ test "a booking restarts a site that topples in the same step, and the day goes 
   expect logged(tab).has("01:30 Brandmoor has toppled.")
   expect fullness(tab, [:brandmoor, :solano]) == ["87%", "92%"]
   expect tab.texts(css("#lost")) == ["0 Gb/s"]
+}
+
+test "a site that topples in a booking's step stops the clock, with the autopilot on or off" {
+  tab = open_quiet_day()
+  if each(false, true) {
+    // Otherwise the autopilot would withdraw it in time.
+    set_by_hand(tab, :oriel, "+10 ms")
+    turn_on_both_switches(tab)
+  }
+
+  draft(tab, :halcyon, "+10 ms")
+  book_for(tab, "15:30")
+  drill(tab, :oriel, 100)
+  run_for(tab, 8)
+  expect routes(tab) == ["Halcyon: +10 ms Set by hand", "Oriel: Toppled"]
+  expect clock(tab) == "15:30 Stopped by an alarm" and tab.texts(css("#lost")) == ["0 Gb/s"]
+}
+
+test "a site that toppled in an earlier step doesn't stop the clock at a booking" {
+  tab = open_quiet_day()
+  draft(tab, :halcyon, "+10 ms")
+  book_for(tab, "16:00")
+  drill(tab, :oriel, 100)
+  run_for(tab, 8)
+  expect clock(tab) == "15:30 Stopped by an alarm" and routes(tab) == ["Oriel: Toppled"]
+  run_for(tab, 6)
+  expect clock(tab) == "16:00 Running"
+    and routes(tab) == ["Halcyon: +10 ms Set by hand", "Oriel: Toppled"]
+}
+
+test "a booking withdraws a site that topples in the same step, and the day goes on" {
+  tab = open_quiet_day()
+  draft(tab, :oriel, "Withdraw")
+  book_for(tab, "15:30")
+  drill(tab, :oriel, 100)
+  run_for(tab, 6)
+  expect clock(tab) == "15:30 Running" and routes(tab) == ["Oriel: Withdrawn Set by hand"]
+  expect logged(tab).has("15:30 Oriel has toppled.")
 }
 
 test "a route that's already as booked isn't logged again" {
