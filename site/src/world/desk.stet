@@ -15,7 +15,7 @@ import ./forecast { Forecast }
 import ./incidents { Percent }
 import ./origin { Origin, are_spoiled, is_made_up_of }
 import ./scenarios { Scenario }
-import ./shift { Shift, is_same_but_for_log, stands_still, step_minutes }
+import ./shift { Shift, has_topple, is_same_but_for_log, stands_still, step_minutes }
 
 // What set off an alarm. Only a step with no booking in it may be left to the autopilot.
 pub type Alarm = step | booking | refusal(RefusedBooking)
@@ -422,6 +422,12 @@ pub fn Desk.tick(
     result is not some(:refusal(_))
   }
 
+  // No beat leaves a site newly toppled without an alarm, and in a booking's step the autopilot
+  // can't take it.
+  claim if has_topple(@shift.network.routes, old @shift.network.routes) {
+    result is not none and (result != some(:step) or @booking == old @booking)
+  }
+
   due = if @is_booking_due(is_demand_held) { @booking.take() } else { none }
   has_alarm = @pass_step(is_demand_held, is_autopilot_on, follows_plans)
   booking = due else return if has_alarm { :step } else { none }
@@ -516,6 +522,8 @@ fn Desk.pass_step(
     @shift.network.routes,
     if is_following { followed_routes(old self, follows_plans) } else { old @shift.network.routes },
   )
+
+  claim result or not has_topple(@shift.network.routes, old @shift.network.routes)
 
   // With demand held, only the fuses burn. Anything more would lead away from what was previewed.
   claim if is_demand_held and (old self).can_run() {

@@ -1,6 +1,7 @@
 // One day at the console: the clock, the network, and a record of how it went.
 import ../rules/health { Health, health_of }
 import ../rules/network { Change, Network, fuse_steps, is_one_step, with_changes }
+import ../rules/routing { Route }
 import ../rules/safety { lost }
 import ./atlas { Site }
 import ./booking { BookingNews }
@@ -83,6 +84,7 @@ fn Shift.share_served(self, missed: Int) -> Text {
 // Moves the day on by one step. Returns true if that set off an alarm.
 pub fn Shift.advance(edit self) -> ignorable Bool {
   claim @scenario == old @scenario
+  claim result or not has_topple(@network.routes, old @network.routes)
   claim if (old self).is_over() {
     identical(self, old self)
   } else {
@@ -110,10 +112,16 @@ pub fn Shift.advance(edit self) -> ignorable Bool {
 // alarm.
 pub fn Shift.step_in_place(edit self) -> ignorable Bool {
   claim stands_still(self, old self) and is_one_step(@network, old @network)
+  claim result or not has_topple(@network.routes, old @network.routes)
 
   before = health_of(@network)
   @network.step()
   @note_alarms(before)
+}
+
+// Some site is toppled that wasn't before.
+pub spec fn has_topple(later: [Route], earlier: [Route]) -> Bool {
+  any site, route in later { route == :toppled and earlier.get(site) != some(:toppled) }
 }
 
 pub fn Shift.apply(edit self, changes: [Change]) {
