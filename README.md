@@ -36,7 +36,7 @@ A plan changes any number of routes at once, so that every provider is served an
 **Apply later**, or `l`, books any draft that Apply would take, for a whole or half hour that's after now and before the shift ends. If there's none left, it isn't offered. Booking closes the preview as Discard does, and changes no route.
 
 - There's one booking at a time, and a new one replaces the old. It stays in sight, with **Cancel booking**, or `c`. A new shift clears it. While it waits, everything else works as usual, and while demand is held, its time comes no nearer.
-- **When the clock reaches its time,** after that step's incidents and topples, the console presses Apply for you, and the booking is gone. The day goes on if no site is over capacity, and otherwise stops with an alarm, even if the autopilot has a relief.
+- **When the clock reaches its time,** after that step's incidents and topples, the console presses Apply for you, and the booking is gone. The day stops with an alarm if a site is then over capacity, or toppled in that step and is still toppled, even if the autopilot has a relief. Otherwise it goes on, so a site that the booking restarts or withdraws, or that toppled in an earlier step, doesn't stop it.
 - It applies the changes that you booked, and doesn't plan afresh, so a site among them that has toppled since gets its booked route too. A route that's already as booked is neither logged nor counted, but is marked as Apply would mark it. If a plan only agrees with a route that's set by hand, or a suggestion with one that you set by hand after booking, the mark stays.
 - **Apply checks again,** at that time's demand. An unedited suggestion is refused if it's no longer safe, or if it would change a route that you set by hand after booking it, and that's still marked. It may change one that you set before booking and have left alone since. An unedited plan or completed draft is refused if it would lose any traffic, or if its plan would change a route that you've since set by hand. A draft of your own is never refused.
 - **A booking that's refused** changes no route and no mark, and always stops the clock with an alarm. The day resumes as after any other. In the booking's place, the page says that it was refused, with its time and the reason, until the clock runs again, even with demand held, or you make another booking, or a new shift starts.
@@ -105,10 +105,15 @@ The proofs cover the rules, for any network, and the figures and state that the 
 - Proved: when it's applied, your own changes are marked as set by hand unless they're back to normal, a suggestion's lose their marks unless you set them after booking, and all other marks stay.
 - Proved: a booked suggestion or plan never changes or unmarks a route that you set by hand after booking it, while that's still marked. A site that topples loses its mark, even in the booking's own step.
 - Not promised: that such a route is kept from your own booked changes. They replace it, even in a completed draft.
-- Proved: every refusal sets off an alarm that gives the booking's time, and that isn't of the kind that's left to the autopilot.
-- Only tested: that the page stops the clock for that alarm and shows the refusal, the reason that's given, the log and the count of changes, and whether the clock stops for a booking that's applied.
+- Only tested: the log and the count of changes, and the reason that's given for a refusal.
 
-Also only tested: the daily demand, incidents, the end of a shift, alarms, score, log and charts. That the figures are for 12 sites and 46 providers is checked as the page runs. Page tests compare every provider, site, move and wave with a plain model, in site/src/plain_world.tests, for three drafts at the start of First night. Other figures and drawings are compared with answers that were worked out separately.
+**The clock never runs on by itself past a refused booking, or past a topple that a booking's step leaves standing.**
+
+- Proved: every refusal sets off an alarm, which gives the booking's time. A booking that's applied sets one off just when a site is then over capacity, or toppled in that step and still is. Neither is the kind of alarm that may be left to the autopilot.
+- Proved: a topple in any other step sets off an alarm too.
+- Only tested: that the page stops the clock for those alarms, and when it shows a refusal.
+
+Also only tested: the daily demand, incidents, the end of a shift, other alarms, score, log and charts. That the figures are for 12 sites and 46 providers is checked as the page runs. Page tests compare every provider, site, move and wave with a plain model, in site/src/plain_world.tests, for three drafts at the start of First night. Other figures and drawings are compared with answers that were worked out separately.
 
 ## What the brief left open
 

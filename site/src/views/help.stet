@@ -52,9 +52,9 @@ view Explanation() {
       <b>"Book a change for later"</b>
       "Apply later books a preview for a whole or half hour. There's one booking at a time, and you "
       "can cancel it. At its time the console presses Apply for you, and stops the clock if a "
-      "site is then over capacity. A suggestion or a plan is checked again then, and is refused whole "
-      "if it no longer passes, or if it would change a route that you've since set by hand. "
-      "A refusal stops the clock too, and says why where the booking was."
+      "site is then over capacity, or has just toppled and is still down. A suggestion or a plan is "
+      "checked again then, and is refused whole if it no longer passes, or if it would change a route "
+      "that you've since set by hand. A refusal stops the clock too, and the page says why."
     </p>
     <p>
       <b>"The autopilot leaves your routes alone"</b>

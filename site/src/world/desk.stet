@@ -428,6 +428,18 @@ pub fn Desk.tick(
     result is not none and (result != some(:step) or @booking == old @booking)
   }
 
+  // Once a booking is applied, there's an alarm just if a site is over capacity or newly toppled.
+  claim if (old @booking) is not none and @booking is none and result is not some(:refusal(_)) {
+    now = @shift.network
+    is_any_over = any site, capacity in now.conditions.capacities {
+      load_at(now.conditions.providers, now.routes, site) > capacity
+    }
+
+    is_alarming = is_any_over or has_topple(now.routes, old @shift.network.routes)
+    result == if is_alarming { some(:booking) } else { none }
+  }
+
+  before = @shift.network.routes
   due = if @is_booking_due(is_demand_held) { @booking.take() } else { none }
   has_alarm = @pass_step(is_demand_held, is_autopilot_on, follows_plans)
   booking = due else return if has_alarm { :step } else { none }
@@ -435,8 +447,13 @@ pub fn Desk.tick(
     return :refusal(RefusedBooking { minute: booking.minute, reason })
   }
 
-  // As after Apply, all that matters after a booking is whether a site is over capacity.
-  if @shift.snapshot().sites.any(reading => reading.is_over()) { :booking } else { none }
+  // The booking may have dealt with the step's alarm, so all that matters is what it has left.
+  for site, reading in @shift.snapshot().sites {
+    has_toppled = reading.route == :toppled and before[site] != :toppled
+    if reading.is_over() or has_toppled { return :booking }
+  }
+
+  none
 }
 
 spec fn after_step(
