@@ -1,15 +1,28 @@
 // What an operator does and reads, for page tests to share.
-import test_tabs { BrowserTab, css, open_tab }
+import test_tabs { BrowserTab, css, open_blank_tab, open_tab }
 import ./world/atlas { Site }
 
 pub const autopilot = "Follow the first suggestion automatically"
 
+// With a touch screen, the text and the controls are larger.
+pub fn open_on_screen(width: Int, height: Int, has_touch: Bool) -> BrowserTab {
+  tab = open_blank_tab()
+  if has_touch { tab.add_touch_screen() }
+  tab.resize(width, height)
+  tab.visit("/")
+  tab
+}
+
 pub fn open_quiet_day() -> BrowserTab {
   tab = open_tab("/")
+  start_quiet_day(tab)
+  tab
+}
+
+pub fn start_quiet_day(tab: BrowserTab) {
   tab.click("Shift: First night")
   tab.click("Start Quiet day")
   tab.click("Pause")
-  tab
 }
 
 pub fn select(tab: BrowserTab, site: Site) { tab.press_in(css("#site-{site.name}"), "enter") }
