@@ -1,6 +1,7 @@
 // Whether the page fits its screen.
-import test_tabs { BoundingBox, css }
-import ./operator { open_on_screen }
+import test_tabs { BoundingBox, BrowserTab, css, wait }
+import ./operator { drill, open_on_screen, run_the_two_drills, start_quiet_day }
+import ./world/atlas { Site }
 
 with test_tabs
 
@@ -26,4 +27,79 @@ test "First night fits a small phone, with touch or without" {
   for button in ["Discard", "Apply later", "Apply"] {
     expect is_inside(tab.bounding_box(button), screen)
   }
+}
+
+// The usual phones, and both sides of each width at which the layout changes.
+const widths = [320, 340, 360, 375, 389, 390, 412, 568, 700, 701, 860, 861, 1000, 1001, 1260, 1261]
+
+// Drawings, the wrappers that have no box in one column, a table's own frame and headings, and a
+// provider's name, which ends in an ellipsis if it has to.
+const left_out = "svg *, .sr-only, .stage, aside, #listing-panel, #listing-panel *, #visitors b"
+
+// Nothing holds anything wider than itself.
+fn expect_no_spill(tab: BrowserTab) {
+  everything = css("html, .console :not({left_out}), .sites td, .fullness")
+  spilling = widths.filter(width => {
+    tab.resize(width, 640)
+    tab.overflows_horizontally(everything)
+  })
+
+  expect spilling == []
+}
+
+fn press_all(tab: BrowserTab, keys: Str) {
+  for key in keys.split(' ') { tab.press(key) }
+}
+
+test "nothing spills from the first screen or a dialog, at any width, with touch or without" {
+  set_time_limit(240s)
+  tab = open_on_screen(320, 640, each(true, false))
+  expect_no_spill(tab)
+  for keys in ["?", "w l"] {
+    press_all(tab, keys)
+    expect tab.count(css("dialog")) == 1
+    expect_no_spill(tab)
+    tab.press("escape")
+  }
+
+  tab.click("Shift: First night")
+  expect_no_spill(tab)
+}
+
+test "nothing spills from a plan, its booking or its refusal, at any width, with touch or without" {
+  set_time_limit(240s)
+  tab = open_on_screen(320, 640, each(true, false))
+  run_the_two_drills(tab)
+  expect_no_spill(tab)
+  press_all(tab, "p l")
+  tab.click("Book")
+  press_all(tab, "r 1 p")
+  expect tab.count(css("#booking, .yours")) == 2
+  expect_no_spill(tab)
+
+  tab.press("escape")
+  drill(tab, :vesper, 50)
+  tab.click("Run")
+  wait(3100ms)
+  expect tab.count(css("#refusal")) == 1
+  expect_no_spill(tab)
+}
+
+test "nothing spills with the longest words and figures, at any width, with touch or without" {
+  set_time_limit(240s)
+  tab = open_on_screen(320, 640, each(true, false))
+
+  // This previews "No capacity → Withdrawn", and a cascade with long waves.
+  drill(tab, :tamarind, 100)
+  drill(tab, :brandmoor, 100)
+  tab.press("w")
+  expect_no_spill(tab)
+
+  // Brandmoor is left with every provider that can reach it, and thousands of Gb/s are lost.
+  start_quiet_day(tab)
+  tab.press("j")
+  for _ in 1..Site.all.size { press_all(tab, "w j") }
+  press_all(tab, "a r")
+  wait(600ms)
+  expect_no_spill(tab)
 }
