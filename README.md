@@ -123,6 +123,7 @@ Also only tested: the daily demand, incidents, the end of a shift, other alarms,
 - A change between two lengthened routes says which way it goes, as in "Shorten Brandmoor from +30 to +10 ms".
 - A suggestion has to leave nothing about to topple anywhere. So in a bad enough spot there's none, and the console says so.
 - A suggestion isn't promised to be safe later. The chart of the next 12 hours shows where a site's load is heading, if routes and incidents stay as they are.
+- From 320 px up, with touch or without, the page doesn't scroll sideways, and no text spills out of its button, row or panel. That's tested at 16 widths, in Chromium's emulation. The tables scroll within their own frame.
 - On a narrow screen, the table's "How full" column stays in sight, and the others scroll under it.
 
 ## The code

@@ -32,9 +32,10 @@ test "First night fits a small phone, with touch or without" {
 // The usual phones, and both sides of each width at which the layout changes.
 const widths = [320, 340, 360, 375, 389, 390, 412, 568, 700, 701, 860, 861, 1000, 1001, 1260, 1261]
 
-// Drawings, the wrappers that have no box in one column, a table's own frame and headings, and a
+// Drawings, elements that may have no box, a table's own frame and headings, and a
 // provider's name, which ends in an ellipsis if it has to.
-const left_out = "svg *, .sr-only, .stage, aside, #listing-panel, #listing-panel *, #visitors b"
+const left_out =
+  "svg *, .sr-only, option, .stage, aside, #listing-panel, #listing-panel *, #visitors b"
 
 // Nothing holds anything wider than itself.
 fn expect_no_spill(tab: BrowserTab) {
@@ -73,7 +74,7 @@ test "nothing spills from a plan, its booking or its refusal, at any width, with
   expect_no_spill(tab)
   press_all(tab, "p l")
   tab.click("Book")
-  press_all(tab, "r 1 p")
+  press_all(tab, "3 p")
   expect tab.count(css("#booking, .yours")) == 2
   expect_no_spill(tab)
 

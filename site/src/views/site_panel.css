@@ -1,11 +1,12 @@
 #site { display: grid; grid-template-columns: 330px minmax(0, 1fr) minmax(276px, 1fr); gap: 16px 22px; }
 .part { display: flex; flex-direction: column; gap: 9px; min-width: 0; }
-.heading { display: flex; align-items: center; gap: 8px; }
+.heading { display: flex; flex-wrap: wrap; align-items: center; gap: 2px 8px; }
 #site-load { margin-left: auto; white-space: nowrap; font-variant-numeric: tabular-nums; }
 
 .route { min-height: 22px; margin-top: 3px; }
-.segmented { display: flex; width: 100%; }
-.segmented button { flex: 1 1 auto; padding-inline: 4px; }
+/* The five routes shrink to keep to one row. */
+.segmented { container-type: inline-size; display: flex; flex-wrap: wrap; width: 100%; }
+.segmented button { flex: 1 1 auto; padding-inline: 2px; font-size: min(1em, 4.8cqw); }
 .segmented button[aria-pressed="true"] { background: var(--accent); color: white; }
 .segmented button[aria-pressed="true"]:not(.current) { background: var(--primary); color: var(--primary-foreground); }
 .current { text-decoration: underline 2px var(--primary-text); text-underline-offset: 5px; }
@@ -16,7 +17,7 @@ li b { overflow: hidden; font-weight: 500; text-overflow: ellipsis; }
 li span { font-variant-numeric: tabular-nums; }
 li small { color: var(--muted-foreground); font-size: 12px; }
 
-.drill { display: grid; grid-template-columns: auto 1fr 36px; gap: 10px; align-items: center; margin-top: 4px; }
+.drill { display: grid; grid-template-columns: auto 1fr 2.6em; gap: 10px; align-items: center; margin-top: 4px; }
 .drill label, .drill span { color: var(--muted-foreground); font-weight: 400; text-align: right; }
 .drill input { width: 100%; min-width: 0; }
 

@@ -68,9 +68,9 @@ view SiteTable() {
     data_table.column("health", "Health", width: 128),
     data_table.column("route", "Route", width: 104),
     data_table.column("providers", "Providers", width: 100, numeric: true),
-    data_table.column("load", "Load", width: 96, numeric: true),
+    data_table.column("load", "Load", width: 104, numeric: true),
     data_table.column("capacity", "Capacity", width: 96, numeric: true),
-    data_table.column("pressure", "How full", width: 174),
+    data_table.column("pressure", "How full", width: 166),
   ]
   live rows = console.now.sites.map(reading => site_row(reading))
   live table = data_table.table(@rows, row => row.title, @columns, is_paged: false)

@@ -16,5 +16,14 @@ time { font-size: 24px; font-weight: 700; font-variant-numeric: tabular-nums; }
   h1 { gap: 6px; font-size: 16px; }
   .shift { margin: 0 0 0 auto; padding-inline: 8px; }
   .clock, .row { width: 100%; }
-  .run { flex: 1; min-width: 0; }
+  .run { flex: 1; min-width: max-content; }
+}
+
+/* A small phone keeps the controls in one row. */
+@media (max-width: 389px) {
+  .row button:not(.icon) { padding-inline: 8px; font-size: 14px; }
+}
+
+@media (max-width: 349px) {
+  [aria-pressed] :global(svg) { display: none; }
 }

@@ -11,3 +11,7 @@ svg { display: block; width: 100%; height: 40px; border-radius: 4px; background:
 .key::before { content: ""; display: inline-block; width: 10px; margin-right: 5px; vertical-align: middle; }
 .served::before { height: 10px; background: #2c5fb8; }
 .unattended::before { height: 2px; background: var(--over); }
+
+@media (max-width: 389px) {
+  dd { min-width: 0; font-size: 19px; }
+}
