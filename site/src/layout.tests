@@ -1,6 +1,6 @@
 // Whether the page fits its screen.
 import test_tabs { BoundingBox, BrowserTab, css, wait }
-import ./operator { drill, open_on_screen, run_the_two_drills, start_quiet_day }
+import ./operator { drill, open_on_screen, run_the_two_drills, select, start_quiet_day }
 import ./world/atlas { Site }
 
 with test_tabs
@@ -103,4 +103,32 @@ test "nothing spills with the longest words and figures, at any width, with touc
   press_all(tab, "a r")
   wait(600ms)
   expect_no_spill(tab)
+}
+
+fn changes_in_sight(tab: BrowserTab) -> List<Bool> {
+  list = tab.bounding_box(css("#booking ul"))
+
+  // A line's height is rounded as it's scrolled.
+  frame = BoundingBox { ..list, y: list.y - 1.0, height: list.height + 2.0 }
+  tab.bounding_boxes(css("#booking li")).map(change => is_inside(change, frame))
+}
+
+test "on a phone on its side, a booking of three changes doesn't read as one of two" {
+  (width, height, site, button) =
+    each((667, 375, Site.norhaven, "+10 ms"), (568, 320, Site.karsk, "Withdraw"))
+
+  tab = open_on_screen(width, height, true)
+  start_quiet_day(tab)
+  for lengthened in [Site.brandmoor, :tamarind] {
+    select(tab, lengthened)
+    tab.press("1")
+  }
+
+  select(tab, site)
+  tab.click(button)
+  tab.click("Apply later")
+  tab.type("Time", "17:00")
+  tab.click("Book")
+  expect changes_in_sight(tab) == [true, true, true]
+    or tab.texts(css("#booking small")) == ["3 changes"]
 }
