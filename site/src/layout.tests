@@ -132,3 +132,27 @@ test "on a phone on its side, a booking of three changes doesn't read as one of 
   expect changes_in_sight(tab) == [true, true, true]
     or tab.texts(css("#booking small")) == ["3 changes"]
 }
+
+const screens = [
+  (320, 320), (568, 320), (667, 375), (320, 640), (844, 390), (1280, 400), (1280, 720),
+]
+
+test "on any screen, a booking shows all of its changes, or counts them and scrolls to the last" {
+  set_time_limit(240s)
+  tab = open_on_screen(1280, 720, each(true, false))
+  start_quiet_day(tab)
+  for count in [1, 2, 3, 4, 12] {
+    for _ in 0..count { press_all(tab, "3 j") }
+    tab.press("l")
+    tab.click("Book")
+    for (width, height) in screens {
+      tab.resize(width, height)
+      screen = BoundingBox { x: 0.0, y: 0.0, width: F64(width), height: F64(height) }
+      expect is_inside(tab.bounding_box(css("#booking")), screen)
+      if changes_in_sight(tab) == List.filled(count, true) { continue }
+      expect tab.texts(css("#booking small")) == [count.with_noun("change", "changes")]
+      tab.scroll_by(css("#booking ul"), 0.0, 500.0)
+      expect changes_in_sight(tab).last() == true
+    }
+  }
+}
