@@ -35,7 +35,7 @@ A plan changes any number of routes at once, so that every provider is served an
 
 **Apply later**, or `l`, books any draft that Apply would take, for a whole or half hour that's after now and before the shift ends. If there's none left, it isn't offered. Booking closes the preview as Discard does, and changes no route.
 
-- There's one booking at a time, and a new one replaces the old. It stays in sight, with **Cancel booking**, or `c`. A new shift clears it. While it waits, everything else works as usual, and while demand is held, its time comes no nearer.
+- There's one booking at a time, and a new one replaces the old. It stays in sight, with **Cancel booking**, or `c`. It says how many changes it has, and any that don't fit can be scrolled to. A new shift clears it. While it waits, everything else works as usual, and while demand is held, its time comes no nearer.
 - **When the clock reaches its time,** after that step's incidents and topples, the console presses Apply for you, and the booking is gone. The day stops with an alarm if a site is then over capacity, or toppled in that step and is still toppled, even if the autopilot has a relief. Otherwise it goes on, so a site that the booking restarts or withdraws, or that toppled in an earlier step, doesn't stop it.
 - It applies the changes that you booked, and doesn't plan afresh, so a site among them that has toppled since gets its booked route too. A route that's already as booked is neither logged nor counted, but is marked as Apply would mark it. If a plan only agrees with a route that's set by hand, or a suggestion with one that you set by hand after booking, the mark stays.
 - **Apply checks again,** at that time's demand. An unedited suggestion is refused if it's no longer safe, or if it would change a route that you set by hand after booking it, and that's still marked. It may change one that you set before booking and have left alone since. An unedited plan or completed draft is refused if it would lose any traffic, or if its plan would change a route that you've since set by hand. A draft of your own is never refused.

@@ -49,13 +49,13 @@ pub view TimePicker() {
 pub view BookingPanel(booking: Booking) {
   <section id="booking" class="panel" aria-label="Booking" tabindex="-1">
     <div class="heading">
-      <h2><Icon name={icons.clock}/>"Booked for {clock_text(booking.minute)}"</h2>
+      <div>
+        <h2><Icon name={icons.clock}/>"Booked for {clock_text(booking.minute)}"</h2>
+        // On a short screen even a few changes scroll, and a phone doesn't show that there's more.
+        <small class="muted">{booking.changes.size.with_noun("change", "changes")}</small>
+      </div>
       <button class="small" on.click={console.cancel_booking()}>"Cancel booking"</button>
     </div>
-    // A long list scrolls, and a phone doesn't show that there's more.
-    if booking.changes.size > 3 {
-      <small class="muted">"{booking.changes.size} changes"</small>
-    }
     <ul tabindex="0" aria-label="Booked changes">
       for change in booking.changes key change.site {
         <li>{change_text(change, console.shift.network.routes[change.site])}</li>
