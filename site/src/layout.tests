@@ -156,3 +156,20 @@ test "on any screen, a booking shows all of its changes, or counts them and scro
     }
   }
 }
+
+test "on a phone on its side, a preview covers neither a booking's changes nor its refusal" {
+  set_time_limit(120s)
+  (width, height) = each((667, 375), (568, 320))
+  tab = open_on_screen(width, height, true)
+  press_all(tab, "s l")
+  tab.click("Book")
+  press_all(tab, "2")
+  tab.hover(css("h1"))
+  expect not tab.bounding_box(css("#booking ul")).overlaps(tab.bounding_box(css("#preview")))
+
+  press_all(tab, "a")
+  wait(3100ms)
+  press_all(tab, "3")
+  tab.hover(css("h1"))
+  expect not tab.bounding_box(css("#refusal")).overlaps(tab.bounding_box(css("#preview")))
+}
