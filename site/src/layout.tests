@@ -163,13 +163,13 @@ test "on a phone on its side, a preview covers neither a booking's changes nor i
   tab = open_on_screen(width, height, true)
   press_all(tab, "s l")
   tab.click("Book")
-  press_all(tab, "2")
+  tab.press("2")
   tab.hover(css("h1"))
   expect not tab.bounding_box(css("#booking ul")).overlaps(tab.bounding_box(css("#preview")))
 
-  press_all(tab, "a")
+  tab.press("a")
   wait(3100ms)
-  press_all(tab, "3")
+  tab.press("3")
   tab.hover(css("h1"))
   expect not tab.bounding_box(css("#refusal")).overlaps(tab.bounding_box(css("#preview")))
 }

@@ -19,6 +19,12 @@ time { font-size: 24px; font-weight: 700; font-variant-numeric: tabular-nums; }
   .run { flex: 1; min-width: max-content; }
 }
 
+/* A phone on its side saves a row, so that a booking or its refusal is clear of the preview. */
+@media (min-width: 560px) and (max-width: 700px) and (max-height: 450px) {
+  .clock { flex: 1; gap: 6px; width: auto; }
+  #pace { min-width: 0; font-size: 13px; }
+}
+
 /* A small phone keeps the controls in one row. */
 @media (max-width: 389px) {
   .row button:not(.icon) { padding-inline: 8px; font-size: 14px; }
