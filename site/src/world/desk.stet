@@ -378,6 +378,10 @@ pub fn Desk.tick(
     @booking == old @booking and identical(self, Desk { ..stepped, booking: @booking })
   }
 
+  claim if not is_autopilot_on and @booking == old @booking {
+    follows(@shift.network.routes, old @shift.network.routes)
+  }
+
   // However the day has gone, a booked suggestion swamps no healthy site, and a booked plan loses
   // nothing and moves no route that's set by hand.
   spec was = stepped.shift.network

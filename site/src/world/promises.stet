@@ -139,8 +139,10 @@ pub fn booking_waits(
     invariant desk.booking?.minute == if is_cancelled { none } else { some(minute) }
     invariant cascade.follows(desk.shift.network.routes, start.shift.network.routes)
 
+    spec earlier = desk.shift.network.routes
     desk.tick(false, false)
     if not is_cancelled and desk.shift.minute >= minute { return true }
+    prove cascade.follows(desk.shift.network.routes, earlier)
   }
 
   route = desk.shift.network.routes.get(site)
