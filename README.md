@@ -45,7 +45,7 @@ A plan changes any number of routes at once, so that every provider is served an
 ## The autopilot, and routes that are set by hand
 
 - A draft is your own unless it's an unedited suggestion, plan or completed draft. When you apply changes of your own, each route that they set to anything but normal is **set by hand**, and the site's panel and its row in the table say so.
-- The mark goes when the site topples, when a new shift starts, or when you apply a change to that site that's back to normal or is part of an unedited suggestion. Nothing else clears it.
+- The mark goes when the site topples, when a new shift starts, or when you apply a change to that site that's back to normal or is part of an unedited suggestion. A booked suggestion never clears one that you made after booking it, and nothing else clears it.
 - The autopilot never changes a route that's set by hand. At each step it does one thing. With **Follow plans too** off, as it is at first, it applies a suggestion: the one that would come first if those routes couldn't be changed, whether or not it's listed. The listed ones may change any route, since you're the one who applies them.
 - With both switches on, while traffic is being lost it applies the plan, unless its own suggestion saves everything or there's no plan. While none is being lost, it applies an offered plan if it has no suggestion.
 - While it's on, the advice names the sites that it's leaving alone. If there are safe reliefs and each would change one of them, it says that the choice is yours, unless it has a plan to follow.
