@@ -29,7 +29,7 @@ A plan changes any number of routes at once, so that every provider is served an
 - **Complete with a plan** is offered while a draft of your own would lose traffic or topple a site, and with your own draft open `p` does only that. Your changes stay, as if set by hand, and the plan for the other sites is added. If there's none, the preview says so, and the draft stays as it is.
 - A completed draft shows which changes are yours, and applying it marks only those. `s` never replaces it. If you edit it, all of it becomes your own.
 - **Apply checks again.** If a drill means that an unedited plan or completed draft would lose any traffic, it's refused. `p` then plans afresh, and keeps any changes that are yours.
-- **How long it holds.** An offered plan, and any preview that loses and topples nothing, says when a site would first be over capacity, and names each that would be then, or says that it holds for the next 12 hours. Like the chart, it assumes that routes, drills and incidents stay as they are, so neither counts a booking that's waiting.
+- **How long it holds.** An offered plan, and any preview that loses and topples nothing, says when a site would first be over capacity, and names each that would be then, or says that it holds for the next 12 hours. Like the chart, it assumes that routes, drills and incidents stay as they are.
 
 ## Booking a change for later
 
@@ -125,6 +125,14 @@ Also only tested: the daily demand, incidents, the end of a shift, other alarms,
 - A suggestion isn't promised to be safe later. The chart of the next 12 hours shows where a site's load is heading, if routes and incidents stay as they are.
 - From 320 px up, with touch or without, the page doesn't scroll sideways, and no text spills out of its button, row or panel. That's tested at 16 widths, in Chromium's emulation. The tables scroll within their own frame.
 - On a narrow screen, the table's "How full" column stays in sight, and the others scroll under it.
+
+## Limits
+
+- An unserved provider isn't an alarm by itself.
+- Choosing the route that a site already has doesn't set it by hand.
+- The chart and "Holds" don't count a waiting booking.
+- A zoomed map doesn't follow the keyboard's focus.
+- Phones have only been emulated. With touch, at 320 and 340 px, the preview's caption can cover Zoom in.
 
 ## The code
 
