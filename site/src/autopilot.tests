@@ -1,7 +1,8 @@
 // What the autopilot does as the day runs, and what it leaves to the operator.
 import test_tabs { BrowserTab, css, open_tab, wait }
 import ./operator {
-  autopilot, clock, drill, open_quiet_day, routes, run_the_two_drills, select, set_by_hand,
+  autopilot, clock, draft, drill, drill_until_only_a_plan_helps, open_quiet_day, plans_too, routes,
+  select, set_by_hand, start_shift, turn_on_both_switches,
 }
 import ./world/atlas { Site }
 
@@ -30,8 +31,7 @@ test "the autopilot applies one suggestion a step, though two are on offer" {
 test "an edited suggestion marks each of its routes, in the table and the panel, until a new shift" {
   tab = open_tab("/")
   tab.press("s")
-  select(tab, :oriel)
-  tab.click("+10 ms")
+  draft(tab, :oriel, "+10 ms")
   expect tab.count(css(".by-hand")) == 0
   tab.click("Apply")
   expect routes(tab) == ["Brandmoor: +10 ms Set by hand", "Oriel: +10 ms Set by hand"]
@@ -39,8 +39,7 @@ test "an edited suggestion marks each of its routes, in the table and the panel,
   select(tab, :karsk)
   expect tab.count(css("#site .by-hand")) == 0
 
-  tab.click("Shift: First night")
-  tab.click("Start First night")
+  start_shift(tab, "First night")
   expect routes(tab).is_empty()
 }
 
@@ -174,19 +173,16 @@ test "a route that's set by hand isn't blamed when no relief is safe, or when de
   expect notes(tab) == ["Oriel is set by hand, and being left alone."]
   expect tab.count(css("#autopilot-waits")) == 1
 
-  drill(tab, :halcyon, 30)
-  drill(tab, :solano, 30)
+  drill_until_only_a_plan_helps(tab)
   expect tab.has_text(css("#no-advice"), "found no small change")
   expect notes(tab) == ["Oriel is set by hand, and being left alone."]
 }
-
-const plans_too = "Follow plans too"
 
 test "a plan resumes the day and is applied in one step, only with both switches on" {
   (first, second) = each((autopilot, plans_too), (plans_too, autopilot))
   tab = open_tab("/")
   expect not tab.is_checked(plans_too)
-  run_the_two_drills(tab)
+  drill_until_only_a_plan_helps(tab)
   tab.click(first)
   wait(1s)
   expect clock(tab) == "01:00 Stopped by an alarm"
@@ -201,8 +197,9 @@ test "a plan resumes the day and is applied in one step, only with both switches
 
 test "the autopilot follows no plan while demand is held" {
   tab = open_tab("/")
-  run_the_two_drills(tab)
-  for control in ["Hold demand", autopilot, plans_too] { tab.click(control) }
+  drill_until_only_a_plan_helps(tab)
+  tab.click("Hold demand")
+  turn_on_both_switches(tab)
   expect clock(tab) == "01:00 Stopped by an alarm"
   tab.click("Run")
   wait(5s)
@@ -213,10 +210,9 @@ test "following plans gets through Bad firmware with nothing toppled" {
   set_time_limit(240s)
   follows_plans = each(true, false)
   tab = open_tab("/")
-  for control in ["Shift: First night", "Start Bad firmware", "Fast", autopilot] {
-    tab.click(control)
-  }
-
+  start_shift(tab, "Bad firmware")
+  tab.click("Fast")
+  tab.click(autopilot)
   if follows_plans { tab.click(plans_too) }
   var stops = List<Text>()
   while tab.texts(css("#pace")) != ["Shift over"] {

@@ -1,5 +1,6 @@
 // The whole page against a plain model: every provider, every site and every wave.
 import test_tabs { BrowserTab, css, open_tab, wait }
+import ./operator { draft }
 import ./plain_world { PlainWorld, capacity, demand }
 import ./world/atlas { Isp }
 
@@ -15,9 +16,8 @@ const stranding: Draft = [(:halcyon, none), (:solano, none), (:tamarind, none)]
 fn enter(tab: BrowserTab, changes: Draft) -> PlainWorld {
   var world = PlainWorld {}
   for (site, extra) in changes {
-    tab.press_in(css("#site-{site.name}"), "enter")
     label = if extra is some(ms) { "+{ms} ms" } else { "Withdraw" }
-    tab.click(label)
+    draft(tab, site, label)
     expect tab.texts(css(".segmented [aria-pressed=true]")) == [label]
     if extra is some(ms) { world.extra_ms[site] = ms } else { _ = world.extra_ms.swap_remove(site) }
   }

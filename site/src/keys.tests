@@ -1,4 +1,5 @@
 import test_tabs { css, open_tab, wait }
+import ./operator { drafted, select }
 
 with test_tabs
 
@@ -8,10 +9,10 @@ test "an alarm can be dealt with from the keyboard" {
   tab.press("k")
   expect tab.texts(css("#site h2")) == ["Oriel"]
   tab.press("w")
-  expect tab.texts(css("#changes li")) == ["Withdraw Oriel"]
+  expect drafted(tab) == ["Withdraw Oriel"]
   tab.press("escape")
   tab.press("s")
-  expect tab.texts(css("#changes li")) == ["Make Brandmoor look 10 ms further"]
+  expect drafted(tab) == ["Make Brandmoor look 10 ms further"]
   tab.press("a")
   tab.press("a")
   expect tab.count(css("#log .change")) == 1 and tab.texts(css("#lost")) == ["0 Gb/s"]
@@ -19,10 +20,10 @@ test "an alarm can be dealt with from the keyboard" {
 
 test "`s` leaves a draft of the operator's own alone, and the preview says what to do" {
   tab = open_tab("/")
-  tab.click(css("#site-karsk"))
+  select(tab, :karsk)
   tab.press("w")
   tab.press("s")
-  expect tab.texts(css("#changes li")) == ["Withdraw Karsk"]
+  expect drafted(tab) == ["Withdraw Karsk"]
   expect tab.has_text(css("#own-draft"), "apply or discard it first")
 
   tab.click("Discard")
@@ -30,11 +31,10 @@ test "`s` leaves a draft of the operator's own alone, and the preview says what 
   expect tab.texts(css("#changes li, #own-draft")) == ["Make Brandmoor look 10 ms further"]
 
   // Once it's edited, a suggestion is the operator's own.
-  tab.click(css("#site-oriel"))
+  select(tab, :oriel)
   tab.press("1")
   tab.press("s")
-  expect tab.texts(css("#changes li"))
-    == ["Make Brandmoor look 10 ms further", "Make Oriel look 10 ms further"]
+  expect drafted(tab) == ["Make Brandmoor look 10 ms further", "Make Oriel look 10 ms further"]
 }
 
 test "`s` doesn't even replay the cascade of the operator's own draft" {
@@ -73,8 +73,7 @@ test "a preview can't be applied from behind a dialog" {
   tab.press("?")
   tab.press("a")
   tab.press("escape")
-  expect tab.texts(css("#changes li")) == ["Withdraw Brandmoor"]
-    and tab.count(css("#log .change")) == 0
+  expect drafted(tab) == ["Withdraw Brandmoor"] and tab.count(css("#log .change")) == 0
 }
 
 test "the run key does nothing during a preview, like its button" {
@@ -89,7 +88,7 @@ test "the run key does nothing during a preview, like its button" {
 test "the welcome leads to a preview, and the help gives the rule for toppling" {
   tab = open_tab("/")
   tab.click("What if you withdraw Brandmoor?")
-  expect tab.texts(css("#changes li")) == ["Withdraw Brandmoor"] and tab.count(css(".welcome")) == 0
+  expect drafted(tab) == ["Withdraw Brandmoor"] and tab.count(css(".welcome")) == 0
   tab.press("?")
   expect tab.has_text(css("dialog"), "After 30 minutes above 120%")
   expect tab.has_text(css("dialog"), "A route from a draft of your own is set by hand")
@@ -105,7 +104,7 @@ test "Escape in the search box doesn't throw the draft away" {
   tab.click(css("[role=tab]", text: "Providers"))
   tab.type("Find a provider or a site", "lakeland")
   tab.press("escape")
-  expect tab.texts(css("#changes li")) == ["Make Brandmoor look 10 ms further"]
+  expect drafted(tab) == ["Make Brandmoor look 10 ms further"]
 }
 
 test "no shortcut acts on the console from inside the search box" {
@@ -132,7 +131,7 @@ test "a change can be booked and cancelled from the keyboard" {
   // Keys in the dialog are its own, and Escape closes it without discarding the draft.
   tab.press("a")
   tab.press("escape")
-  expect tab.count(css("dialog")) == 0 and tab.texts(css("#changes li")) == ["Withdraw Brandmoor"]
+  expect tab.count(css("dialog")) == 0 and drafted(tab) == ["Withdraw Brandmoor"]
 
   for key in ["l", "down", "tab", "tab", "enter"] { tab.press(key) }
   expect tab.texts(css("#booking h2")) == ["Booked for 02:00"] and tab.is_focused(css("#booking"))

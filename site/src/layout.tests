@@ -1,6 +1,8 @@
 // Whether the page fits its screen.
 import test_tabs { BoundingBox, BrowserTab, css, wait }
-import ./operator { drill, open_on_screen, run_the_two_drills, select, start_quiet_day }
+import ./operator {
+  book_for, draft, drill, drill_until_only_a_plan_helps, open_on_screen, start_quiet_day,
+}
 import ./world/atlas { Site }
 
 with test_tabs
@@ -70,10 +72,10 @@ test "nothing spills from the first screen or a dialog, at any width, with touch
 test "nothing spills from a plan, its booking or its refusal, at any width, with touch or without" {
   set_time_limit(240s)
   tab = open_on_screen(320, 640, each(true, false))
-  run_the_two_drills(tab)
+  drill_until_only_a_plan_helps(tab)
   expect_no_spill(tab)
-  press_all(tab, "p l")
-  tab.click("Book")
+  tab.press("p")
+  book_for(tab, "01:30")
   press_all(tab, "3 p")
   expect tab.count(css("#booking, .yours")) == 2
   expect_no_spill(tab)
@@ -119,16 +121,10 @@ test "on a phone on its side, a booking of three changes doesn't read as one of 
 
   tab = open_on_screen(width, height, true)
   start_quiet_day(tab)
-  for lengthened in [Site.brandmoor, :tamarind] {
-    select(tab, lengthened)
-    tab.press("1")
-  }
-
-  select(tab, site)
-  tab.click(button)
-  tab.click("Apply later")
-  tab.type("Time", "17:00")
-  tab.click("Book")
+  draft(tab, :brandmoor, "+10 ms")
+  draft(tab, :tamarind, "+10 ms")
+  draft(tab, site, button)
+  book_for(tab, "17:00")
   expect changes_in_sight(tab) == [true, true, true]
     or tab.texts(css("#booking small")) == ["3 changes"]
 }
@@ -143,8 +139,7 @@ test "on any screen, a booking shows all of its changes, or counts them and scro
   start_quiet_day(tab)
   for count in [1, 2, 3, 4, 12] {
     for _ in 0..count { press_all(tab, "3 j") }
-    tab.press("l")
-    tab.click("Book")
+    book_for(tab, "15:30")
     for (width, height) in screens {
       tab.resize(width, height)
       screen = BoundingBox { x: 0.0, y: 0.0, width: F64(width), height: F64(height) }
@@ -161,8 +156,8 @@ test "on a phone on its side, a preview covers neither a booking's changes nor i
   set_time_limit(120s)
   (width, height) = each((667, 375), (568, 320))
   tab = open_on_screen(width, height, true)
-  press_all(tab, "s l")
-  tab.click("Book")
+  tab.press("s")
+  book_for(tab, "01:30")
   tab.press("2")
   tab.hover(css("h1"))
   expect not tab.bounding_box(css("#booking ul")).overlaps(tab.bounding_box(css("#preview")))

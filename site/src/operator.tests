@@ -2,7 +2,9 @@
 import test_tabs { BrowserTab, css, open_blank_tab, open_tab }
 import ./world/atlas { Site }
 
+// The labels of the autopilot's two switches.
 pub const autopilot = "Follow the first suggestion automatically"
+pub const plans_too = "Follow plans too"
 
 // With a touch screen, the text and the controls are larger.
 pub fn open_on_screen(width: Int, height: Int, has_touch: Bool) -> BrowserTab {
@@ -20,9 +22,13 @@ pub fn open_quiet_day() -> BrowserTab {
 }
 
 pub fn start_quiet_day(tab: BrowserTab) {
-  tab.click("Shift: First night")
-  tab.click("Start Quiet day")
+  start_shift(tab, "Quiet day")
   tab.click("Pause")
+}
+
+pub fn start_shift(tab: BrowserTab, title: Str) {
+  tab.click(css("header .shift"))
+  tab.click("Start {title}")
 }
 
 pub fn select(tab: BrowserTab, site: Site) { tab.press_in(css("#site-{site.name}"), "enter") }
@@ -32,11 +38,35 @@ pub fn drill(tab: BrowserTab, site: Site, knocked_out: Int) {
   tab.type("Knock out capacity", "{knocked_out}")
 }
 
-pub fn set_by_hand(tab: BrowserTab, site: Site, button: Str) {
+// At the start of First night, this weakens Brandmoor's neighbors so that no set of three changes
+// is safe. The plan has five.
+pub fn drill_until_only_a_plan_helps(tab: BrowserTab) {
+  drill(tab, :halcyon, 30)
+  drill(tab, :solano, 30)
+}
+
+pub fn draft(tab: BrowserTab, site: Site, button: Str) {
   select(tab, site)
   tab.click(button)
+}
+
+pub fn set_by_hand(tab: BrowserTab, site: Site, button: Str) {
+  draft(tab, site, button)
   tab.click("Apply")
 }
+
+pub fn book_for(tab: BrowserTab, time: Str) {
+  tab.click("Apply later")
+  tab.type("Time", time)
+  tab.click("Book")
+}
+
+pub fn turn_on_both_switches(tab: BrowserTab) {
+  tab.click(autopilot)
+  tab.click(plans_too)
+}
+
+pub fn clock(tab: BrowserTab) -> Text { tab.texts(css(".clock time, #pace")).join(" ") }
 
 // What the table says of each route that isn't simply normal.
 pub fn routes(tab: BrowserTab) -> List<Text> {
@@ -46,10 +76,16 @@ pub fn routes(tab: BrowserTab) -> List<Text> {
     .map(site => "{site.title}: {cells[Int(site)]}")
 }
 
-pub fn clock(tab: BrowserTab) -> Text { tab.texts(css(".clock time, #pace")).join(" ") }
-
-// In First night, these leave no safe set of three changes.
-pub fn run_the_two_drills(tab: BrowserTab) {
-  drill(tab, :halcyon, 30)
-  drill(tab, :solano, 30)
+// What the map says of each of these sites.
+pub fn fullness(tab: BrowserTab, sites: [Site]) -> List<Text> {
+  sites.flat_map(site => tab.texts(css("#site-{site.name} .figure")))
 }
+
+pub fn drafted(tab: BrowserTab) -> List<Text> { tab.texts(css("#changes li")) }
+
+pub fn booked(tab: BrowserTab) -> List<Text> { tab.texts(css("#booking h2, #booking li")) }
+
+pub fn refusal_notice(tab: BrowserTab) -> List<Text> { tab.texts(css("#refusal h2, #refusal p")) }
+
+// The log, with the oldest line first.
+pub fn logged(tab: BrowserTab) -> List<Text> { tab.texts(css("#log li")).reversed() }

@@ -1,6 +1,8 @@
 // Plans, as the advice offers them and the preview applies them.
 import test_tabs { BrowserTab, css, open_tab, wait }
-import ./operator { drill, open_quiet_day, routes, run_the_two_drills, select, set_by_hand }
+import ./operator {
+  draft, drafted, drill, drill_until_only_a_plan_helps, open_quiet_day, routes, select, set_by_hand,
+}
 import ./world/atlas { Site }
 
 with test_tabs
@@ -15,12 +17,10 @@ const five_changes: List<Text> = [
 
 fn offered(tab: BrowserTab) -> List<Text> { tab.texts(css("#plan b, #no-plan")) }
 
-fn drafted(tab: BrowserTab) -> List<Text> { tab.texts(css("#changes li")) }
-
 test "a plan serves everyone where no suggestion helps, and marks nothing" {
   tab = open_tab("/")
   expect offered(tab).is_empty()
-  run_the_two_drills(tab)
+  drill_until_only_a_plan_helps(tab)
   expect tab.texts(css("#lost")) == ["138 Gb/s"] and tab.count(css(".suggestion")) == 0
   expect tab.texts(css("#no-advice"))
     == ["The console found no small change that helps and is safe for every healthy site."]
@@ -38,7 +38,7 @@ test "a plan serves everyone where no suggestion helps, and marks nothing" {
 
 test "a plan undoes several routes together, once that leaves room to spare" {
   tab = open_tab("/")
-  run_the_two_drills(tab)
+  drill_until_only_a_plan_helps(tab)
   tab.press("p")
   tab.click("Apply")
   tab.click("Pause")
@@ -60,7 +60,7 @@ test "a plan undoes several routes together, once that leaves room to spare" {
 
 test "Apply refuses a plan that would lose any traffic since a drill" {
   tab = open_tab("/")
-  run_the_two_drills(tab)
+  drill_until_only_a_plan_helps(tab)
   tab.click("Preview the plan")
   drill(tab, :solano, 40)
   expect tab.texts(css("#loss b"))[0].ends_with("→ 17 Gb/s") and tab.is_disabled("Apply")
@@ -76,7 +76,7 @@ test "Apply refuses a plan that would lose any traffic since a drill" {
 test "a plan leaves alone the routes that are set by hand, which are named if there's none" {
   tab = open_tab("/")
   set_by_hand(tab, :oriel, "+10 ms")
-  run_the_two_drills(tab)
+  drill_until_only_a_plan_helps(tab)
   expect offered(tab) == five_changes
   set_by_hand(tab, :tamarind, "+10 ms")
   expect offered(tab)
@@ -151,15 +151,13 @@ const complete = "Complete with a plan"
 
 test "a plan completes a draft, if there is one, and only the operator's change is marked" {
   tab = open_quiet_day()
-  select(tab, :ishiro)
-  tab.click("Withdraw")
+  draft(tab, :ishiro, "Withdraw")
   tab.click(complete)
   expect tab.has_text(css("#no-completion"), "There's no plan.")
     and drafted(tab) == ["Withdraw Ishiro"]
   tab.click("Discard")
 
-  select(tab, :karsk)
-  tab.click("Withdraw")
+  draft(tab, :karsk, "Withdraw")
   expect tab.texts(css("#loss b, #no-completion")) == ["0 → 34 Gb/s"]
   tab.click(complete)
   completed = drafted(tab)

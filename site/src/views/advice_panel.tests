@@ -1,4 +1,5 @@
 import test_tabs { BrowserTab, css, open_tab, wait }
+import ../operator { autopilot, draft, drafted, drill, drill_until_only_a_plan_helps }
 
 with test_tabs
 
@@ -34,8 +35,7 @@ test "a suggestion does what it says" {
 // With Tamarind weakened too, there are three suggestions, and they differ in their first change.
 fn open_with_three_suggestions() -> BrowserTab {
   tab = open_tab("/")
-  tab.click(css("#site-tamarind"))
-  tab.type("Knock out capacity", "35")
+  drill(tab, :tamarind, 35)
   expect tab.texts(css(".suggestion b")) == three_suggestions.flat_map(changes => changes)
   tab
 }
@@ -58,7 +58,7 @@ test "each suggestion's button previews the whole of that suggestion" {
   tab = open_with_three_suggestions()
   for index, changes in three_suggestions {
     tab.click("Preview suggestion {index + 1}")
-    expect tab.texts(css("#changes li")) == changes
+    expect drafted(tab) == changes
     tab.click("Discard")
   }
 }
@@ -66,14 +66,14 @@ test "each suggestion's button previews the whole of that suggestion" {
 test "the `s` key previews the whole of the first suggestion, in place of any other suggestion" {
   tab = open_with_three_suggestions()
   tab.click("Preview suggestion 2")
-  expect tab.texts(css("#changes li")) == three_suggestions[1]
+  expect drafted(tab) == three_suggestions[1]
   tab.press("s")
-  expect tab.texts(css("#changes li")) == three_suggestions[0]
+  expect drafted(tab) == three_suggestions[0]
 }
 
 test "the autopilot follows the whole of the first suggestion" {
   tab = open_with_three_suggestions()
-  tab.click("Follow the first suggestion automatically")
+  tab.click(autopilot)
   wait(600ms)
   expect tab.texts(css("#log .change")) == [
     "01:00 Route for Brandmoor: +10 ms.",
@@ -87,9 +87,9 @@ test "the suggestion for Vesper at 21:00 is applied whole, and swamps neither ne
   set_time_limit(120s)
   tab = open_tab("/")
   tab.click("Fast")
-  tab.click("Follow the first suggestion automatically")
+  tab.click(autopilot)
   wait(23s)
-  tab.click("Follow the first suggestion automatically")
+  tab.click(autopilot)
   wait(2s)
   expect tab.texts(css(".clock time, #pace")) == ["21:00", "Stopped by an alarm"]
   expect tab.texts(css("#site-norhaven .figure, #site-zanbar .figure")) == ["83%", "76%"]
@@ -113,8 +113,7 @@ test "after every site has toppled, they can all be brought back together" {
   expect tab.texts(css("#troubles li"))
     == ["12 sites toppled, and can be restarted.", "46 providers are unserved."]
   tab.click("Preview every site back to normal")
-  tab.click(css("#site-brandmoor"))
-  tab.click("+10 ms")
+  draft(tab, :brandmoor, "+10 ms")
   expect tab.count(css("#changes li")) == 12
   tab.click("Apply")
   expect tab.texts(css("#lost")) == ["0 Gb/s"]
@@ -123,7 +122,7 @@ test "after every site has toppled, they can all be brought back together" {
 test "the autopilot relieves Brandmoor, and restores it when the racks are mended" {
   set_time_limit(120s)
   tab = open_tab("/")
-  tab.click("Follow the first suggestion automatically")
+  tab.click(autopilot)
   wait(1s)
   expect tab.texts(css("#site-brandmoor .padding")) == ["+10"]
   wait(35s)
@@ -132,13 +131,9 @@ test "the autopilot relieves Brandmoor, and restores it when the racks are mende
 
 test "when nothing is safe the console says so, and the autopilot leaves the alarm to a person" {
   tab = open_tab("/")
-  for site in ["halcyon", "solano"] {
-    tab.click(css("#site-{site}"))
-    tab.type("Knock out capacity", "30")
-  }
-
+  drill_until_only_a_plan_helps(tab)
   expect tab.has_text(css("#no-advice"), "found no small change")
-  tab.click("Follow the first suggestion automatically")
+  tab.click(autopilot)
   wait(2s)
   expect tab.texts(css("#pace")) == ["Stopped by an alarm"]
 }
@@ -146,7 +141,7 @@ test "when nothing is safe the console says so, and the autopilot leaves the ala
 test "the autopilot waits while demand is held, says so, and then carries on" {
   tab = open_tab("/")
   tab.click("Hold demand")
-  tab.click("Follow the first suggestion automatically")
+  tab.click(autopilot)
   expect tab.texts(css("#pace, #autopilot-waits"))
     == ["Stopped by an alarm", "It waits while demand is held."]
   tab.click("Run")
@@ -161,7 +156,7 @@ test "the autopilot waits while demand is held, says so, and then carries on" {
 test "an alarm stops the clock while the autopilot waits, though there's a suggestion for it" {
   tab = open_tab("/")
   tab.click("Hold demand")
-  tab.click("Follow the first suggestion automatically")
+  tab.click(autopilot)
   tab.click("Run")
   wait(5s)
   expect tab.texts(css("#site-brandmoor .figure, #pace")) == ["Stopped by an alarm", "down"]
@@ -202,11 +197,8 @@ test "no button under Suggestions takes a healthy site over capacity, however th
   set_time_limit(120s)
   tab = open_tab("/")
   var pressed = 0
-  for (site, knocked_out) in [
-    ("karsk", "75"), ("tamarind", "35"), ("tamarind", "0"), ("karsk", "0"),
-  ] {
-    tab.press_in(css("#site-{site}"), "enter")
-    tab.type("Knock out capacity", knocked_out)
+  for (site, knocked_out) in [(Site.karsk, 75), (:tamarind, 35), (:tamarind, 0), (:karsk, 0)] {
+    drill(tab, site, knocked_out)
     before = percents(tab)
     for index, text in offered_as_suggestions(tab) {
       tab.click(if text == "Preview" { "Preview suggestion {index + 1}" } else { copy text })

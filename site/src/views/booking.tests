@@ -1,34 +1,11 @@
 import test_tabs { BrowserTab, css, open_tab, wait }
-import ../operator { autopilot, clock, drill, open_quiet_day, routes, select, set_by_hand }
+import ../operator {
+  autopilot, book_for, booked, clock, draft, drill, drill_until_only_a_plan_helps, fullness, logged,
+  open_quiet_day, refusal_notice, routes, set_by_hand, start_shift, turn_on_both_switches,
+}
 import ../world/atlas { Site }
 
 with test_tabs
-
-fn draft(tab: BrowserTab, site: Site, button: Str) {
-  select(tab, site)
-  tab.click(button)
-}
-
-fn book_for(tab: BrowserTab, time: Str) {
-  tab.click("Apply later")
-  tab.type("Time", time)
-  tab.click("Book")
-}
-
-fn booked(tab: BrowserTab) -> List<Text> { tab.texts(css("#booking h2, #booking li")) }
-
-fn notice(tab: BrowserTab) -> List<Text> { tab.texts(css("#refusal h2, #refusal p")) }
-
-fn logged(tab: BrowserTab) -> List<Text> { tab.texts(css("#log li")).reversed() }
-
-fn fullness(tab: BrowserTab, sites: [Site]) -> List<Text> {
-  sites.flat_map(site => tab.texts(css("#site-{site.name} .figure")))
-}
-
-fn turn_on_both_switches(tab: BrowserTab) {
-  tab.click(autopilot)
-  tab.click("Follow plans too")
-}
 
 // Runs a stopped clock for some steps, at the usual pace.
 fn run_for(tab: BrowserTab, steps: Int) {
@@ -78,8 +55,7 @@ test "a booking that's cancelled, or cleared by a new shift, changes nothing" {
   draft(tab, :halcyon, "Withdraw")
   book_for(tab, "17:00")
   expect booked(tab) == ["Booked for 17:00", "Withdraw Halcyon"]
-  tab.click("Shift: Quiet day")
-  tab.click("Start Quiet day")
+  start_shift(tab, "Quiet day")
   expect booked(tab).is_empty()
   wait(15100ms)
   expect clock(tab) == "17:30 Running" and routes(tab).is_empty()
@@ -147,7 +123,7 @@ test "a booked suggestion is refused if it would change a route that's since bee
   run_for(tab, 24)
   expect clock(tab) == "17:00 Stopped by an alarm"
     and routes(tab) == ["Oriel: Withdrawn Set by hand"]
-  expect notice(tab)
+  expect refusal_notice(tab)
     == ["Booking for 17:00 refused", "It would change Oriel, which is set by hand."]
   expect logged(tab).last()
     == "17:00 The booking for 17:00 is refused, since it would change Oriel, which is set by hand."
@@ -257,7 +233,7 @@ test "a suggestion that a drill has spoiled can't be booked, and is refused if i
   expect clock(tab) == "15:30 Stopped by an alarm"
     and routes(tab) == ["Halcyon: Withdrawn Set by hand"]
   expect booked(tab).is_empty()
-  expect notice(tab) == ["Booking for 15:30 refused", "It's no longer a safe suggestion."]
+  expect refusal_notice(tab) == ["Booking for 15:30 refused", "It's no longer a safe suggestion."]
   expect logged(tab).last()
     == "15:30 The booking for 15:30 is refused, since it's no longer a safe suggestion."
 }
@@ -269,7 +245,7 @@ test "the log says why a booked plan was refused, and a site that's left over ca
   )
 
   tab = open_tab("/")
-  operator.run_the_two_drills(tab)
+  drill_until_only_a_plan_helps(tab)
   tab.press("p")
   book_for(tab, "01:30")
   run_for(tab, 5)
@@ -292,7 +268,7 @@ test "a refusal stops the clock and says why, until Run is pressed, with the aut
   wait(13s)
   expect clock(tab) == "01:00 Stopped by an alarm" and routes(tab).is_empty()
   expect tab.texts(css("#lost")) == ["0 Gb/s"]
-  expect notice(tab) == ["Booking for 01:00 refused", "Its plan would now lose traffic."]
+  expect refusal_notice(tab) == ["Booking for 01:00 refused", "Its plan would now lose traffic."]
 
   tab.resize(390, 800)
   for place in ["h1", "#log"] {
@@ -302,7 +278,7 @@ test "a refusal stops the clock and says why, until Run is pressed, with the aut
   }
 
   tab.click("Run")
-  expect notice(tab).is_empty()
+  expect refusal_notice(tab).is_empty()
   wait(150ms)
   expect clock(tab) == "01:05 Running"
 }
@@ -322,18 +298,18 @@ test "a refusal stays for as long as the clock is stopped, and goes when Apply r
   refusal: List<Text> = ["Booking for 15:30 refused", "It's no longer a safe suggestion."]
   for key in ["c", "f", "f", "h", "h", "?", "escape", "1", "l", "escape", "escape"] {
     tab.press(key)
-    expect notice(tab) == refusal
+    expect refusal_notice(tab) == refusal
   }
 
   // The autopilot has nothing to do, and this leaves Meridew over capacity.
   turn_on_both_switches(tab)
   set_by_hand(tab, :ishiro, "Withdraw")
   wait(2s)
-  expect clock(tab) == "15:30 Stopped by an alarm" and notice(tab) == refusal
+  expect clock(tab) == "15:30 Stopped by an alarm" and refusal_notice(tab) == refusal
   set_by_hand(tab, :ishiro, "Normal")
-  expect clock(tab) == "15:30 Running" and notice(tab).is_empty()
+  expect clock(tab) == "15:30 Running" and refusal_notice(tab).is_empty()
   tab.click("Pause")
-  expect notice(tab).is_empty()
+  expect refusal_notice(tab).is_empty()
 }
 
 type Ending = booking | new_shift | autopilot
@@ -341,18 +317,17 @@ type Ending = booking | new_shift | autopilot
 test "a refusal goes with another booking, a new shift, or a switch that resumes the day" {
   set_time_limit(120s)
   tab = open_after_a_refusal()
-  expect notice(tab).size == 2
+  expect refusal_notice(tab).size == 2
   match each(Ending.booking, :new_shift, :autopilot) {
     :booking => {
       draft(tab, :oriel, "+10 ms")
       book_for(tab, "16:00")
-      expect notice(tab).is_empty()
+      expect refusal_notice(tab).is_empty()
       tab.click("Cancel booking")
       expect clock(tab) == "15:30 Stopped by an alarm"
     }
     :new_shift => {
-      tab.click("Shift: Quiet day")
-      tab.click("Start First night")
+      start_shift(tab, "First night")
       expect clock(tab) == "01:00 Stopped by an alarm"
     }
     :autopilot => {
@@ -362,7 +337,7 @@ test "a refusal goes with another booking, a new shift, or a switch that resumes
     }
   }
 
-  expect notice(tab).is_empty()
+  expect refusal_notice(tab).is_empty()
 }
 
 test "a booking of every site stays in sight, clear of another preview, on any screen" {

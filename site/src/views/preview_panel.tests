@@ -1,11 +1,12 @@
 import test_tabs { css, open_tab, wait }
+import ../operator { autopilot, draft, drafted, drill }
 
 with test_tabs
 
 test "a longer route is previewed, and then does just what was shown" {
   tab = open_tab("/")
   tab.click("+10 ms")
-  expect tab.texts(css("#changes li")) == ["Make Brandmoor look 10 ms further"]
+  expect drafted(tab) == ["Make Brandmoor look 10 ms further"]
   expect tab.texts(css("#verdict")) == ["Every provider is served, and every site has room."]
   expect tab.texts(css("#loss b")) == ["138 → 0 Gb/s"]
   expect tab.texts(css("#moves li"))
@@ -73,9 +74,8 @@ test "a draft can hold several sites, and choosing the current route takes one o
   tab = open_tab("/")
   tab.click("+20 ms")
   tab.click("+10 ms")
-  tab.click(css("#site-karsk"))
-  tab.click("Withdraw")
-  expect tab.texts(css("#changes li")) == ["Make Brandmoor look 10 ms further", "Withdraw Karsk"]
+  draft(tab, :karsk, "Withdraw")
+  expect drafted(tab) == ["Make Brandmoor look 10 ms further", "Withdraw Karsk"]
   tab.click("Normal")
   expect tab.count(css("#changes li")) == 1
   tab.click("Leave out: Make Brandmoor look 10 ms further")
@@ -85,11 +85,8 @@ test "a draft can hold several sites, and choosing the current route takes one o
 test "a change that's left out isn't applied, and the others are" {
   tab = open_tab("/")
   tab.click("+10 ms")
-  for site in ["karsk", "lumen"] {
-    tab.click(css("#site-{site}"))
-    tab.click("+30 ms")
-  }
-
+  draft(tab, :karsk, "+30 ms")
+  draft(tab, :lumen, "+30 ms")
   tab.click("Leave out: Make Karsk look 30 ms further")
   tab.click("Apply")
   expect tab.texts(css("#log .change"))
@@ -98,7 +95,7 @@ test "a change that's left out isn't applied, and the others are" {
 
 test "the autopilot and the clock wait for a preview, however long it's left" {
   tab = open_tab("/")
-  tab.click("Follow the first suggestion automatically")
+  tab.click(autopilot)
   wait(300ms)
   tab.click("+20 ms")
   wait(20s)
@@ -114,19 +111,17 @@ test "the verdict has the color of the worst that would happen" {
   expect tab.attribute(css("#verdict"), "class") == "alert danger"
   tab.click("+10 ms")
   expect tab.attribute(css("#verdict"), "class") == "alert success"
-  tab.click(css("#site-solano"))
-  tab.type("Knock out capacity", "20")
+  drill(tab, :solano, 20)
   expect tab.attribute(css("#verdict"), "class") == "alert warning"
 }
 
 // With Karsk withdrawn nothing is lost, so the first suggestion is to put it back.
 test "with demand held, the network settles as previewed even if the autopilot is on" {
   tab = open_tab("/")
-  tab.click("Follow the first suggestion automatically")
+  tab.click(autopilot)
   wait(600ms)
   tab.click("Hold demand")
-  tab.click(css("#site-karsk"))
-  tab.click("Withdraw")
+  draft(tab, :karsk, "Withdraw")
   expect tab.texts(css(".caption")) == ["Preview: the settled result"]
   promised = tab.texts(css(".figure"))
 
@@ -142,27 +137,25 @@ test "a change between two lengthened routes says which way it goes" {
   tab.click("Apply")
   expect tab.texts(css(".suggestion b"))[0] == "Shorten Brandmoor from +30 to +10 ms"
   tab.click("Preview suggestion 1")
-  expect tab.texts(css("#changes li")) == ["Shorten Brandmoor from +30 to +10 ms"]
+  expect drafted(tab) == ["Shorten Brandmoor from +30 to +10 ms"]
   tab.click("Apply")
   expect tab.texts(css("#site-brandmoor .figure")) == ["87%"]
   tab.click("+20 ms")
-  expect tab.texts(css("#changes li")) == ["Lengthen Brandmoor from +10 to +20 ms"]
+  expect drafted(tab) == ["Lengthen Brandmoor from +10 to +20 ms"]
 }
 
 test "a preview says how long it holds, unless it loses traffic or topples a site" {
   tab = open_tab("/")
   tab.click("+10 ms")
   expect tab.texts(css("#holds")) == ["Holds for the next 12 hours."]
-  tab.click(css("#site-solano"))
-  tab.type("Knock out capacity", "10")
+  drill(tab, :solano, 10)
   time = tab.texts(css("#outlook"))[0].cut_last(' ').1 else panic("no time")
   expect tab.texts(css("#holds")) == ["Holds until {time}, when Solano runs out of room."]
-  tab.type("Knock out capacity", "20")
+  drill(tab, :solano, 20)
   expect tab.count(css("#holds")) == 0
 
-  tab.type("Knock out capacity", "0")
-  tab.click(css("#site-karsk"))
-  tab.type("Knock out capacity", "100")
+  drill(tab, :solano, 0)
+  drill(tab, :karsk, 100)
   expect tab.texts(css("#verdict, #loss b, #holds")) == ["Karsk would topple.", "340 → 0 Gb/s"]
 }
 

@@ -1,4 +1,5 @@
-import test_tabs { becomes_true, css, open_tab, wait }
+import test_tabs { css, open_tab, wait }
+import ../operator { autopilot, drill, start_shift }
 
 with test_tabs
 
@@ -6,7 +7,7 @@ test "a whole shift ends in a report, and can be tried again" {
   set_time_limit(120s)
   tab = open_tab("/")
   tab.click("Fast")
-  tab.click("Follow the first suggestion automatically")
+  tab.click(autopilot)
   wait(30s)
   expect tab.texts(css("#pace")) == ["Shift over"] and tab.is_disabled("Withdraw")
   expect tab.texts(css(".score b")) == ["100%"]
@@ -19,11 +20,10 @@ test "a whole shift ends in a report, and can be tried again" {
 
 test "a new shift leaves behind the old one's draft, drill and held demand" {
   tab = open_tab("/")
-  tab.type("Knock out capacity", "50")
+  drill(tab, :brandmoor, 50)
   tab.click("Hold demand")
   tab.click("Withdraw")
-  tab.click("Shift: First night")
-  tab.click("Start Quiet day")
+  start_shift(tab, "Quiet day")
   expect tab.count(css("#preview, dialog, .damage")) == 0
   expect tab.is_visible("Nothing has happened yet.")
   wait(600ms)

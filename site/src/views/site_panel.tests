@@ -1,4 +1,5 @@
 import test_tabs { css, open_tab, wait }
+import ../operator { drill, set_by_hand }
 
 with test_tabs
 
@@ -16,6 +17,7 @@ test "the outlook follows the selected site, and then the preview" {
   expect tab.texts(css("#outlook")) == ["With the preview: carries no traffic"]
 }
 
+// This test works the map and the slider itself, since it's about them. The others call `drill`.
 test "a drill takes capacity from one site, and gives it back" {
   tab = open_tab("/")
   tab.click(css("#land-taiga"))
@@ -36,10 +38,9 @@ test "a drill takes capacity from one site, and gives it back" {
 test "a drill during a preview changes the preview" {
   tab = open_tab("/")
   tab.click("Preview suggestion 1")
-  tab.click(css("#site-solano"))
-  tab.type("Knock out capacity", "20")
+  drill(tab, :solano, 20)
   expect tab.texts(css("#verdict")) == ["Solano would be pushed over capacity."]
-  tab.type("Knock out capacity", "80")
+  drill(tab, :solano, 80)
   wait(15s)
   expect tab.texts(css("#site-solano .figure")) == ["down"]
   expect tab.texts(css(".caption")) == ["Preview: the settled result"]
@@ -48,18 +49,16 @@ test "a drill during a preview changes the preview" {
 test "a drill stops a running clock if it sets off an alarm, and only then" {
   tab = open_tab("/")
   tab.click("Run")
-  tab.click(css("#site-karsk"))
-  tab.type("Knock out capacity", "50")
+  drill(tab, :karsk, 50)
   expect tab.texts(css("#pace")) == ["Running"]
-  tab.type("Knock out capacity", "70")
+  drill(tab, :karsk, 70)
   expect tab.texts(css("#pace")) == ["Stopped by an alarm"]
 }
 
 test "a suggestion that was previewed before a drill still swamps no healthy site" {
   tab = open_tab("/")
   tab.click("Preview suggestion 1")
-  tab.click(css("#site-solano"))
-  tab.type("Knock out capacity", "20")
+  drill(tab, :solano, 20)
   expect tab.texts(css("#site-load")) == ["318 of 384 Gb/s"]
   tab.press("a")
   expect tab.texts(css("#site-load")) == ["318 of 384 Gb/s"]
@@ -68,10 +67,9 @@ test "a suggestion that was previewed before a drill still swamps no healthy sit
 test "a suggestion that a drill has made unsafe says so, until the drill is eased" {
   tab = open_tab("/")
   tab.click("Preview suggestion 1")
-  tab.click(css("#site-solano"))
-  tab.type("Knock out capacity", "15")
+  drill(tab, :solano, 15)
   expect tab.is_disabled("Apply") and tab.has_text(css("#unsafe"), "no longer a safe suggestion")
-  tab.type("Knock out capacity", "10")
+  drill(tab, :solano, 10)
   expect tab.count(css("#unsafe")) == 0
   tab.click("Apply")
   expect tab.texts(css("#site-load")) == ["425 of 432 Gb/s"]
@@ -80,10 +78,7 @@ test "a suggestion that a drill has made unsafe says so, until the drill is ease
 test "an operator can still choose a change that's no longer a safe suggestion" {
   tab = open_tab("/")
   tab.click("Preview suggestion 1")
-  tab.click(css("#site-solano"))
-  tab.type("Knock out capacity", "20")
-  tab.click(css("#site-brandmoor"))
-  tab.click("+10 ms")
-  tab.click("Apply")
+  drill(tab, :solano, 20)
+  set_by_hand(tab, :brandmoor, "+10 ms")
   expect tab.texts(css("#site-solano .figure")) == ["111%"]
 }

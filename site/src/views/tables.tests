@@ -1,4 +1,5 @@
 import test_tabs { BrowserTab, becomes_true, css, open_tab }
+import ../operator { draft, drill }
 
 with test_tabs
 
@@ -28,8 +29,7 @@ test "a provider's delay is the real one, however long the route looks" {
 
 test "a site that has traffic and no capacity sorts as the fullest" {
   tab = open_tab("/")
-  tab.click(css("#site-karsk"))
-  tab.type("Knock out capacity", "100")
+  drill(tab, :karsk, 100)
   tab.click(css("th button", text: "How full"))
   tab.click(css("th button", text: "How full"))
   expect tab.texts(css("td button"))[..3] == ["Karsk", "Brandmoor", "Tamarind"]
@@ -44,11 +44,12 @@ fn gbps_in(tab: BrowserTab, column: Int) -> List<Int> {
 test "the table, the bars and the gauges all rank the sites by their load for their capacity" {
   tab = open_tab("/")
   for (site, is_dead, is_withdrawn) in [
-    ("karsk", true, false), ("lumen", true, true), ("oriel", false, true),
+    (Site.karsk, true, false),
+    (Site.lumen, true, true),
+    (Site.oriel, false, true),
   ] {
-    tab.press_in(css("#site-{site}"), "enter")
-    if is_dead { tab.type("Knock out capacity", "100") }
-    if is_withdrawn { tab.click("Withdraw") }
+    if is_dead { drill(tab, site, 100) }
+    if is_withdrawn { draft(tab, site, "Withdraw") }
   }
 
   tab.click("Apply")
