@@ -1,4 +1,5 @@
-import test_tabs { css, open_tab, wait }
+import test_tabs { css, open_tab }
+import ./operator { wait_for_waves, wait_steps }
 
 with test_tabs
 
@@ -24,7 +25,7 @@ test "the evening's peak moves west by 50 units an hour" {
   expect tab.attribute(css(".hour.peak"), "x") == "400"
   tab.click("+10 ms")
   tab.click("Apply")
-  wait(6100ms)
+  wait_steps(12)
   expect tab.attribute(css(".hour.peak"), "x") == "350"
 }
 
@@ -39,7 +40,7 @@ test "a provider's land and line follow it to a new site, and to none" {
   expect (tab.attribute(land, "style") else "").contains("rgb(76, 201, 240)")
   expect tab.count(css(".territory.jumped")) == 4
 
-  wait(15s)
+  wait_for_waves()
   expect tab.count(css(".pipe")) == 0 and tab.count(css(".cross")) == 46
   expect tab.attribute(land, "data-tip") == "Lakeland: 77 Gb/s unserved"
 }

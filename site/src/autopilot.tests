@@ -1,8 +1,9 @@
 // What the autopilot does as the day runs, and what it leaves to the operator.
-import test_tabs { BrowserTab, css, open_tab, wait }
+import test_tabs { BrowserTab, css, open_tab }
 import ./operator {
   autopilot, clock, draft, drill, drill_until_only_a_plan_helps, open_quiet_day, plans_too, routes,
-  select, set_by_hand, start_shift, turn_on_both_switches,
+  run_for, run_until_settled, select, set_by_hand, start_shift, turn_on_both_switches,
+  wait_fast_steps, wait_steps,
 }
 import ./world/atlas { Site }
 
@@ -21,10 +22,9 @@ test "the autopilot applies one suggestion a step, though two are on offer" {
   drill(tab, :tamarind, 0)
   drill(tab, :norhaven, 0)
   tab.click(autopilot)
-  tab.click("Run")
-  wait(600ms)
+  run_for(tab, 1)
   expect clock(tab) == "15:05 Running" and routes(tab) == ["Norhaven: +10 ms"]
-  wait(500ms)
+  wait_steps(1)
   expect clock(tab) == "15:10 Running" and routes(tab).is_empty()
 }
 
@@ -60,24 +60,23 @@ test "a site that topples loses its mark" {
   tab = open_tab("/")
   set_by_hand(tab, :oriel, "+10 ms")
   tab.click("Hold demand")
-  while tab.texts(css(".figure")).any(figure => figure != "down") {
-    expect routes(tab).has("Oriel: +10 ms Set by hand")
-    tab.click("Run")
-    wait(4s)
-  }
+  all_toppled = Site.all.map(site => "{site.title}: Toppled")
+  always(
+    () => routes(tab).has("Oriel: +10 ms Set by hand") or routes(tab) == all_toppled,
+    () => run_until_settled(tab),
+  )
 
-  expect routes(tab) == Site.all.map(site => "{site.title}: Toppled")
+  expect routes(tab) == all_toppled
 }
 
 test "a site that's withdrawn by hand stays so, until the operator takes the suggestion" {
   tab = open_quiet_day()
   tab.click(autopilot)
   set_by_hand(tab, :halcyon, "Withdraw")
-  tab.click("Run")
-  wait(3100ms)
+  run_for(tab, 6)
   tab.click(autopilot)
   tab.click(autopilot)
-  wait(3s)
+  wait_steps(6)
   expect clock(tab) == "16:00 Running" and routes(tab) == ["Halcyon: Withdrawn Set by hand"]
   expect tab.texts(css("#site-brandmoor .figure, #site-solano .figure")) == ["70%", "69%"]
   expect notes(tab) == ["Halcyon is set by hand, and being left alone."]
@@ -99,8 +98,7 @@ test "the autopilot applies a relief that isn't listed, if the listed ones aren'
   tab.click(autopilot)
   expect tab.texts(css(".suggestion")) == listed
   expect notes(tab) == ["Ishiro is set by hand, and being left alone."]
-  tab.click("Run")
-  wait(600ms)
+  run_for(tab, 1)
   expect clock(tab) == "15:05 Running"
   expect routes(tab) == ["Ishiro: Withdrawn Set by hand", "Lumen: +10 ms"]
   expect tab.texts(css("#site-karsk .figure, #lost")) == ["98%", "48 Gb/s"]
@@ -120,15 +118,14 @@ test "an alarm is left to the operator when every relief would change a route se
   set_by_hand(tab, :halcyon, "Withdraw")
   expect tab.texts(css("#site-brandmoor .figure")) == ["191%"] and notes(tab).is_empty()
   tab.click(autopilot)
-  wait(2s)
+  wait_steps(4)
   expect clock(tab) == "01:00 Stopped by an alarm"
   expect notes(tab) == [
     "Halcyon is set by hand, and being left alone.",
     "Every safe relief would change Halcyon, so the choice is yours.",
   ]
 
-  tab.click("Run")
-  wait(5s)
+  run_for(tab, 10)
   expect clock(tab) == "01:30 Stopped by an alarm" and tab.count(css(".suggestion")) > 0
   expect routes(tab) == ["Halcyon: Withdrawn Set by hand", "Brandmoor: Toppled"]
   expect tab.texts(css("#log .change")) == ["01:00 Route for Halcyon: withdrawn."]
@@ -139,7 +136,7 @@ test "the autopilot relieves and restores other sites, round a route that's set 
   tab = open_tab("/")
   set_by_hand(tab, :oriel, "+10 ms")
   tab.click(autopilot)
-  wait(36100ms)
+  wait_steps(72)
   expect clock(tab) == "07:00 Running" and routes(tab) == ["Oriel: +10 ms Set by hand"]
   expect tab.texts(css("#log .change")) == [
     "06:00 Route for Brandmoor: normal.",
@@ -148,7 +145,7 @@ test "the autopilot relieves and restores other sites, round a route that's set 
   ]
 
   // Meridew's outage at 13:00 sets off an alarm, for which the autopilot has a relief.
-  wait(37s)
+  wait_steps(74)
   expect clock(tab) == "13:10 Running"
   expect tab.texts(css("#log li"))[..2]
     == ["13:00 Route for Meridew: +20 ms.", "13:00 Meridew is about to topple."]
@@ -184,10 +181,10 @@ test "a plan resumes the day and is applied in one step, only with both switches
   expect not tab.is_checked(plans_too)
   drill_until_only_a_plan_helps(tab)
   tab.click(first)
-  wait(1s)
+  wait_steps(2)
   expect clock(tab) == "01:00 Stopped by an alarm"
   tab.click(second)
-  wait(600ms)
+  wait_steps(1)
   expect clock(tab) == "01:05 Running"
   expect routes(tab) == [
     "Halcyon: +30 ms", "Brandmoor: +30 ms", "Solano: +30 ms", "Tamarind: +20 ms",
@@ -201,8 +198,7 @@ test "the autopilot follows no plan while demand is held" {
   tab.click("Hold demand")
   turn_on_both_switches(tab)
   expect clock(tab) == "01:00 Stopped by an alarm"
-  tab.click("Run")
-  wait(5s)
+  run_for(tab, 10)
   expect clock(tab) == "01:00 Stopped by an alarm" and routes(tab) == ["Brandmoor: Toppled"]
 }
 
@@ -221,7 +217,7 @@ test "following plans gets through Bad firmware with nothing toppled" {
       tab.click("Run")
     }
 
-    wait(2s)
+    wait_fast_steps(20)
   }
 
   expect stops.has("20:00 Stopped by an alarm") == not follows_plans
@@ -246,6 +242,6 @@ test "the choice isn't said to be the operator's when the autopilot has a plan t
   expect tab.count(css("#your-choice")) == 1
   tab.click(plans_too)
   expect tab.count(css("#your-choice")) == 0
-  wait(600ms)
+  wait_steps(1)
   expect routes(tab)[0] == "Halcyon: +30 ms Set by hand" and tab.texts(css("#served")) == ["100%"]
 }

@@ -1,6 +1,6 @@
 // The whole page against a plain model: every provider, every site and every wave.
-import test_tabs { BrowserTab, css, open_tab, wait }
-import ./operator { draft }
+import test_tabs { BrowserTab, css, open_tab }
+import ./operator { draft, run_until_settled, wait_fast_steps }
 import ./plain_world { PlainWorld, capacity, demand }
 import ./world/atlas { Isp }
 
@@ -97,7 +97,6 @@ test "once it's applied, the map and the tables have every provider at its site,
   expect column(tab, 3) == by_title.map(isp => world.lands_at(isp))
 }
 
-// The clock holds for an alarm, so this presses Run whenever it has stopped.
 test "with demand held, the network ends as the model does, and stays so" {
   set_time_limit(120s)
   tab = open_tab("/")
@@ -105,11 +104,7 @@ test "with demand held, the network ends as the model does, and stays so" {
   tab.click("Hold demand")
   tab.click("Fast")
   tab.click("Apply")
-  while tab.texts(css("#pace")) != ["Settled"] {
-    tab.click("Run")
-    wait(1s)
-  }
-
-  wait(2s)
+  run_until_settled(tab)
+  wait_fast_steps(20)
   expect_sites_on_map(tab, stages[stages.size - 1])
 }

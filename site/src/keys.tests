@@ -1,5 +1,5 @@
-import test_tabs { css, open_tab, wait }
-import ./operator { drafted, select }
+import test_tabs { css, open_tab }
+import ./operator { drafted, select, wait_fast_steps, wait_steps }
 
 with test_tabs
 
@@ -60,10 +60,10 @@ test "the keys hold demand, run the clock and speed it up" {
   tab.press("h")
   tab.press("f")
   tab.press("r")
-  wait(250ms)
+  wait_fast_steps(2)
   expect tab.texts(css(".clock time")) == ["01:00"]
   tab.press("h")
-  wait(200ms)
+  wait_fast_steps(2)
   expect tab.texts(css(".clock time")) == ["01:10"]
 }
 
@@ -81,7 +81,7 @@ test "the run key does nothing during a preview, like its button" {
   tab.press("w")
   tab.press("r")
   tab.press("escape")
-  wait(2s)
+  wait_steps(4)
   expect tab.texts(css(".clock time")) == ["01:00"]
 }
 

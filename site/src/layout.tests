@@ -1,7 +1,8 @@
 // Whether the page fits its screen.
-import test_tabs { BoundingBox, BrowserTab, css, wait }
+import test_tabs { BoundingBox, BrowserTab, css }
 import ./operator {
-  book_for, draft, drill, drill_until_only_a_plan_helps, open_on_screen, start_quiet_day,
+  book_for, draft, drill, drill_until_only_a_plan_helps, open_on_screen, run_for, start_quiet_day,
+  wait_steps,
 }
 import ./world/atlas { Site }
 
@@ -82,8 +83,7 @@ test "nothing spills from a plan, its booking or its refusal, at any width, with
 
   tab.press("escape")
   drill(tab, :vesper, 50)
-  tab.click("Run")
-  wait(3100ms)
+  run_for(tab, 6)
   expect tab.count(css("#refusal")) == 1
   expect_no_spill(tab)
 }
@@ -103,7 +103,7 @@ test "nothing spills with the longest words and figures, at any width, with touc
   tab.press("j")
   for _ in 1..Site.all.size { press_all(tab, "w j") }
   press_all(tab, "a r")
-  wait(600ms)
+  wait_steps(1)
   expect_no_spill(tab)
 }
 
@@ -163,7 +163,7 @@ test "on a phone on its side, a preview covers neither a booking's changes nor i
   expect not tab.bounding_box(css("#booking ul")).overlaps(tab.bounding_box(css("#preview")))
 
   tab.press("a")
-  wait(3100ms)
+  wait_steps(6)
   tab.press("3")
   tab.hover(css("h1"))
   expect not tab.bounding_box(css("#refusal")).overlaps(tab.bounding_box(css("#preview")))

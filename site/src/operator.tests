@@ -1,5 +1,5 @@
 // What an operator does and reads, for page tests to share.
-import test_tabs { BrowserTab, css, open_blank_tab, open_tab }
+import test_tabs { BrowserTab, css, open_blank_tab, open_tab, wait }
 import ./world/atlas { Site }
 
 // The labels of the autopilot's two switches.
@@ -64,6 +64,29 @@ pub fn book_for(tab: BrowserTab, time: Str) {
 pub fn turn_on_both_switches(tab: BrowserTab) {
   tab.click(autopilot)
   tab.click(plans_too)
+}
+
+// A wait goes this far past its last step, so that it doesn't race the page's timer.
+const margin = 10ms
+
+// Waits as long as a running clock takes for some steps, each of five minutes.
+pub fn wait_steps(steps: Int) { wait(500ms * steps + margin) }
+
+// The same, with Fast on.
+pub fn wait_fast_steps(steps: Int) { wait(100ms * steps + margin) }
+
+// The map plays even the longest cascade in this time.
+pub fn wait_for_waves() { wait(15s) }
+
+// Runs a stopped clock for some steps, unless an alarm stops it sooner.
+pub fn run_for(tab: BrowserTab, steps: Int) {
+  tab.click("Run")
+  wait_steps(steps)
+}
+
+// Demand has to be held. Each wave falls within a fuse of six steps, and stops the clock again.
+pub fn run_until_settled(tab: BrowserTab) {
+  while tab.texts(css("#pace")) != ["Settled"] { run_for(tab, 8) }
 }
 
 pub fn clock(tab: BrowserTab) -> Text { tab.texts(css(".clock time, #pace")).join(" ") }

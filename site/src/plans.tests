@@ -1,7 +1,8 @@
 // Plans, as the advice offers them and the preview applies them.
-import test_tabs { BrowserTab, css, open_tab, wait }
+import test_tabs { BrowserTab, css, open_tab }
 import ./operator {
-  draft, drafted, drill, drill_until_only_a_plan_helps, open_quiet_day, routes, select, set_by_hand,
+  draft, drafted, drill, drill_until_only_a_plan_helps, open_quiet_day, routes, run_until_settled,
+  select, set_by_hand,
 }
 import ./world/atlas { Site }
 
@@ -95,11 +96,7 @@ test "a plan restarts the toppled sites, apart from one with no capacity" {
   set_time_limit(120s)
   tab = open_tab("/")
   tab.click("Hold demand")
-  while tab.texts(css(".figure")).any(figure => figure != "down") {
-    tab.click("Run")
-    wait(4s)
-  }
-
+  run_until_settled(tab)
   restarts = Site.all.map(site => {
     "Restart {site.title}{if site == :brandmoor { ", looking 10 ms further" } else { "" }}"
   })

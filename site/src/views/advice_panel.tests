@@ -1,5 +1,8 @@
-import test_tabs { BrowserTab, css, open_tab, wait }
-import ../operator { autopilot, draft, drafted, drill, drill_until_only_a_plan_helps }
+import test_tabs { BrowserTab, css, open_tab }
+import ../operator {
+  autopilot, draft, drafted, drill, drill_until_only_a_plan_helps, run_for, run_until_settled,
+  wait_fast_steps, wait_steps,
+}
 
 with test_tabs
 
@@ -14,10 +17,9 @@ test "the console says what's wrong, and counts down to the fall" {
   ]
 
   tab.click("Hold demand")
-  tab.click("Run")
-  wait(2600ms)
+  run_for(tab, 5)
   expect tab.texts(css("#troubles li"))[0] == "Brandmoor is at 141%, and topples in 5 minutes."
-  wait(500ms)
+  wait_steps(1)
   expect tab.texts(css("#troubles li")).has("Brandmoor toppled, and can be restarted.")
 }
 
@@ -74,7 +76,7 @@ test "the `s` key previews the whole of the first suggestion, in place of any ot
 test "the autopilot follows the whole of the first suggestion" {
   tab = open_with_three_suggestions()
   tab.click(autopilot)
-  wait(600ms)
+  wait_steps(1)
   expect tab.texts(css("#log .change")) == [
     "01:00 Route for Brandmoor: +10 ms.",
     "01:00 Route for Solano: +10 ms.",
@@ -88,9 +90,9 @@ test "the suggestion for Vesper at 21:00 is applied whole, and swamps neither ne
   tab = open_tab("/")
   tab.click("Fast")
   tab.click(autopilot)
-  wait(23s)
+  wait_fast_steps(230)
   tab.click(autopilot)
-  wait(2s)
+  wait_fast_steps(20)
   expect tab.texts(css(".clock time, #pace")) == ["21:00", "Stopped by an alarm"]
   expect tab.texts(css("#site-norhaven .figure, #site-zanbar .figure")) == ["83%", "76%"]
 
@@ -105,11 +107,7 @@ test "after every site has toppled, they can all be brought back together" {
   set_time_limit(120s)
   tab = open_tab("/")
   tab.click("Hold demand")
-  while tab.texts(css("#pace")) != ["Settled"] {
-    tab.click("Run")
-    wait(4s)
-  }
-
+  run_until_settled(tab)
   expect tab.texts(css("#troubles li"))
     == ["12 sites toppled, and can be restarted.", "46 providers are unserved."]
   tab.click("Preview every site back to normal")
@@ -123,9 +121,9 @@ test "the autopilot relieves Brandmoor, and restores it when the racks are mende
   set_time_limit(120s)
   tab = open_tab("/")
   tab.click(autopilot)
-  wait(1s)
+  wait_steps(2)
   expect tab.texts(css("#site-brandmoor .padding")) == ["+10"]
-  wait(35s)
+  wait_steps(70)
   expect tab.count(css(".padding")) == 0 and tab.texts(css("#served")) == ["100%"]
 }
 
@@ -134,7 +132,7 @@ test "when nothing is safe the console says so, and the autopilot leaves the ala
   drill_until_only_a_plan_helps(tab)
   expect tab.has_text(css("#no-advice"), "found no small change")
   tab.click(autopilot)
-  wait(2s)
+  wait_steps(4)
   expect tab.texts(css("#pace")) == ["Stopped by an alarm"]
 }
 
@@ -144,12 +142,11 @@ test "the autopilot waits while demand is held, says so, and then carries on" {
   tab.click(autopilot)
   expect tab.texts(css("#pace, #autopilot-waits"))
     == ["Stopped by an alarm", "It waits while demand is held."]
-  tab.click("Run")
-  wait(1100ms)
+  run_for(tab, 2)
   expect tab.count(css("#log .change")) == 0
 
   tab.click("Hold demand")
-  wait(500ms)
+  wait_steps(1)
   expect tab.texts(css("#log .change, #autopilot-waits")) == ["01:00 Route for Brandmoor: +10 ms."]
 }
 
@@ -157,8 +154,7 @@ test "an alarm stops the clock while the autopilot waits, though there's a sugge
   tab = open_tab("/")
   tab.click("Hold demand")
   tab.click(autopilot)
-  tab.click("Run")
-  wait(5s)
+  run_for(tab, 10)
   expect tab.texts(css("#site-brandmoor .figure, #pace")) == ["Stopped by an alarm", "down"]
   expect tab.texts(css(".suggestion b"))[0] == "Restart Brandmoor, looking 10 ms further"
 }

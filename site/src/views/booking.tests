@@ -1,17 +1,12 @@
-import test_tabs { BrowserTab, css, open_tab, wait }
+import test_tabs { BrowserTab, css, open_tab }
 import ../operator {
   autopilot, book_for, booked, clock, draft, drill, drill_until_only_a_plan_helps, fullness, logged,
-  open_quiet_day, refusal_notice, routes, set_by_hand, start_shift, turn_on_both_switches,
+  open_quiet_day, refusal_notice, routes, run_for, set_by_hand, start_shift, turn_on_both_switches,
+  wait_fast_steps, wait_steps,
 }
 import ../world/atlas { Site }
 
 with test_tabs
-
-// Runs a stopped clock for some steps, at the usual pace.
-fn run_for(tab: BrowserTab, steps: Int) {
-  tab.click("Run")
-  wait(500ms * steps + 100ms)
-}
 
 test "a withdrawal that's booked for the small hours is applied then, on Fast" {
   set_time_limit(120s)
@@ -28,9 +23,9 @@ test "a withdrawal that's booked for the small hours is applied then, on Fast" {
 
   tab.click("Fast")
   tab.click("Run")
-  wait(14350ms)
+  wait_fast_steps(143)
   expect clock(tab) == "02:55 Running" and routes(tab).is_empty()
-  wait(100ms)
+  wait_fast_steps(1)
   expect clock(tab) == "03:00 Running" and routes(tab) == ["Karsk: Withdrawn Set by hand"]
   expect fullness(tab, [:ishiro, :meridew]) == ["62%", "56%"]
   expect tab.texts(css("#lost")) == ["0 Gb/s"] and booked(tab).is_empty()
@@ -48,7 +43,7 @@ test "a booking that's cancelled, or cleared by a new shift, changes nothing" {
   run_for(tab, 11)
   expect clock(tab) == "15:55 Running"
   tab.click("Cancel booking")
-  wait(3500ms)
+  wait_steps(7)
   expect clock(tab) == "16:30 Running" and routes(tab).is_empty() and booked(tab).is_empty()
   expect logged(tab)[1..] == ["15:55 The booking for 16:00 is cancelled."]
 
@@ -57,7 +52,7 @@ test "a booking that's cancelled, or cleared by a new shift, changes nothing" {
   expect booked(tab) == ["Booked for 17:00", "Withdraw Halcyon"]
   start_shift(tab, "Quiet day")
   expect booked(tab).is_empty()
-  wait(15100ms)
+  wait_steps(30)
   expect clock(tab) == "17:30 Running" and routes(tab).is_empty()
 }
 
@@ -110,7 +105,7 @@ test "a booked suggestion clears a mark, as Apply does" {
   expect booked(tab) == ["Booked for 17:00", "Put Oriel back to normal"]
   run_for(tab, 23)
   expect clock(tab) == "16:55 Running" and routes(tab) == ["Oriel: +10 ms Set by hand"]
-  wait(500ms)
+  wait_steps(1)
   expect clock(tab) == "17:00 Running" and routes(tab).is_empty()
 }
 
@@ -135,7 +130,7 @@ test "a booked suggestion that agrees with a route since set by hand leaves its 
   book_for(tab, "01:30")
   expect booked(tab) == ["Booked for 01:30", "Make Brandmoor look 10 ms further"]
   set_by_hand(tab, :brandmoor, "+10 ms")
-  wait(3100ms)
+  wait_steps(6)
   expect clock(tab) == "01:30 Running" and routes(tab) == ["Brandmoor: +10 ms Set by hand"]
   expect fullness(tab, [:brandmoor]) == ["87%"]
   expect logged(tab).has("01:30 The booking for 01:30 is applied.")
@@ -208,13 +203,13 @@ test "the last time on offer is half an hour before the shift ends" {
   tab = open_quiet_day()
   tab.click("Fast")
   tab.click("Run")
-  wait(28150ms)
+  wait_fast_steps(281)
   draft(tab, :oriel, "+10 ms")
   tab.click("Apply later")
   expect tab.texts(css(".clock time, dialog option")) == ["14:25", "14:30"]
   tab.click("Back")
   tab.click("Discard")
-  wait(150ms)
+  wait_fast_steps(1)
   draft(tab, :oriel, "+10 ms")
   expect clock(tab) == "14:30 Waiting on the preview"
   expect tab.texts(css("#preview .heading button")) == ["Discard", "Apply"]
@@ -265,7 +260,7 @@ test "a refusal stops the clock and says why, until Run is pressed, with the aut
   book_for(tab, "01:00")
   tab.click("Fast")
   tab.click("Run")
-  wait(13s)
+  wait_fast_steps(130)
   expect clock(tab) == "01:00 Stopped by an alarm" and routes(tab).is_empty()
   expect tab.texts(css("#lost")) == ["0 Gb/s"]
   expect refusal_notice(tab) == ["Booking for 01:00 refused", "Its plan would now lose traffic."]
@@ -279,7 +274,7 @@ test "a refusal stops the clock and says why, until Run is pressed, with the aut
 
   tab.click("Run")
   expect refusal_notice(tab).is_empty()
-  wait(150ms)
+  wait_fast_steps(1)
   expect clock(tab) == "01:05 Running"
 }
 
@@ -304,7 +299,7 @@ test "a refusal stays for as long as the clock is stopped, and goes when Apply r
   // The autopilot has nothing to do, and this leaves Meridew over capacity.
   turn_on_both_switches(tab)
   set_by_hand(tab, :ishiro, "Withdraw")
-  wait(2s)
+  wait_steps(4)
   expect clock(tab) == "15:30 Stopped by an alarm" and refusal_notice(tab) == refusal
   set_by_hand(tab, :ishiro, "Normal")
   expect clock(tab) == "15:30 Running" and refusal_notice(tab).is_empty()

@@ -1,5 +1,7 @@
 import test_tabs { css, open_tab, wait }
-import ../operator { autopilot, draft, drafted, drill }
+import ../operator {
+  autopilot, draft, drafted, drill, run_until_settled, wait_for_waves, wait_steps,
+}
 
 with test_tabs
 
@@ -33,7 +35,7 @@ test "a withdrawal's cascade plays out on the map, and really ends as it did the
   expect tab.texts(css("#verdict")) == ["11 sites would topple. 46 providers would be unserved."]
   expect tab.texts(css(".caption")) == ["Preview: straight after the change"]
   expect tab.texts(css("#site-solano .figure")) == ["122%"]
-  wait(15s)
+  wait_for_waves()
   expect tab.texts(css(".caption")) == ["Preview: the settled result"]
   promised = tab.texts(css(".figure"))
 
@@ -41,20 +43,16 @@ test "a withdrawal's cascade plays out on the map, and really ends as it did the
   tab.click("Apply")
   expect tab.texts(css("#pace")) == ["Stopped by an alarm"]
     and tab.texts(css(".figure")) != promised
-  while tab.texts(css("#pace")) != ["Settled"] {
-    tab.click("Run")
-    wait(4s)
-  }
-
+  run_until_settled(tab)
   expect tab.texts(css(".figure")) == promised and tab.texts(css("#lost")) == ["3,365 Gb/s"]
 }
 
 test "choosing a wave stops the map there" {
   tab = open_tab("/")
   tab.click("Withdraw")
-  wait(3s)
+  wait(3s)  // The map is partway through the waves.
   tab.click("Solano 122%")
-  wait(15s)
+  wait_for_waves()
   expect tab.texts(css(".caption")) == ["Preview: straight after the change"]
 }
 
@@ -62,11 +60,11 @@ test "the clock waits for a preview, and a discarded one changes nothing" {
   tab = open_tab("/")
   tab.click("Run")
   tab.click("Withdraw")
-  wait(20s)
+  wait_steps(40)
   expect tab.texts(css(".clock time")) == ["01:00"] and tab.is_disabled("Pause")
   tab.click("Discard")
   expect tab.texts(css("#site-brandmoor .figure")) == ["141%"]
-  wait(600ms)
+  wait_steps(1)
   expect tab.texts(css(".clock time")) == ["01:05"]
 }
 
@@ -96,9 +94,9 @@ test "a change that's left out isn't applied, and the others are" {
 test "the autopilot and the clock wait for a preview, however long it's left" {
   tab = open_tab("/")
   tab.click(autopilot)
-  wait(300ms)
+  wait(300ms)  // The first step is yet to come.
   tab.click("+20 ms")
-  wait(20s)
+  wait_steps(40)
   promised = tab.texts(css(".figure"))
   tab.click("Apply")
   expect tab.texts(css("#log .change")) == ["01:00 Route for Brandmoor: +20 ms."]
@@ -119,14 +117,14 @@ test "the verdict has the color of the worst that would happen" {
 test "with demand held, the network settles as previewed even if the autopilot is on" {
   tab = open_tab("/")
   tab.click(autopilot)
-  wait(600ms)
+  wait_steps(1)
   tab.click("Hold demand")
   draft(tab, :karsk, "Withdraw")
   expect tab.texts(css(".caption")) == ["Preview: the settled result"]
   promised = tab.texts(css(".figure"))
 
   tab.click("Apply")
-  wait(3s)
+  wait_steps(6)
   expect tab.texts(css("#pace")) == ["Settled"]
   expect tab.texts(css(".figure")) == promised
 }

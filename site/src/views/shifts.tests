@@ -1,5 +1,5 @@
-import test_tabs { css, open_tab, wait }
-import ../operator { autopilot, drill, start_shift }
+import test_tabs { css, open_tab }
+import ../operator { autopilot, drill, run_for, start_shift, wait_fast_steps, wait_steps }
 
 with test_tabs
 
@@ -8,7 +8,7 @@ test "a whole shift ends in a report, and can be tried again" {
   tab = open_tab("/")
   tab.click("Fast")
   tab.click(autopilot)
-  wait(30s)
+  wait_fast_steps(300)
   expect tab.texts(css("#pace")) == ["Shift over"] and tab.is_disabled("Withdraw")
   expect tab.texts(css(".score b")) == ["100%"]
   changes = tab.count(css("#log .change"))
@@ -26,7 +26,7 @@ test "a new shift leaves behind the old one's draft, drill and held demand" {
   start_shift(tab, "Quiet day")
   expect tab.count(css("#preview, dialog, .damage")) == 0
   expect tab.is_visible("Nothing has happened yet.")
-  wait(600ms)
+  wait_steps(1)
   expect tab.texts(css(".clock time")) == ["15:05"]
 }
 
@@ -34,15 +34,14 @@ test "the day waits while a shift is being chosen" {
   tab = open_tab("/")
   tab.click("Run")
   tab.click("Shift: First night")
-  wait(5s)
+  wait_steps(10)
   tab.click("Cancel")
   expect tab.texts(css(".clock time")) == ["01:00"]
 }
 
 test "the log has the newest event first" {
   tab = open_tab("/")
-  tab.click("Run")
-  wait(1100ms)
+  run_for(tab, 2)
   tab.click("+10 ms")
   tab.click("Apply")
   expect tab.texts(css("#log li")) == [

@@ -1,5 +1,5 @@
-import test_tabs { css, open_tab, wait }
-import ../operator { drill, set_by_hand }
+import test_tabs { css, open_tab }
+import ../operator { drill, set_by_hand, wait_for_waves }
 
 with test_tabs
 
@@ -41,7 +41,7 @@ test "a drill during a preview changes the preview" {
   drill(tab, :solano, 20)
   expect tab.texts(css("#verdict")) == ["Solano would be pushed over capacity."]
   drill(tab, :solano, 80)
-  wait(15s)
+  wait_for_waves()
   expect tab.texts(css("#site-solano .figure")) == ["down"]
   expect tab.texts(css(".caption")) == ["Preview: the settled result"]
 }
