@@ -45,28 +45,6 @@ test "a provider's land and line follow it to a new site, and to none" {
   expect tab.attribute(land, "data-tip") == "Lakeland: 77 Gb/s unserved"
 }
 
-test "the page fits a phone, with the preview's buttons in sight" {
-  tab = open_tab("/")
-  tab.resize(390, 800)
-  expect not tab.overflows_horizontally(css("html"))
-  tab.click("Withdraw")
-  box = tab.bounding_box("Apply")
-  expect box.x + box.width <= 390.0 and 0.0 <= box.y <= 800.0 - box.height
-}
-
-test "the zoom buttons are clear of Oriel's land" {
-  tab = open_tab("/")
-  for (width, height) in [(1280, 720), (1024, 768), (1920, 1080), (390, 800)] {
-    tab.resize(width, height)
-    for isp in ["ochre", "reef", "kestrel"] {
-      land = tab.bounding_box(css("#land-{isp}"))
-      for button in ["Zoom in", "Zoom out", "Show all"] {
-        expect land.y + land.height <= tab.bounding_box(button).y
-      }
-    }
-  }
-}
-
 test "nothing that's done at random breaks the page" {
   set_time_limit(120s)
   open_tab("/").run_random_steps(80)

@@ -11,6 +11,29 @@ with test_tabs
 
 fn notes(tab: BrowserTab) -> List<Text> { tab.texts(css("#left-alone, #your-choice")) }
 
+test "the autopilot relieves Brandmoor, and restores it when the racks are mended" {
+  set_time_limit(120s)
+  tab = open_tab("/")
+  tab.click(autopilot)
+  wait_steps(2)
+  expect tab.texts(css("#site-brandmoor .padding")) == ["+10"]
+  wait_steps(70)
+  expect tab.count(css(".padding")) == 0 and tab.texts(css("#served")) == ["100%"]
+}
+
+test "the autopilot follows the whole of the first suggestion" {
+  tab = open_tab("/")
+  drill(tab, :tamarind, 35)
+  expect tab.count(css(".suggestion")) == 3
+  tab.click(autopilot)
+  wait_steps(1)
+  expect tab.texts(css("#log .change")) == [
+    "01:00 Route for Brandmoor: +10 ms.",
+    "01:00 Route for Solano: +10 ms.",
+    "01:00 Route for Tamarind: +30 ms.",
+  ]
+}
+
 test "the autopilot applies one suggestion a step, though two are on offer" {
   tab = open_quiet_day()
   drill(tab, :tamarind, 50)
@@ -26,6 +49,38 @@ test "the autopilot applies one suggestion a step, though two are on offer" {
   expect clock(tab) == "15:05 Running" and routes(tab) == ["Norhaven: +10 ms"]
   wait_steps(1)
   expect clock(tab) == "15:10 Running" and routes(tab).is_empty()
+}
+
+test "when nothing is safe the console says so, and the autopilot leaves the alarm to a person" {
+  tab = open_tab("/")
+  drill_until_only_a_plan_helps(tab)
+  expect tab.has_text(css("#no-advice"), "found no small change")
+  tab.click(autopilot)
+  wait_steps(4)
+  expect tab.texts(css("#pace")) == ["Stopped by an alarm"]
+}
+
+test "the autopilot waits while demand is held, says so, and then carries on" {
+  tab = open_tab("/")
+  tab.click("Hold demand")
+  tab.click(autopilot)
+  expect tab.texts(css("#pace, #autopilot-waits"))
+    == ["Stopped by an alarm", "It waits while demand is held."]
+  run_for(tab, 2)
+  expect tab.count(css("#log .change")) == 0
+
+  tab.click("Hold demand")
+  wait_steps(1)
+  expect tab.texts(css("#log .change, #autopilot-waits")) == ["01:00 Route for Brandmoor: +10 ms."]
+}
+
+test "an alarm stops the clock while the autopilot waits, though there's a suggestion for it" {
+  tab = open_tab("/")
+  tab.click("Hold demand")
+  tab.click(autopilot)
+  run_for(tab, 10)
+  expect tab.texts(css("#site-brandmoor .figure, #pace")) == ["Stopped by an alarm", "down"]
+  expect tab.texts(css(".suggestion b"))[0] == "Restart Brandmoor, looking 10 ms further"
 }
 
 test "an edited suggestion marks each of its routes, in the table and the panel, until a new shift" {

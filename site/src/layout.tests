@@ -1,8 +1,8 @@
 // Whether the page fits its screen.
-import test_tabs { BoundingBox, BrowserTab, css }
+import test_tabs { BoundingBox, BrowserTab, css, open_tab }
 import ./operator {
-  book_for, draft, drill, drill_until_only_a_plan_helps, open_on_screen, run_for, start_quiet_day,
-  wait_steps,
+  book_for, booked, draft, drill, drill_until_only_a_plan_helps, open_on_screen, open_quiet_day,
+  run_for, run_until_a_plan_is_refused, start_quiet_day, turn_on_both_switches, wait_steps,
 }
 import ./world/atlas { Site }
 
@@ -11,6 +11,19 @@ with test_tabs
 fn is_inside(inner: BoundingBox, outer: BoundingBox) -> Bool {
   outer.x <= inner.x <= outer.x + outer.width - inner.width
     and outer.y <= inner.y <= outer.y + outer.height - inner.height
+}
+
+// Whether all of a box is within this much of the screen, from its top left corner.
+fn is_on_screen(box: BoundingBox, width: Int, height: Int) -> Bool {
+  is_inside(box, BoundingBox { x: 0.0, y: 0.0, width: F64(width), height: F64(height) })
+}
+
+test "the page fits a phone, with the preview's buttons in sight" {
+  tab = open_tab("/")
+  tab.resize(390, 800)
+  expect not tab.overflows_horizontally(css("html"))
+  tab.click("Withdraw")
+  expect is_on_screen(tab.bounding_box("Apply"), 390, 800)
 }
 
 test "First night fits a small phone, with touch or without" {
@@ -26,9 +39,32 @@ test "First night fits a small phone, with touch or without" {
   tab.click("Run")
   expect not tab.overflows_horizontally("Pause")
   tab.press("w")
-  screen = BoundingBox { x: 0.0, y: 0.0, width: F64(width), height: F64(height) }
   for button in ["Discard", "Apply later", "Apply"] {
-    expect is_inside(tab.bounding_box(button), screen)
+    expect is_on_screen(tab.bounding_box(button), width, height)
+  }
+}
+
+test "on a phone, each site's name and how full it is are in sight without scrolling sideways" {
+  tab = open_tab("/")
+  width = each(390, 320)
+  tab.resize(width, 800)
+  for row in 2..=13 {
+    name = tab.bounding_box(css("tr[aria-rowindex=\"{row}\"] button"))
+    full = tab.bounding_box(css("tr[aria-rowindex=\"{row}\"] td:has(.fullness)"))
+    expect 0.0 <= name.x and name.x + name.width <= full.x and full.x + full.width <= F64(width)
+  }
+}
+
+test "the zoom buttons are clear of Oriel's land" {
+  tab = open_tab("/")
+  for (width, height) in [(1280, 720), (1024, 768), (1920, 1080), (390, 800)] {
+    tab.resize(width, height)
+    for isp in ["ochre", "reef", "kestrel"] {
+      land = tab.bounding_box(css("#land-{isp}"))
+      for button in ["Zoom in", "Zoom out", "Show all"] {
+        expect land.y + land.height <= tab.bounding_box(button).y
+      }
+    }
   }
 }
 
@@ -142,13 +178,43 @@ test "on any screen, a booking shows all of its changes, or counts them and scro
     book_for(tab, "15:30")
     for (width, height) in screens {
       tab.resize(width, height)
-      screen = BoundingBox { x: 0.0, y: 0.0, width: F64(width), height: F64(height) }
-      expect is_inside(tab.bounding_box(css("#booking")), screen)
+      expect is_on_screen(tab.bounding_box(css("#booking")), width, height)
       if changes_in_sight(tab) == List.filled(count, true) { continue }
       expect tab.texts(css("#booking small")) == [count.with_noun("change", "changes")]
       tab.scroll_by(css("#booking ul"), 0.0, 500.0)
       expect changes_in_sight(tab).last() == true
     }
+  }
+}
+
+test "a booking of every site stays in sight, clear of another preview, on any screen" {
+  set_time_limit(120s)
+  (width, height) = each((320, 640), (390, 800), (1280, 720))
+  tab = open_tab("/")
+  tab.resize(width, height)
+  for _ in Site.all { press_all(tab, "2 j") }
+  book_for(tab, "02:00")
+  tab.press("1")
+  tab.focus(css("#log"))
+  expect tab.count(css("#booking li")) == 12 and tab.texts(css("#booking small")) == ["12 changes"]
+  for target in ["#booking", "#booking button"] {
+    expect is_on_screen(tab.bounding_box(css(target)), width, height / 3)
+  }
+
+  expect not tab.overflows_horizontally(css("#preview"))
+  tab.click("Cancel booking")
+  expect booked(tab).is_empty() and tab.count(css("#preview")) == 1
+}
+
+test "on a phone, a refusal stays near the top of the screen as the page scrolls" {
+  set_time_limit(120s)
+  tab = open_quiet_day()
+  if each(false, true) { turn_on_both_switches(tab) }
+  run_until_a_plan_is_refused(tab)
+  tab.resize(390, 800)
+  for place in ["h1", "#log"] {
+    tab.hover(css(place))
+    expect is_on_screen(tab.bounding_box(css("#refusal")), 390, 300)
   }
 }
 

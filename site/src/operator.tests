@@ -89,6 +89,17 @@ pub fn run_until_settled(tab: BrowserTab) {
   while tab.texts(css("#pace")) != ["Settled"] { run_for(tab, 8) }
 }
 
+// On Quiet day, this books a plan that's right for 15:00 and would lose traffic at 01:00. It runs
+// on Fast, for ten steps longer than it takes to get there.
+pub fn run_until_a_plan_is_refused(tab: BrowserTab) {
+  draft(tab, :karsk, "Withdraw")
+  tab.click("Complete with a plan")
+  book_for(tab, "01:00")
+  tab.click("Fast")
+  tab.click("Run")
+  wait_fast_steps(130)
+}
+
 pub fn clock(tab: BrowserTab) -> Text { tab.texts(css(".clock time, #pace")).join(" ") }
 
 // What the table says of each route that isn't simply normal.

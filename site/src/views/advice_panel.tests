@@ -1,7 +1,6 @@
 import test_tabs { BrowserTab, css, open_tab }
 import ../operator {
-  autopilot, draft, drafted, drill, drill_until_only_a_plan_helps, run_for, run_until_settled,
-  wait_fast_steps, wait_steps,
+  autopilot, draft, drafted, drill, run_for, run_until_settled, wait_fast_steps, wait_steps,
 }
 
 with test_tabs
@@ -73,17 +72,6 @@ test "the `s` key previews the whole of the first suggestion, in place of any ot
   expect drafted(tab) == three_suggestions[0]
 }
 
-test "the autopilot follows the whole of the first suggestion" {
-  tab = open_with_three_suggestions()
-  tab.click(autopilot)
-  wait_steps(1)
-  expect tab.texts(css("#log .change")) == [
-    "01:00 Route for Brandmoor: +10 ms.",
-    "01:00 Route for Solano: +10 ms.",
-    "01:00 Route for Tamarind: +30 ms.",
-  ]
-}
-
 // Its first change alone would take Zanbar from 76% to 133%, and Norhaven from 83% to 116%.
 test "the suggestion for Vesper at 21:00 is applied whole, and swamps neither neighbor" {
   set_time_limit(120s)
@@ -115,48 +103,6 @@ test "after every site has toppled, they can all be brought back together" {
   expect tab.count(css("#changes li")) == 12
   tab.click("Apply")
   expect tab.texts(css("#lost")) == ["0 Gb/s"]
-}
-
-test "the autopilot relieves Brandmoor, and restores it when the racks are mended" {
-  set_time_limit(120s)
-  tab = open_tab("/")
-  tab.click(autopilot)
-  wait_steps(2)
-  expect tab.texts(css("#site-brandmoor .padding")) == ["+10"]
-  wait_steps(70)
-  expect tab.count(css(".padding")) == 0 and tab.texts(css("#served")) == ["100%"]
-}
-
-test "when nothing is safe the console says so, and the autopilot leaves the alarm to a person" {
-  tab = open_tab("/")
-  drill_until_only_a_plan_helps(tab)
-  expect tab.has_text(css("#no-advice"), "found no small change")
-  tab.click(autopilot)
-  wait_steps(4)
-  expect tab.texts(css("#pace")) == ["Stopped by an alarm"]
-}
-
-test "the autopilot waits while demand is held, says so, and then carries on" {
-  tab = open_tab("/")
-  tab.click("Hold demand")
-  tab.click(autopilot)
-  expect tab.texts(css("#pace, #autopilot-waits"))
-    == ["Stopped by an alarm", "It waits while demand is held."]
-  run_for(tab, 2)
-  expect tab.count(css("#log .change")) == 0
-
-  tab.click("Hold demand")
-  wait_steps(1)
-  expect tab.texts(css("#log .change, #autopilot-waits")) == ["01:00 Route for Brandmoor: +10 ms."]
-}
-
-test "an alarm stops the clock while the autopilot waits, though there's a suggestion for it" {
-  tab = open_tab("/")
-  tab.click("Hold demand")
-  tab.click(autopilot)
-  run_for(tab, 10)
-  expect tab.texts(css("#site-brandmoor .figure, #pace")) == ["Stopped by an alarm", "down"]
-  expect tab.texts(css(".suggestion b"))[0] == "Restart Brandmoor, looking 10 ms further"
 }
 
 // The buttons between the heading "Suggestions" and the next one.

@@ -1,8 +1,8 @@
 import test_tabs { BrowserTab, css, open_tab }
 import ../operator {
   autopilot, book_for, booked, clock, draft, drill, drill_until_only_a_plan_helps, fullness, logged,
-  open_quiet_day, refusal_notice, routes, run_for, set_by_hand, start_shift, turn_on_both_switches,
-  wait_fast_steps, wait_steps,
+  open_quiet_day, refusal_notice, routes, run_for, run_until_a_plan_is_refused, set_by_hand,
+  start_shift, turn_on_both_switches, wait_fast_steps, wait_steps,
 }
 import ../world/atlas { Site }
 
@@ -74,7 +74,6 @@ test "a new booking replaces the old, which stays in sight until then" {
   expect fullness(tab, [:brandmoor, :solano]) == ["70%", "69%"]
 }
 
-// The autopilot has a relief for this, but the operator set the alarm off.
 test "a booking that leaves a site over capacity stops the clock, with the autopilot on or off" {
   tab = open_quiet_day()
   if each(false, true) { tab.click(autopilot) }
@@ -86,6 +85,7 @@ test "a booking that leaves a site over capacity stops the clock, with the autop
   expect fullness(tab, [:meridew]) == ["110%"] and tab.texts(css("#lost")) == ["50 Gb/s"]
 }
 
+// The autopilot has a relief for this, but the operator set the alarm off.
 test "a booking that leaves a site over capacity stops the clock with both switches on" {
   tab = open_quiet_day()
   turn_on_both_switches(tab)
@@ -255,22 +255,10 @@ test "a refusal stops the clock and says why, until Run is pressed, with the aut
   set_time_limit(120s)
   tab = open_quiet_day()
   if each(false, true) { turn_on_both_switches(tab) }
-  draft(tab, :karsk, "Withdraw")
-  tab.click("Complete with a plan")
-  book_for(tab, "01:00")
-  tab.click("Fast")
-  tab.click("Run")
-  wait_fast_steps(130)
+  run_until_a_plan_is_refused(tab)
   expect clock(tab) == "01:00 Stopped by an alarm" and routes(tab).is_empty()
   expect tab.texts(css("#lost")) == ["0 Gb/s"]
   expect refusal_notice(tab) == ["Booking for 01:00 refused", "Its plan would now lose traffic."]
-
-  tab.resize(390, 800)
-  for place in ["h1", "#log"] {
-    tab.hover(css(place))
-    box = tab.bounding_box(css("#refusal"))
-    expect box.x + box.width <= 390.0 and 0.0 <= box.y <= 300.0 - box.height
-  }
 
   tab.click("Run")
   expect refusal_notice(tab).is_empty()
@@ -333,28 +321,4 @@ test "a refusal goes with another booking, a new shift, or a switch that resumes
   }
 
   expect refusal_notice(tab).is_empty()
-}
-
-test "a booking of every site stays in sight, clear of another preview, on any screen" {
-  set_time_limit(120s)
-  (width, height) = each((320, 640), (390, 800), (1280, 720))
-  tab = open_tab("/")
-  tab.resize(width, height)
-  for _ in Site.all {
-    tab.press("2")
-    tab.press("j")
-  }
-
-  book_for(tab, "02:00")
-  tab.press("1")
-  tab.focus(css("#log"))
-  expect tab.count(css("#booking li")) == 12 and tab.texts(css("#booking small")) == ["12 changes"]
-  for target in ["#booking", "#booking button"] {
-    box = tab.bounding_box(css(target))
-    expect box.x + box.width <= F64(width) and 0.0 <= box.y <= F64(height) / 3.0 - box.height
-  }
-
-  expect not tab.overflows_horizontally(css("#preview"))
-  tab.click("Cancel booking")
-  expect booked(tab).is_empty() and tab.count(css("#preview")) == 1
 }

@@ -68,14 +68,3 @@ test "the table, the bars and the gauges all rank the sites by their load for th
     }
   }
 }
-
-test "on a phone, each site's name and how full it is are in sight without scrolling sideways" {
-  tab = open_tab("/")
-  width = each(390, 320)
-  tab.resize(width, 800)
-  for row in 2..=13 {
-    name = tab.bounding_box(css("tr[aria-rowindex=\"{row}\"] button"))
-    full = tab.bounding_box(css("tr[aria-rowindex=\"{row}\"] td:has(.fullness)"))
-    expect 0.0 <= name.x and name.x + name.width <= full.x and full.x + full.width <= F64(width)
-  }
-}
