@@ -2,7 +2,7 @@ import ../rules/routing { Route }
 import ../rules/network { Choice }
 import ./atlas { Site }
 import ./desk { Desk }
-import ./incidents { Percent }
+import ./moves { Move, play }
 import ./promises
 import ./scenarios { Scenario }
 
@@ -197,32 +197,11 @@ test "a booked completion marks just the operator's changes, which may replace o
   expect desk.shift.network.routes == drafted and desk.set_by_hand == [Int(Site.karsk)]
 }
 
-type Move =
-  | choose(Site, Choice)
-  | drill(Site, Percent)
-  | suggestion
-  | plan
-  | complete
-  | apply
-  | cancel
-
-type Moves = List<Move> where it.size <= 4
+// These tests run the clock themselves, so that it's on a whole or half hour when they book.
+type MoveInPlace = Move where it is not :tick(_, _, _)
+type Moves = List<MoveInPlace> where it.size <= 4
 data Turn { before: Moves, is_an_hour_ahead: Bool, after: Moves, is_autopilot_on: Bool }
 type Turns = List<Turn> where it.size <= 3
-
-fn play(edit desk: Desk, moves: [Move]) {
-  for move in moves {
-    match move {
-      :choose(site, route) => desk.choose(site, route)
-      :drill(site, lost) => desk.drill(site, lost)
-      :suggestion => desk.draft_suggestion(0)
-      :plan => desk.draft_plan()
-      :complete => desk.complete_draft()
-      :apply => desk.apply()
-      :cancel => desk.cancel_booking()
-    }
-  }
-}
 
 // The proofs say nothing about a call that panics, or about the log. `twin` never has a booking.
 test "a day with bookings differs from one without only by a whole booking at its time" (

@@ -1,16 +1,10 @@
 import ../rules/network { Change, Choice }
+import ./moves { Move, play }
 import ./scenarios { Scenario }
 
-type Move =
-  | choose(Site, Choice)
-  | drill(Site, Percent)
-  | suggestion
-  | plan
-  | complete
-  | apply
-  | tick(Bool, Bool)
-
-type Moves = List<Move> where it.size <= 12
+// Nothing is booked here, so a cancel would be a wasted move.
+type UsefulMove = Move where it != :cancel
+type Moves = List<UsefulMove> where it.size <= 12
 type Turns = List<Moves> where it.size <= 4
 type Drills = List<(Site, Percent)> where it.size <= 6
 
@@ -23,19 +17,7 @@ test "the promises hold wherever an operator's moves lead" (
   follows_plans: Bool,
 ) {
   var desk = Desk(scenario)
-  for move in moves {
-    match move {
-      :choose(chosen, route) => desk.choose(chosen, route)
-      :drill(chosen, lost) => desk.drill(chosen, lost)
-      :suggestion => desk.draft_suggestion(0)
-      :plan => desk.draft_plan()
-      :complete => desk.complete_draft()
-      :apply => desk.apply()
-      :tick(is_demand_held, is_autopilot_on) =>
-        desk.tick(is_demand_held, is_autopilot_on, follows_plans: follows_plans)
-    }
-  }
-
+  play(edit desk, moves)
   expect applied_preview_comes_true(desk, 6 * 12, is_autopilot_on_after, follows_plans)
   for site in Site.all {
     expect applied_suggestion_swamps_nobody(desk, 0, drills, site)
@@ -53,28 +35,18 @@ test "a route that's set by hand stays so until the operator changes it or it to
   set_time_limit(120s)
   var desk = Desk(scenario), by_hand = Map<Size, Choice>(), own = List<Change>()
   for moves in turns {
-    for move in moves + [Move.apply] + List.filled(7, Move.tick(false, true)) {
-      match move {
-        :choose(chosen, route) => {
-          desk.choose(chosen, route)
-          own = copy desk.draft
+    for move in moves + [Move.apply] + List.filled(7, Move.tick(false, true, follows_plans)) {
+      if move == :apply and desk.can_apply() {
+        for change in desk.draft {
+          _ = by_hand.swap_remove(change.site)
+          if own.has(change) and change.route != :normal { by_hand[change.site] = change.route }
         }
-        :drill(chosen, lost) => desk.drill(chosen, lost)
-        :suggestion => desk.draft_suggestion(0)
-        :plan => desk.draft_plan()
-        :complete => desk.complete_draft()
-        :apply => {
-          for change in if desk.can_apply() { copy desk.draft } else { [] } {
-            _ = by_hand.swap_remove(change.site)
-            if own.has(change) and change.route != :normal { by_hand[change.site] = change.route }
-          }
 
-          desk.apply()
-          if desk.draft.is_empty() { own.clear() }
-        }
-        :tick(is_demand_held, is_autopilot_on) =>
-          desk.tick(is_demand_held, is_autopilot_on, follows_plans: follows_plans)
+        own.clear()
       }
+
+      play(edit desk, [move])
+      if move is :choose(_, _) { own = copy desk.draft }
 
       routes = desk.shift.network.routes
       by_hand.retain((site, _) => routes[site] != :toppled)
