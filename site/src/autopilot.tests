@@ -124,6 +124,21 @@ test "a site that topples loses its mark" {
   expect routes(tab) == all_toppled
 }
 
+test "choosing the route that the autopilot gave a site doesn't set it by hand" {
+  tab = open_quiet_day()
+  drill(tab, :oriel, 100)
+  turn_on_both_switches(tab)
+  run_for(tab, 1)
+  tab.click("Pause")
+  expect routes(tab) == ["Oriel: Withdrawn"]
+  draft(tab, :oriel, "Withdraw")
+  expect tab.count(css("#preview")) == 0 and routes(tab) == ["Oriel: Withdrawn"]
+
+  drill(tab, :oriel, 0)
+  run_for(tab, 1)
+  expect clock(tab) == "15:10 Running" and routes(tab).is_empty()
+}
+
 test "a site that's withdrawn by hand stays so, until the operator takes the suggestion" {
   tab = open_quiet_day()
   tab.click(autopilot)

@@ -1,7 +1,7 @@
 import test_tabs { BrowserTab, css, open_tab }
 import ../operator {
   autopilot, book_for, booked, clock, draft, drill, drill_until_only_a_plan_helps, fullness, logged,
-  open_quiet_day, refusal_notice, routes, run_for, run_until_a_plan_is_refused, set_by_hand,
+  open_quiet_day, refusal_notice, routes, run_for, run_until_a_plan_is_refused, select, set_by_hand,
   start_shift, turn_on_both_switches, wait_fast_steps, wait_steps,
 }
 import ../world/atlas { Site }
@@ -321,4 +321,52 @@ test "a refusal goes with another booking, a new shift, or a switch that resumes
   }
 
   expect refusal_notice(tab).is_empty()
+}
+
+test "a booking that only leaves a provider unserved sets off no alarm" {
+  set_time_limit(240s)
+  tab = open_quiet_day()
+  for site in [Site.halcyon, :solano, :tamarind] { draft(tab, site, "Withdraw") }
+  book_for(tab, "10:30")
+  tab.click("Fast")
+  tab.click("Run")
+  wait_fast_steps(234)
+  expect clock(tab) == "10:30 Running"
+  expect routes(tab) == [
+    "Halcyon: Withdrawn Set by hand",
+    "Solano: Withdrawn Set by hand",
+    "Tamarind: Withdrawn Set by hand",
+  ]
+  expect tab.texts(css("#advice h2, #troubles li"))
+    == ["Traffic has nowhere to land", "1 provider is unserved."]
+  expect tab.texts(css("#lost")) == ["13 Gb/s"]
+}
+
+// This booking will take Meridew to 110%.
+test "neither the chart nor how long a preview holds counts a booking that's waiting" {
+  tab = open_quiet_day()
+  draft(tab, :ishiro, "Withdraw")
+  book_for(tab, "15:30")
+  select(tab, :meridew)
+  expect tab.texts(css("#outlook")) == ["Has room throughout"]
+  draft(tab, :oriel, "+10 ms")
+  expect tab.texts(css("#holds")) == ["Holds for the next 12 hours."]
+}
+
+test "the choice of a time says whether the draft will be checked again" {
+  tab = open_tab("/")
+  draft(tab, :brandmoor, "Withdraw")
+  tab.click("Apply later")
+  expect tab.texts(css("#caution")) == [
+    "The preview is for the demand now. "
+      + "This draft is your own, so it will be applied whatever the demand is then.",
+  ]
+
+  tab.click("Back")
+  tab.click("Complete with a plan")
+  tab.click("Apply later")
+  expect tab.texts(css("#caution")) == [
+    "The preview is for the demand now. "
+      + "These changes will be checked again then, and refused if they no longer pass.",
+  ]
 }

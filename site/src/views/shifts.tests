@@ -1,5 +1,8 @@
 import test_tabs { css, open_tab }
-import ../operator { autopilot, drill, run_for, start_shift, wait_fast_steps, wait_steps }
+import ../operator {
+  autopilot, clock, drill, fullness, logged, routes, run_for, set_by_hand, start_shift,
+  wait_fast_steps, wait_steps,
+}
 
 with test_tabs
 
@@ -49,4 +52,24 @@ test "the log has the newest event first" {
     "01:00 Brandmoor is about to topple.",
     "01:00 A row of racks overheats, and Brandmoor loses 45% of its capacity.",
   ]
+}
+
+test "when First night's repairs end, a route that's set by hand stays, and can be put back" {
+  set_time_limit(120s)
+  tab = open_tab("/")
+  set_by_hand(tab, :brandmoor, "+10 ms")
+  wait_steps(60)
+  expect clock(tab) == "06:00 Running"
+  expect logged(tab).last() == "06:00 Repairs at Brandmoor are finished."
+  expect tab.texts(css("#site-load, #site .by-hand")) == ["150 of 620 Gb/s", "Set by hand"]
+  expect routes(tab) == ["Brandmoor: +10 ms Set by hand"]
+  expect tab.texts(css(".suggestion b")) == ["Put Brandmoor back to normal"]
+}
+
+test "Cup final starts with a surge that Ishiro has room for, so the clock runs" {
+  tab = open_tab("/")
+  start_shift(tab, "Cup final")
+  expect clock(tab) == "11:00 Running"
+  expect logged(tab) == ["11:00 The opening match kicks off, and demand round Ishiro is up 45%."]
+  expect fullness(tab, [:ishiro]) == ["97%"] and tab.texts(css("#lost")) == ["0 Gb/s"]
 }
