@@ -2,8 +2,7 @@
 import ./cascade { follows }
 import ./network { Change, Network, with_changes }
 import ./preview { preview }
-import ./routing { route_traffic }
-import ./safety { does_no_harm, is_safe, loss, lost }
+import ./safety { does_no_harm, is_safe, lost_after, lost_by_definition, lost_now }
 import ./search { most_changes }
 
 const most_suggestions = 3
@@ -22,7 +21,8 @@ pub fn suggest(network: Network, fixed: [Size] = []) -> List<Suggestion> {
 
   claim result.size <= 3
 
-  is_losing = lost(network.conditions, network.traffic()) > 0
+  lost = lost_now(network)
+  is_losing = lost > 0
   purpose = if is_losing { Purpose.relief } else { Purpose.restoration }
   proposals = if is_losing { search.reliefs(network, fixed) } else { search.restorations(network) }
 
@@ -32,7 +32,7 @@ pub fn suggest(network: Network, fixed: [Size] = []) -> List<Suggestion> {
     if suggestions.any(better => better.changes.all(change => changes.has(change))) { continue }
     if changes.any(change => fixed.has(change.site)) { continue }
     if not is_small(changes) or not is_safe(network, changes) { continue }
-    if purpose == :relief and not loses_less(network, changes) { continue }
+    if purpose == :relief and lost_after(network, changes) >= lost { continue }
     if purpose == :relief and search.has_idle_change(network, changes) { continue }
     proof safety.loses_no_more(
       network.conditions,
@@ -53,8 +53,9 @@ pub spec fn is_sound(network: Network, suggestion: Suggestion) -> Bool {
     and changes.all_distinct(change => change.site)
     and does_no_harm(conditions, before, after)
     and match suggestion.purpose {
-      :relief => loss(conditions, after) < loss(conditions, before)
-      :restoration => loss(conditions, before) == 0 and loss(conditions, after) == 0
+      :relief => lost_by_definition(conditions, after) < lost_by_definition(conditions, before)
+      :restoration =>
+        lost_by_definition(conditions, before) == 0 and lost_by_definition(conditions, after) == 0
     }
 }
 
@@ -66,16 +67,6 @@ fn is_small(changes: [Change]) -> Bool {
   }
 
   1 <= changes.size <= most_changes
-}
-
-fn loses_less(network: Network, changes: [Change]) -> Bool {
-  claim result
-    == (loss(network.conditions, with_changes(network.routes, changes))
-      < loss(network.conditions, network.routes))
-
-  conditions = network.conditions
-  after = route_traffic(conditions.providers, with_changes(network.routes, changes))
-  lost(conditions, after) < lost(conditions, network.traffic())
 }
 
 // The brief's second rule, as an operator would see it. Take any suggestion, and any site that's

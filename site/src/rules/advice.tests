@@ -1,5 +1,5 @@
 import ./cascade { Conditions }
-import ./examples { least_safe_loss, lost_after, network_of, random_network, row_of_sites }
+import ./examples { least_safe_loss, plain_lost_after, network_of, random_network, row_of_sites }
 import ./network { Choice, fuse_steps }
 import ./routing { Provider }
 
@@ -47,9 +47,8 @@ test "there's a suggestion whenever one change would safely help" (seed: u64) {
   for site in 0..5 {
     for route in search.choices {
       changes = [Change { site, route }]
-      if is_safe(network, changes) and loses_less(network, changes) {
-        expect not suggest(network).is_empty()
-      }
+      loses_less = plain_lost_after(network, changes) < plain_lost_after(network, [])
+      if is_safe(network, changes) and loses_less { expect not suggest(network).is_empty() }
     }
   }
 }
@@ -58,14 +57,14 @@ test "there's a suggestion whenever one change would safely help" (seed: u64) {
 test "the best suggestion comes first, and no single safe change beats it" (seed: u64) {
   (conditions, routes) = random_network(seed)
   network = network_of(conditions, routes)
-  losses = suggest(network).map(suggestion => lost_after(network, suggestion.changes))
+  losses = suggest(network).map(suggestion => plain_lost_after(network, suggestion.changes))
   expect losses == losses.sorted()
 
-  best = losses.first() else lost_after(network, [])
+  best = losses.first() else plain_lost_after(network, [])
   for site in 0..5 {
     for route in search.choices {
       changes = [Change { site, route }]
-      if is_safe(network, changes) { expect best <= lost_after(network, changes) }
+      if is_safe(network, changes) { expect best <= plain_lost_after(network, changes) }
     }
   }
 }
@@ -93,7 +92,7 @@ test "no safe set of up to three changes beats the first suggestion" (seed: u64,
       for _ in 0..fuse_steps { network.step() }
     }
 
-    expect lost_after(network, suggest(network).first()?.changes else [])
+    expect plain_lost_after(network, suggest(network).first()?.changes else [])
       == least_safe_loss(network)
   }
 }
@@ -114,7 +113,7 @@ test "with some routes fixed, no safe set of changes to the others beats the fir
       fixed: List<Size> = [first, second]
       changes = suggest(network, fixed: fixed).first()?.changes else []
       expect changes.all(change => change.site != first and change.site != second)
-      expect lost_after(network, changes) == least_safe_loss(network, fixed: fixed)
+      expect plain_lost_after(network, changes) == least_safe_loss(network, fixed: fixed)
     }
   }
 }

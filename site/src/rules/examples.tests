@@ -3,7 +3,7 @@ import random
 import ./cascade { Conditions }
 import ./network { Change, Choice, Network, with_changes }
 import ./routing { Gbps, Provider, Route, route_traffic }
-import ./safety { is_safe, lost }
+import ./safety { is_safe, lost_in }
 
 // Four sites in a row, 15 ms apart, that can each take 100. Each has one provider of its own.
 pub fn row_of_sites(demands: [Int]) -> Conditions {
@@ -48,9 +48,10 @@ pub fn network_of(conditions: Conditions, routes: [Route]) -> Network {
   network
 }
 
-pub fn lost_after(network: Network, changes: [Change]) -> Int {
+// This doesn't call `lost_after` or `traffic_after`, since it checks the code that does.
+pub fn plain_lost_after(network: Network, changes: [Change]) -> Int {
   conditions = network.conditions
-  lost(conditions, route_traffic(conditions.providers, with_changes(network.routes, changes)))
+  lost_in(conditions, route_traffic(conditions.providers, with_changes(network.routes, changes)))
 }
 
 // The least that's lost after any safe set of up to three changes, or none, by trying every one
@@ -62,7 +63,7 @@ pub fn least_safe_loss(
   from_site: Int = 0,
 ) -> Int {
   is_allowed = chosen.is_empty() or is_safe(network, chosen)
-  var least = if is_allowed { lost_after(network, chosen) } else { Int.max_value() }
+  var least = if is_allowed { plain_lost_after(network, chosen) } else { Int.max_value() }
   if chosen.size == 3 { return least }
   for site in from_site..network.routes.size {
     if fixed.has(site) { continue }

@@ -67,6 +67,11 @@ pub fn Network.traffic(self) -> Traffic {
   route_traffic(@conditions.providers, @routes)
 }
 
+// The traffic straight after some changes, before anything has had time to topple.
+pub fn Network.traffic_after(self, changes: [Change]) -> Traffic {
+  route_traffic(@conditions.providers, with_changes(@routes, changes))
+}
+
 pub fn Network.is_settled(self) -> Bool {
   claim result == is_stable(@conditions, @routes)
 

@@ -4,14 +4,14 @@ import ./cascade { Conditions }
 import ./health { busy_percent }
 import ./network { Change, Choice, Network, with_changes }
 import ./routing { Gbps, Provider, Route, load_at, route_traffic }
-import ./safety { loss, lost_with }
+import ./safety { lost_after, lost_by_definition, lost_now }
 
 part proofs/plan
 
 // The plan, if it's worth offering. While traffic is being lost, any plan is.
 pub fn offered_plan(network: Network, fixed: [Size]) -> List<Change>? {
   spec conditions = network.conditions
-  spec is_losing = loss(conditions, network.routes) > 0
+  spec is_losing = lost_by_definition(conditions, network.routes) > 0
   claim if result is some(changes) {
     is_plan(conditions, network.routes, fixed, changes) and not changes.is_empty()
   }
@@ -29,7 +29,7 @@ pub fn offered_plan(network: Network, fixed: [Size]) -> List<Change>? {
   }
 
   changes = try find_plan(network.conditions, network.routes, fixed)
-  if lost_with(network, []) > 0 { return changes }
+  if lost_now(network) > 0 { return changes }
   if not changes.is_empty() and leaves_room(network, changes) { changes } else { none }
 }
 
@@ -40,7 +40,7 @@ pub fn suggestion_or_plan(
   plan: List<Change>?,
 ) -> List<Change>? {
   changes = suggestion else return plan
-  if plan is none or lost_with(network, changes) == 0 { suggestion } else { plan }
+  if plan is none or lost_after(network, changes) == 0 { suggestion } else { plan }
 }
 
 // Every site that gains load ends at 90% or less.
@@ -55,8 +55,7 @@ fn leaves_room(network: Network, changes: [Change]) -> Bool {
   claim result
     == crowds_no_site(network.conditions, network.routes, with_changes(network.routes, changes))
 
-  before = network.traffic().loads
-  after = route_traffic(network.conditions.providers, with_changes(network.routes, changes)).loads
+  (before, after) = (network.traffic().loads, network.traffic_after(changes).loads)
   for site, capacity in network.conditions.capacities {
     is_busy = i128(after[site]) * 100 > i128(capacity) * busy_percent
     if after[site] > before[site] and is_busy { return false }

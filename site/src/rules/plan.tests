@@ -1,5 +1,5 @@
 import ./examples { all_normal, network_of, random_network, row_of_sites }
-import ./safety { lost }
+import ./safety { lost_in }
 
 const in_order: List<Route> = [:normal, :plus_10, :plus_20, :plus_30, :withdrawn]
 
@@ -13,7 +13,7 @@ fn all_solutions(conditions: Conditions, start: [Route], fixed: [Size]) -> List<
 
   sets.filter(routes => {
     traffic = route_traffic(conditions.providers, routes)
-    traffic.landings.all(landing => landing is not none) and lost(conditions, traffic) == 0
+    traffic.landings.all(landing => landing is not none) and lost_in(conditions, traffic) == 0
   })
 }
 

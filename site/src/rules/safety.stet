@@ -1,12 +1,20 @@
 // The check that every suggestion has to pass. The search in search.stet only proposes.
 import ./cascade { Conditions, is_overwhelming, is_stable }
 import ./network { Change, Network, with_changes }
-import ./routing { Gbps, Route, Traffic, load_at, route_traffic }
+import ./routing { Gbps, Route, Traffic, load_at }
 
 part proofs/safety
 
-// The traffic that's unserved, or that lands at a site with no room for it.
-pub fn lost(conditions: Conditions, traffic: Traffic) -> Int {
+// Traffic is lost if it's unserved, or lands at a site with no room for it. Claims measure that
+// with this function, from where each provider lands. The three below it are what the code calls.
+pub spec fn lost_by_definition(conditions: Conditions, routes: [Route]) -> Int {
+  (providers, capacities) = (conditions.providers, conditions.capacities)
+  load_at(providers, routes, none) + range_list(0, capacities.size)
+    .sum(site => max(load_at(providers, routes, site) - capacities[site], 0))
+}
+
+// What's lost out of some traffic that has already been routed.
+pub fn lost_in(conditions: Conditions, traffic: Traffic) -> Int {
   require traffic.loads.size == conditions.capacities.size
   claim result
     == traffic.unserved + range_list(0, traffic.loads.size)
@@ -17,19 +25,16 @@ pub fn lost(conditions: Conditions, traffic: Traffic) -> Int {
   total
 }
 
-// The same, worked out from where each provider lands.
-pub spec fn loss(conditions: Conditions, routes: [Route]) -> Int {
-  (providers, capacities) = (conditions.providers, conditions.capacities)
-  load_at(providers, routes, none) + range_list(0, capacities.size)
-    .sum(site => max(load_at(providers, routes, site) - capacities[site], 0))
+pub fn lost_now(network: Network) -> Int {
+  claim result == lost_by_definition(network.conditions, network.routes)
+
+  lost_in(network.conditions, network.traffic())
 }
 
-// What would be lost straight after some changes.
-pub fn lost_with(network: Network, changes: [Change]) -> Int {
-  claim result == loss(network.conditions, with_changes(network.routes, changes))
+pub fn lost_after(network: Network, changes: [Change]) -> Int {
+  claim result == lost_by_definition(network.conditions, with_changes(network.routes, changes))
 
-  conditions = network.conditions
-  lost(conditions, route_traffic(conditions.providers, with_changes(network.routes, changes)))
+  lost_in(network.conditions, network.traffic_after(changes))
 }
 
 // Nothing will topple, no site gains load that it has no room for, and no provider is cut off.
@@ -48,8 +53,7 @@ pub fn is_safe(network: Network, changes: [Change]) -> Bool {
   claim result
     == does_no_harm(network.conditions, network.routes, with_changes(network.routes, changes))
 
-  before = network.traffic()
-  after = route_traffic(network.conditions.providers, with_changes(network.routes, changes))
+  (before, after) = (network.traffic(), network.traffic_after(changes))
   has_room(network.conditions.capacities, before.loads, after.loads)
     and serves_as_many(before.landings, after.landings)
 }

@@ -2,8 +2,8 @@
 import ./cascade { breaking_percent }
 import ./health { busy_percent }
 import ./network { Change, Choice, Network, with_changes }
-import ./routing { Route, Traffic, route_traffic }
-import ./safety { lost }
+import ./routing { Route, Traffic }
+import ./safety { lost_in }
 
 pub const most_changes = 3
 
@@ -14,14 +14,14 @@ type Trial { changes: List<Change>, traffic: Traffic, lost: Int, crowding: Int, 
 
 fn Trial.new(network: Network, now: Traffic, changes: [Change]) -> Trial {
   conditions = network.conditions
-  traffic = route_traffic(conditions.providers, with_changes(network.routes, changes))
+  traffic = network.traffic_after(changes)
   var crowding = 0, moved = 0
   for site, load in traffic.loads { crowding += over_comfort(load, conditions.capacities[site]) }
   for id, provider in conditions.providers {
     if traffic.landings[id] != now.landings[id] { moved += provider.demand }
   }
 
-  Trial { changes, lost: lost(conditions, traffic), traffic, crowding, moved }
+  Trial { changes, lost: lost_in(conditions, traffic), traffic, crowding, moved }
 }
 
 fn over_comfort(load: Int, capacity: Int) -> Int { max(load - capacity * busy_percent / 100, 0) }
@@ -78,11 +78,10 @@ fn without_repeats(trials: [Trial]) -> List<List<Change>> {
 
 // Whether everyone would land in the same places without one of the changes.
 pub fn has_idle_change(network: Network, changes: [Change]) -> Bool {
-  (providers, routes) = (network.conditions.providers, network.routes)
-  landings = route_traffic(providers, with_changes(routes, changes)).landings
+  landings = network.traffic_after(changes).landings
   changes.any(idle => {
     others = changes.filter(change => change != idle)
-    route_traffic(providers, with_changes(routes, others)).landings == landings
+    network.traffic_after(others).landings == landings
   })
 }
 

@@ -8,7 +8,7 @@ import ../rules/plan {
   find_plan, has_no_solution, offered_plan, serves_everyone, suggestion_or_plan,
 }
 import ../rules/routing { Route, load_at }
-import ../rules/safety { loss, lost_with }
+import ../rules/safety { lost_after, lost_by_definition }
 import ./atlas { Site }
 import ./booking { Booking, Refusal, RefusedBooking, times_between }
 import ./forecast { Forecast }
@@ -85,7 +85,7 @@ pub fn Desk.has_own_changes(self) -> Bool { not @own_changes().is_empty() }
 
 pub fn Desk.offered_plan(self) -> List<Change>? {
   spec now = @shift.network
-  claim if result is none and loss(now.conditions, now.routes) > 0 {
+  claim if result is none and lost_by_definition(now.conditions, now.routes) > 0 {
     has_no_solution(now.conditions, now.routes, @set_by_hand)
   }
 
@@ -94,7 +94,7 @@ pub fn Desk.offered_plan(self) -> List<Change>? {
 
 // A site only topples if it's over capacity, so a draft that would topple one loses traffic first.
 pub fn Desk.can_complete(self) -> Bool {
-  @has_own_changes() and lost_with(@shift.network, @draft) > 0
+  @has_own_changes() and lost_after(@shift.network, @draft) > 0
 }
 
 // The plan for the other sites, if the operator's changes were made and set by hand.
@@ -395,7 +395,7 @@ pub fn Desk.tick(
 
   claim if (old @booking) is some(waiting) and waiting.origin is :plan | :completion(_) {
     (now, own) = (@shift.network, waiting.origin.own_among(waiting.changes))
-    (now.routes == was.routes or loss(now.conditions, now.routes) == 0)
+    (now.routes == was.routes or lost_by_definition(now.conditions, now.routes) == 0)
       and every site in stepped.set_by_hand {
         now.routes.get(site) == was.routes.get(site) or any change in own { change.site == site }
       }
@@ -578,8 +578,9 @@ spec fn followed_changes(desk: Desk, follows_plans: Bool) -> List<Change>? {
   network = desk.shift.network
   offered = if follows_plans { desk.offered_plan() } else { none }
   best = suggest(network, fixed: desk.set_by_hand).first() else return offered
-  is_losing = loss(network.conditions, network.routes) > 0
-  saves_everything = loss(network.conditions, with_changes(network.routes, best.changes)) == 0
+  is_losing = lost_by_definition(network.conditions, network.routes) > 0
+  saves_everything =
+    lost_by_definition(network.conditions, with_changes(network.routes, best.changes)) == 0
   if offered is not none and is_losing and not saves_everything { offered } else { best.changes }
 }
 

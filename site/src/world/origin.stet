@@ -1,6 +1,6 @@
 // Where some changes came from, and what follows from that when they're applied.
 import ../rules/network { Change, Network, with_changes }
-import ../rules/safety { does_no_harm, is_safe, loss, lost_with }
+import ../rules/safety { does_no_harm, is_safe, lost_after, lost_by_definition }
 
 // The console answers for its own changes, until the operator edits them.
 // A completion is the operator's `own` changes, and then a plan for the other sites.
@@ -28,7 +28,7 @@ pub spec fn are_spoiled(changes: [Change], origin: Origin, network: Network) -> 
   match origin {
     :operator => false
     :suggestion => not does_no_harm(network.conditions, network.routes, changed)
-    :plan | :completion(_) => loss(network.conditions, changed) > 0
+    :plan | :completion(_) => lost_by_definition(network.conditions, changed) > 0
   }
 }
 
@@ -38,6 +38,6 @@ pub fn Origin.allows(self, changes: [Change], network: Network) -> Bool {
   match self {
     :operator => true
     :suggestion => is_safe(network, changes)
-    :plan | :completion(_) => lost_with(network, changes) == 0
+    :plan | :completion(_) => lost_after(network, changes) == 0
   }
 }

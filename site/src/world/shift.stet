@@ -2,7 +2,7 @@
 import ../rules/health { Health, health_of }
 import ../rules/network { Change, Network, fuse_steps, is_one_step, with_changes }
 import ../rules/routing { Route }
-import ../rules/safety { lost }
+import ../rules/safety { lost_now }
 import ./atlas { Site }
 import ./booking { BookingNews }
 import ./daylight { day }
@@ -96,8 +96,8 @@ pub fn Shift.advance(edit self) -> ignorable Bool {
   before = health_of(@network)
   @samples.push(Sample {
     demand: @network.conditions.providers.sum(provider => provider.demand),
-    lost: lost(@network.conditions, @network.traffic()),
-    lost_unattended: lost(@unattended.conditions, @unattended.traffic()),
+    lost: lost_now(@network),
+    lost_unattended: lost_now(@unattended),
   })
 
   @network.step()

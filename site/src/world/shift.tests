@@ -1,6 +1,6 @@
 import random
 import ../rules/advice { suggest }
-import ../rules/examples { least_safe_loss, lost_after }
+import ../rules/examples { least_safe_loss, plain_lost_after }
 import ../rules/search { choices }
 
 const brandmoor = Int(Site.brandmoor)
@@ -103,10 +103,10 @@ test "in this world too, no safe set of up to three changes beats the first sugg
 
   for _ in 0..rng.below(13) { shift.step_in_place() }
   first = suggest(shift.network).first()?.changes else []
-  expect lost_after(shift.network, first) == least_safe_loss(shift.network)
+  expect plain_lost_after(shift.network, first) == least_safe_loss(shift.network)
 
   // The same holds once a route that it changes can't be changed.
   fixed = first.map(change => change.site)[..min(first.size, 1)]
   next = suggest(shift.network, fixed: fixed).first()?.changes else []
-  expect lost_after(shift.network, next) == least_safe_loss(shift.network, fixed: fixed)
+  expect plain_lost_after(shift.network, next) == least_safe_loss(shift.network, fixed: fixed)
 }

@@ -2,7 +2,7 @@
 import ../rules/cascade { Conditions }
 import ../rules/health { Health }
 import ../rules/routing { Provider, Route, is_nearest, load_at, route_traffic }
-import ../rules/safety { lost }
+import ../rules/safety { lost_in }
 import ./atlas { Isp, Site }
 
 part proofs/snapshot
@@ -68,7 +68,7 @@ pub fn Snapshot.new(conditions: Conditions, routes: [Route]) -> Snapshot {
 
   proof readings_add_up(isps, conditions.providers, routes)
   prove sites.sum(reading => reading.load) == traffic.loads.sum()
-  Snapshot { sites, isps, demand: isps.sum(isp => isp.demand), lost: lost(conditions, traffic) }
+  Snapshot { sites, isps, demand: isps.sum(isp => isp.demand), lost: lost_in(conditions, traffic) }
 }
 
 // Every site and every provider is listed once, in the atlas's order, with its true figures.
