@@ -1,7 +1,5 @@
 // The suggestions that the console makes.
-import ./cascade { follows }
 import ./network { Change, Network, with_changes }
-import ./preview { preview }
 import ./safety { does_no_harm, is_safe, lost_after, lost_by_definition, lost_now }
 import ./search { most_changes }
 
@@ -67,20 +65,4 @@ fn is_small(changes: [Change]) -> Bool {
   }
 
   1 <= changes.size <= most_changes
-}
-
-// The brief's second rule, as an operator would see it. Take any suggestion, and any site that's
-// within its capacity. In the preview, which is the settled result, nothing more has toppled, and
-// that site is still within its capacity.
-pub fn healthy_site_stays_healthy(network: Network, pick: Size, site: Size) -> Bool {
-  claim result
-
-  suggestions = suggest(network)
-  suggestion = suggestions.get(pick) else return true
-  capacity = network.conditions.capacities.get(site) else return true
-  if network.traffic().loads[site] > capacity { return true }
-
-  settled = preview(network, suggestion.changes)
-  settled.traffic.loads[site] <= capacity
-    and (settled.routes[site] != :toppled or network.routes[site] == :toppled)
 }

@@ -1,6 +1,7 @@
 import ./cascade { Conditions }
 import ./examples { least_safe_loss, plain_lost_after, network_of, random_network, row_of_sites }
 import ./network { Choice, fuse_steps }
+import ./preview { preview }
 import ./routing { Provider }
 
 // Site 0 has a provider of 30 that's almost as near to site 1, beside one of 80 that isn't.

@@ -1,6 +1,6 @@
 // What a set of changes would do, once every site that's going to topple has toppled.
 import ./cascade { after_waves, are_waves, is_inevitable, is_stable, settle }
-import ./network { Change, Network, arrives, fuse_steps, keeps_pace, step_keeps_pace, with_changes }
+import ./network { Change, Network, with_changes }
 import ./routing { Route, Traffic, route_traffic }
 
 // None stands for being unserved.
@@ -66,27 +66,4 @@ pub fn jumps_between(before: [Size?], after: [Size?]) -> List<Jump> {
   }
 
   jumps
-}
-
-// The brief's third rule. Make the changes for real, and run the network with demand unchanged. It
-// settles within one fuse for each of the preview's waves, and is then exactly as the preview said.
-pub fn preview_comes_true(start: Network, changes: [Change], steps: Size) -> Bool {
-  claim result
-
-  promised = preview(start, changes)
-  var network = copy start
-  network.apply(changes)
-  spec changed = network.routes
-  for step in 0..steps {
-    // Sites may fall sooner than their wave, but never later, and none falls that's in no wave.
-    invariant keeps_pace(network, changed, promised.waves, step)
-
-    spec earlier = network
-    network.step()
-    proof step_keeps_pace(network, earlier, changed, promised.waves, step)
-  }
-
-  proof arrives(network, changed, promised.waves, steps)
-  if not network.is_settled() { return steps < fuse_steps * promised.waves.size }
-  network.routes == promised.routes and network.traffic() == promised.traffic
 }

@@ -1,5 +1,6 @@
 // The main rules, from one press of a button to what the operator then sees. Each function plays
 // the operator's part on any desk, and is proved to return true. The page doesn't call them.
+// rules/promises.stet proves two of these rules for any network, without a desk.
 import ../rules/advice
 import ../rules/cascade
 import ../rules/network { Change, arrives, fuse_steps, keeps_pace, step_keeps_pace }
