@@ -1,6 +1,6 @@
 // The console's state, and everything that an operator can do to it.
 import ./rules/advice { suggest }
-import ./rules/network { Choice }
+import ./rules/network { Change, Choice }
 import ./rules/plan { suggestion_or_plan }
 import ./rules/routing { Route }
 import ./world/atlas { Site }
@@ -8,6 +8,7 @@ import ./world/booking { RefusedBooking }
 import ./world/desk { Desk }
 import ./world/incidents { Percent }
 import ./world/scenarios { Scenario }
+import ./world/words { change_text }
 
 // An alarm stops the clock, so that there's time to think.
 pub type Pace = paused | alarmed | running
@@ -39,6 +40,7 @@ pub live booking = @desk.booking
 pub live booking_times = @desk.booking_times()
 live has_own_changes = @desk.has_own_changes()
 live set_by_hand = @desk.set_by_hand
+pub live sites_set_by_hand = Site.all.filter(site => is_set_by_hand(site))
 pub live now = @shift.snapshot()
 pub live suggestions = suggest(@shift.network)
 pub live offered_plan = @desk.offered_plan()
@@ -148,6 +150,9 @@ pub fn drill(site: Site, knocked_out: Percent) {
 pub fn select(site: Site) { @selected = site }
 
 pub fn is_set_by_hand(site: Site) -> Bool { @set_by_hand.has(Int(site)) }
+
+// A change in words, which depend on the route that its site has now.
+pub fn describe(change: Change) -> Text { change_text(change, @shift.network.routes[change.site]) }
 
 pub fn drafted_route(site: Site) -> Route { @desk.drafted_routes()[Int(site)] }
 

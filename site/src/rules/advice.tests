@@ -1,6 +1,6 @@
 import ./cascade { Conditions }
 import ./examples { least_safe_loss, plain_lost_after, network_of, random_network, row_of_sites }
-import ./network { Choice, fuse_steps }
+import ./network { Choice, choices, fuse_steps }
 import ./preview { preview }
 import ./routing { Provider }
 
@@ -46,7 +46,7 @@ test "there's a suggestion whenever one change would safely help" (seed: u64) {
   (conditions, routes) = random_network(seed)
   network = network_of(conditions, routes)
   for site in 0..5 {
-    for route in search.choices {
+    for route in choices {
       changes = [Change { site, route }]
       loses_less = plain_lost_after(network, changes) < plain_lost_after(network, [])
       if is_safe(network, changes) and loses_less { expect not suggest(network).is_empty() }
@@ -63,7 +63,7 @@ test "the best suggestion comes first, and no single safe change beats it" (seed
 
   best = losses.first() else plain_lost_after(network, [])
   for site in 0..5 {
-    for route in search.choices {
+    for route in choices {
       changes = [Change { site, route }]
       if is_safe(network, changes) { expect best <= plain_lost_after(network, changes) }
     }

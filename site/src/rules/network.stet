@@ -12,6 +12,9 @@ pub const fuse_steps = 6
 
 pub type Choice = Route where it != :toppled
 
+// Every route that an operator can choose, with the gentlest first.
+pub const choices: List<Choice> = [:normal, :plus_10, :plus_20, :plus_30, :withdrawn]
+
 // Choosing any route for a toppled site also restarts it.
 pub data Change { site: Size, route: Choice }
 

@@ -1,14 +1,11 @@
 // Looks for small changes that might help. Nothing here is trusted: advice.stet checks it all.
 import ./cascade { breaking_percent }
 import ./health { busy_percent }
-import ./network { Change, Choice, Network, with_changes }
+import ./network { Change, Choice, Network, choices, with_changes }
 import ./routing { Route, Traffic }
 import ./safety { lost_in }
 
 pub const most_changes = 3
-
-// The gentlest comes first.
-pub const choices: List<Choice> = [:normal, :plus_10, :plus_20, :plus_30, :withdrawn]
 
 type Trial { changes: List<Change>, traffic: Traffic, lost: Int, crowding: Int, moved: Int }
 

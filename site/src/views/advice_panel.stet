@@ -2,11 +2,10 @@
 import ../console
 import ../rules/advice { Suggestion }
 import ../rules/network { Change }
-import ../world/atlas { Site }
 import ../world/forecast { Forecast }
 import ../world/outlook { how_long_it_holds }
 import ../world/snapshot { SiteReading, landing_text }
-import ../world/words { change_text, incident_text, listed, named }
+import ../world/words { incident_text, listed, named }
 
 pub view AdvicePanel() {
   <section id="advice" class="panel" aria-label="Advice">
@@ -52,18 +51,18 @@ pub view AdvicePanel() {
 }
 
 view LeftAlone() {
-  live sites = Site.all.filter(site => console.is_set_by_hand(site))
+  sites = console.sites_set_by_hand
 
-  if @sites.is_empty() { return }
+  if sites.is_empty() { return }
 
-  is_one = @sites.size == 1
+  is_one = sites.size == 1
 
   <p id="left-alone" class="muted">
-    "{named(@sites)} {if is_one { "is" } else { "are" }} set by hand, and being left alone."
+    "{named(sites)} {if is_one { "is" } else { "are" }} set by hand, and being left alone."
   </p>
   if console.is_relief_up_to_operator {
     <p id="your-choice" class="alert warning" role="status">
-      "Every safe relief would change {if is_one { named(@sites) } else { "one of them" }}, "
+      "Every safe relief would change {if is_one { named(sites) } else { "one of them" }}, "
       "so the choice is yours."
     </p>
   }
@@ -125,21 +124,52 @@ fn why_no_advice() -> Text {
 }
 
 view Suggested(suggestion: Suggestion, index: Size) {
-  live forecast = Forecast(console.shift.network, suggestion.changes)
+  <Offer
+    class="suggestion"
+    changes={suggestion.changes}
+    label="Preview suggestion {index + 1}"
+    is_urgent={index == 0 and suggestion.purpose == :relief}
+    on.preview={console.propose_suggestion(index)}
+  />
+}
 
-  <div class="suggestion">
+view Plan(changes: List<Change>) {
+  <h3>"A plan that serves everyone"</h3>
+  <Offer
+    id="plan"
+    changes={changes}
+    label="Preview the plan"
+    is_urgent={console.now.lost > 0}
+    says_how_long={true}
+    on.preview={console.propose_plan()}
+  />
+}
+
+// The card for a suggestion or a plan: its changes, what they'd do, and a button to preview them.
+view Offer(
+  changes: List<Change>,
+  label: Str,
+  is_urgent: Bool,
+  says_how_long: Bool = false,
+  on.preview,
+  ...div,
+) {
+  live forecast = Forecast(console.shift.network, changes)
+
+  <div class="offer" ...>
     <div>
-      for change in suggestion.changes key change.site {
-        <b>{change_text(change, console.shift.network.routes[change.site])}</b>
-      }
+      for change in changes key change.site { <b>{console.describe(change)}</b> }
       <small>{effect_text(@forecast)}</small>
+      if says_how_long {
+        <small class="holds">{how_long_it_holds(console.shift, @forecast.settled)}</small>
+      }
     </div>
     <button
       class="small"
-      class.primary={index == 0 and suggestion.purpose == :relief}
-      aria-label="Preview suggestion {index + 1}"
+      class.primary={is_urgent}
+      aria-label={label}
       on.click={
-        console.propose_suggestion(index)
+        on.preview()
         Window.focus("preview")
       }
     >
@@ -154,38 +184,12 @@ fn is_suggested(changes: [Change]) -> Bool {
   })
 }
 
-view Plan(changes: List<Change>) {
-  live forecast = Forecast(console.shift.network, changes)
-
-  <h3>"A plan that serves everyone"</h3>
-  <div id="plan">
-    <div>
-      for change in changes key change.site {
-        <b>{change_text(change, console.shift.network.routes[change.site])}</b>
-      }
-      <small>{effect_text(@forecast)}</small>
-      <small class="holds">{how_long_it_holds(console.shift, @forecast.settled)}</small>
-    </div>
-    <button
-      class="small"
-      class.primary={console.now.lost > 0}
-      aria-label="Preview the plan"
-      on.click={
-        console.propose_plan()
-        Window.focus("preview")
-      }
-    >
-      "Preview"
-    </button>
-  </div>
-}
-
 view NoPlan() {
-  live sites = Site.all.filter(site => console.is_set_by_hand(site))
+  sites = console.sites_set_by_hand
 
   <p id="no-plan">
     "No routes can serve everyone at this demand"
-    if not @sites.is_empty() { ", with {named(@sites)} set by hand" }
+    if not sites.is_empty() { ", with {named(sites)} set by hand" }
     "."
   </p>
 }

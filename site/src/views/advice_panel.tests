@@ -2,6 +2,7 @@ import test_tabs { BrowserTab, css, open_tab }
 import ../operator {
   autopilot, draft, drafted, drill, run_for, run_until_settled, wait_fast_steps, wait_steps,
 }
+import ../world/atlas { Site }
 
 with test_tabs
 

@@ -4,7 +4,7 @@ import widgets/dialog { Dialog }
 import ../console
 import ../world/booking { Booking, RefusedBooking }
 import ../world/daylight { clock_text }
-import ../world/words { change_text, refusal_text }
+import ../world/words { refusal_sentence }
 
 pub view TimePicker() {
   var minute = console.booking_times[0]
@@ -58,17 +58,15 @@ pub view BookingPanel(booking: Booking) {
     </div>
     <ul tabindex="0" aria-label="Booked changes">
       for change in booking.changes key change.site {
-        <li>{change_text(change, console.shift.network.routes[change.site])}</li>
+        <li>{console.describe(change)}</li>
       }
     </ul>
   </section>
 }
 
 pub view RefusalNotice(refused: RefusedBooking) {
-  reason = refusal_text(refused.reason)
-
   <section id="refusal" class="panel" role="alert">
     <h2><Icon name={icons.triangle_alert}/>"Booking for {clock_text(refused.minute)} refused"</h2>
-    <p>"{reason[..1].upper_ascii()}{reason[1..]}."</p>
+    <p>{refusal_sentence(refused.reason)}</p>
   </section>
 }

@@ -4,7 +4,7 @@ import ../world/atlas { Site }
 import ../world/booking { BookingNews }
 import ../world/daylight { clock_text }
 import ../world/shift { Event }
-import ../world/words { incident_text, refusal_text, route_label }
+import ../world/words { incident_text, refusal_clause, route_label }
 
 pub view Log() {
   <section class="panel" aria-label="Log">
@@ -46,7 +46,7 @@ fn booking_text(news: BookingNews) -> Text {
     :cancelled(minute) => "The booking for {clock_text(minute)} is cancelled."
     :applied(minute) => "The booking for {clock_text(minute)} is applied."
     :refused(minute, why) =>
-      "The booking for {clock_text(minute)} is refused, since {refusal_text(why)}."
+      "The booking for {clock_text(minute)} is refused, since {refusal_clause(why)}."
   }
 }
 

@@ -4,7 +4,7 @@ import ../console
 import ../world/atlas { Site }
 import ../world/forecast { Forecast, Move, Wave }
 import ../world/outlook { how_long_it_holds }
-import ../world/words { change_text }
+import ../world/words { spoiled_draft_text }
 import ./parts { LoadBar, SiteName }
 
 pub view PreviewPanel(forecast: Forecast) {
@@ -39,14 +39,7 @@ pub view PreviewPanel(forecast: Forecast) {
       </p>
     }
     if not console.can_apply {
-      <p id="unsafe" role="alert">
-        if console.origin == :suggestion {
-          "Since the drill, this is no longer a safe suggestion. "
-        } else {
-          "Since the drill, this plan would lose traffic. "
-        }
-        "Discard it, undo the drill, or choose a route to make it your own."
-      </p>
+      <p id="unsafe" role="alert">{spoiled_draft_text(console.origin)}</p>
     }
     <p
       id="verdict"
@@ -75,7 +68,7 @@ pub view PreviewPanel(forecast: Forecast) {
 view Changes() {
   <ul id="changes">
     for change in console.draft key change.site {
-      text = change_text(change, console.shift.network.routes[change.site])
+      text = console.describe(change)
       <li>
         {text}
         if console.origin is :completion(own) and own.has(change) {

@@ -1,6 +1,6 @@
 // The selected site: how it's doing, who lands there, and the route that it advertises.
 import ../console
-import ../rules/search { choices }
+import ../rules/network { choices }
 import ../world/atlas { Site }
 import ../world/snapshot { IspReading, SiteReading, landing_text }
 import ../world/words { route_label }

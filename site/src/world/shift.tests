@@ -1,7 +1,7 @@
 import random
 import ../rules/advice { suggest }
 import ../rules/examples { least_safe_loss, plain_lost_after }
-import ../rules/search { choices }
+import ../rules/network { choices }
 
 const brandmoor = Int(Site.brandmoor)
 

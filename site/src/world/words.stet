@@ -1,9 +1,10 @@
-// How routes, changes and lists of sites are put to the operator.
+// How routes, changes, refusals and lists of sites are put to the operator.
 import ../rules/network { Change }
 import ../rules/routing { Route }
 import ./atlas { Site }
 import ./booking { Refusal }
 import ./incidents { Incident }
+import ./origin { Origin }
 
 pub table route_label(route: Route) -> Str {
   :normal    => "Normal"
@@ -36,7 +37,25 @@ pub fn incident_text(incident: Incident) -> Text {
   }
 }
 
-pub fn refusal_text(refusal: Refusal) -> Text {
+// Why Apply refuses the draft, and what to do about it.
+pub fn spoiled_draft_text(origin: Origin) -> Text {
+  reason = if origin == :suggestion {
+    "this is no longer a safe suggestion"
+  } else {
+    "this plan would lose traffic"
+  }
+
+  "Since the drill, {reason}. Discard it, undo the drill, or choose a route to make it your own."
+}
+
+// Why a booking was refused.
+pub fn refusal_sentence(refusal: Refusal) -> Text {
+  clause = refusal_clause(refusal)
+  "{clause[..1].upper_ascii()}{clause[1..]}."
+}
+
+// The same, to follow "since".
+pub fn refusal_clause(refusal: Refusal) -> Text {
   match refusal {
     :unsafe_suggestion => "it's no longer a safe suggestion"
     :loses_traffic => "its plan would now lose traffic"
