@@ -1,9 +1,9 @@
 // The console's state, and everything that an operator can do to it.
 import ./rules/advice { suggest }
 import ./rules/network { Change, Choice }
-import ./rules/plan { suggestion_or_plan }
 import ./rules/routing { Route }
 import ./world/atlas { Site }
+import ./world/autopilot { Options, Switches }
 import ./world/booking { RefusedBooking }
 import ./world/desk { Desk }
 import ./world/incidents { Percent }
@@ -20,9 +20,7 @@ pub var selected = Site.brandmoor
 pub var pace = Pace.alarmed
 pub var overlay: Overlay? = none
 pub var is_fast = false
-pub var is_demand_held = false
-pub var is_autopilot_on = false
-pub var follows_plans = false
+pub var switches = Switches {}
 
 // This is shown in the booking's place, until the clock runs again or there's another booking.
 pub var refused: RefusedBooking? = none
@@ -42,7 +40,6 @@ live has_own_changes = @desk.has_own_changes()
 live set_by_hand = @desk.set_by_hand
 pub live sites_set_by_hand = Site.all.filter(site => is_set_by_hand(site))
 pub live now = @shift.snapshot()
-pub live suggestions = suggest(@shift.network)
 pub live offered_plan = @desk.offered_plan()
 pub live forecast = @desk.forecast()
 pub live pictured = if @forecast is some(ahead) { ahead.after(@waves_shown) } else { @now }
@@ -53,26 +50,20 @@ pub live has_no_completion = @has_asked_to_complete and @desk.completion() is no
 pub live can_run = @desk.can_run()
 pub live is_ticking = @can_run and @pace == :running and @overlay is none
 
-// The suggestions that change no route that's set by hand. They may not be among those listed.
-live open_to_autopilot = if @set_by_hand.is_empty() {
-  @suggestions
-} else {
-  suggest(@shift.network, fixed: @set_by_hand)
-}
+live autopilot_options = Options(@shift.network, @set_by_hand)
+live autopilot_move = @autopilot_options.next_move(@switches)
+live is_autopilot_ready = @switches.lets_autopilot_act() and @autopilot_move is not none
 
-live plan_to_follow = if @follows_plans { @offered_plan } else { none }
+// While no route is set by hand, the listed suggestions are the autopilot's, so one search does.
+pub live suggestions = if @set_by_hand.is_empty() {
+  @autopilot_options.suggestions
+} else {
+  suggest(@shift.network)
+}
 
 // There are safe reliefs, but each would change a route that's set by hand, and no plan steps in.
-pub live is_relief_up_to_operator = @suggestions.first()?.purpose == :relief
-  and @open_to_autopilot.is_empty()
-  and @plan_to_follow is none
-
-// The autopilot waits while demand is held, so an alarm can't be left to it then.
-live autopilot_next = if @is_autopilot_on and not @is_demand_held {
-  suggestion_or_plan(@shift.network, @open_to_autopilot.first()?.changes, @plan_to_follow)
-} else {
-  none
-}
+pub live is_relief_up_to_operator =
+  @suggestions.first()?.purpose == :relief and @autopilot_move is none
 
 task keep_time {
   run while @is_ticking
@@ -84,12 +75,12 @@ task keep_time {
 }
 
 fn tick() {
-  // The desk searches again, so it's only asked when it will find something.
-  has_advice = @autopilot_next is not none
-  alarm = @desk.tick(@is_demand_held, has_advice, follows_plans: @follows_plans) else return
+  // Reading the options may start a search, which is wasted unless the autopilot acts.
+  known = if @switches.lets_autopilot_act() { @autopilot_options } else { none }
+  alarm = @desk.tick(@switches, known: known) else return
 
   // While traffic is being lost, whatever the autopilot would do is a relief.
-  if alarm == :step and @autopilot_next is not none and @now.lost > 0 { return }
+  if alarm == :step and @is_autopilot_ready and @now.lost > 0 { return }
   if alarm is :refusal(refused) { @refused = refused }
   sound_alarm()
 }
@@ -108,7 +99,7 @@ pub fn start(scenario: Scenario) {
   @desk = Desk(scenario, u64(Random.below(1 << 32)))
   replay()
   close()
-  @is_demand_held = false
+  @switches.is_demand_held = false
   run_clock()
   if @now.most_urgent() is not none { sound_alarm() }
 }
@@ -124,20 +115,20 @@ pub fn toggle_running() {
 
 pub fn toggle_fast() { @is_fast = not @is_fast }
 
-pub fn toggle_hold() { @is_demand_held = not @is_demand_held }
+pub fn toggle_hold() { @switches.is_demand_held = not @switches.is_demand_held }
 
 pub fn set_autopilot(is_on: Bool) {
-  @is_autopilot_on = is_on
+  @switches.is_autopilot_on = is_on
   resume_for_autopilot()
 }
 
 pub fn set_follows_plans(is_on: Bool) {
-  @follows_plans = is_on
+  @switches.follows_plans = is_on
   if is_on { resume_for_autopilot() }
 }
 
 fn resume_for_autopilot() {
-  if @pace == :alarmed and @autopilot_next is not none { run_clock() }
+  if @pace == :alarmed and @is_autopilot_ready { run_clock() }
 }
 
 pub fn drill(site: Site, knocked_out: Percent) {

@@ -4,7 +4,7 @@ import ./cascade { Conditions }
 import ./health { busy_percent }
 import ./network { Change, Choice, Network, with_changes }
 import ./routing { Gbps, Provider, Route, load_at, route_traffic }
-import ./safety { lost_after, lost_by_definition, lost_now }
+import ./safety { lost_by_definition, lost_now }
 
 part proofs/plan
 
@@ -31,16 +31,6 @@ pub fn offered_plan(network: Network, fixed: [Size]) -> List<Change>? {
   changes = try find_plan(network.conditions, network.routes, fixed)
   if lost_now(network) > 0 { return changes }
   if not changes.is_empty() and leaves_room(network, changes) { changes } else { none }
-}
-
-// The autopilot's choice. A restoration loses nothing, so it always comes before a plan.
-pub fn suggestion_or_plan(
-  network: Network,
-  suggestion: List<Change>?,
-  plan: List<Change>?,
-) -> List<Change>? {
-  changes = suggestion else return plan
-  if plan is none or lost_after(network, changes) == 0 { suggestion } else { plan }
 }
 
 // Every site that gains load ends at 90% or less.

@@ -24,7 +24,7 @@ pub view AdvicePanel() {
       <input
         type="checkbox"
         role="switch"
-        checked={console.is_autopilot_on}
+        checked={console.switches.is_autopilot_on}
         on.change={console.set_autopilot(checked)}
       />
       "Follow the first suggestion automatically"
@@ -33,15 +33,15 @@ pub view AdvicePanel() {
       <input
         type="checkbox"
         role="switch"
-        checked={console.follows_plans}
+        checked={console.switches.follows_plans}
         on.change={console.set_follows_plans(checked)}
       />
       "Follow plans too"
     </label>
-    if console.is_autopilot_on and console.is_demand_held {
+    if console.switches.is_autopilot_on and console.switches.is_demand_held {
       <p id="autopilot-waits" class="muted">"It waits while demand is held."</p>
     }
-    if console.is_autopilot_on { <LeftAlone/> }
+    if console.switches.is_autopilot_on { <LeftAlone/> }
     if console.now.sites.count(reading => reading.route != :normal) > 1 {
       <h3>"Reset the routes"</h3>
       <p class="muted">"Unlike a suggestion, this may swamp a site."</p>

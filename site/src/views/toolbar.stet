@@ -34,7 +34,7 @@ pub view Toolbar() {
       </button>
       <button
         class="ghost"
-        aria-pressed={console.is_demand_held}
+        aria-pressed={console.switches.is_demand_held}
         data-tip="Stop the sun, and watch the network settle"
         on.click={console.toggle_hold()}
       >
@@ -59,7 +59,7 @@ fn pace_text() -> Str {
   match console.pace {
     :paused => "Paused"
     :alarmed => "Stopped by an alarm"
-    :running if not console.is_demand_held => "Running"
+    :running if not console.switches.is_demand_held => "Running"
     :running => if console.shift.network.is_settled() { "Settled" } else { "Settling" }
   }
 }

@@ -1,8 +1,9 @@
 import ../rules/routing { Route }
 import ../rules/network { Choice }
 import ./atlas { Site }
+import ./autopilot { Switches }
 import ./desk { Desk }
-import ./moves { Move, play }
+import ./moves { Move, demand_held, following_suggestions, play, switches_off }
 import ./promises
 import ./scenarios { Scenario }
 
@@ -52,7 +53,7 @@ test "neither an empty draft nor one that Apply would refuse can be booked" {
 }
 
 fn run_until(edit desk: Desk, minute: Int) {
-  while desk.shift.minute < minute { desk.tick(false, false) }
+  while desk.shift.minute < minute { desk.tick(switches_off) }
 }
 
 fn route_of(desk: Desk, site: Site) -> Route { desk.shift.network.routes[Int(site)] }
@@ -70,13 +71,13 @@ test "a booking is applied at its time, and only then" {
   expect route_of(desk, :halcyon) == :normal
 
   // Neither held demand nor an open preview lets the clock reach it.
-  desk.tick(true, false)
+  desk.tick(demand_held)
   desk.choose(:oriel, :plus_10)
-  desk.tick(false, false)
+  desk.tick(switches_off)
   desk.discard()
   expect route_of(desk, :halcyon) == :normal and desk.booking is not none
 
-  desk.tick(false, false)
+  desk.tick(switches_off)
   expect route_of(desk, :halcyon) == :withdrawn and desk.booking is none
   set_by_hand(edit desk, :halcyon, :normal)
   run_until(edit desk, 1020)
@@ -89,7 +90,7 @@ test "a route that's already as booked isn't counted, but is marked as the opera
   desk.choose(:brandmoor, :plus_10)
   desk.choose(:oriel, :plus_10)
   desk.book(90)
-  desk.follow_advice()
+  desk.follow_advice(following_suggestions)
   expect route_of(desk, :brandmoor) == :plus_10 and desk.set_by_hand.is_empty()
   run_until(edit desk, 90)
   expect desk.shift.changes_made() == 2
@@ -198,7 +199,7 @@ test "a booked completion marks just the operator's changes, which may replace o
 }
 
 // These tests run the clock themselves, so that it's on a whole or half hour when they book.
-type MoveInPlace = Move where it is not :tick(_, _, _)
+type MoveInPlace = Move where it is not :tick(_)
 type Moves = List<MoveInPlace> where it.size <= 4
 data Turn { before: Moves, is_an_hour_ahead: Bool, after: Moves, is_autopilot_on: Bool }
 type Turns = List<Turn> where it.size <= 3
@@ -220,12 +221,13 @@ test "a day with bookings differs from one without only by a whole booking at it
     desk.book(minute)
     play(edit desk, turn.after)
     desk.discard()
+    switches = Switches { is_autopilot_on: turn.is_autopilot_on, follows_plans: true }
     for _ in 0..6 {
       waiting = copy desk.booking
       var twin = copy desk
       twin.cancel_booking()
-      twin.tick(false, turn.is_autopilot_on, follows_plans: true)
-      desk.tick(false, turn.is_autopilot_on, follows_plans: true)
+      twin.tick(switches)
+      desk.tick(switches)
 
       var routes = copy twin.shift.network.routes, count = twin.shift.changes_made()
       if waiting is some(due) and due.minute == desk.shift.minute {
@@ -253,6 +255,7 @@ test "no booked suggestion or plan undoes a later route by hand, at any site tha
   is_autopilot_on: Bool,
 ) {
   set_time_limit(120s)
+  switches = Switches { is_autopilot_on, follows_plans: true }
   for offer in [Move.suggestion, :plan] {
     var desk = Desk(scenario)
     play(edit desk, moves + [Move.apply, offer])
@@ -262,7 +265,7 @@ test "no booked suggestion or plan undoes a later route by hand, at any site tha
       var later = copy desk
       later.choose(Site.all[site], route)
       change = Change { site, route }
-      expect promises.later_route_outlasts_booking(later, change, 6, is_autopilot_on, true)
+      expect promises.later_route_outlasts_booking(later, change, 6, switches)
     }
   }
 }

@@ -4,12 +4,11 @@
 import ../rules/advice { suggest }
 import ../rules/cascade { follows }
 import ../rules/network { Change, Choice, changes_add_up, fuse_steps, is_one_step, with_changes }
-import ../rules/plan {
-  find_plan, has_no_solution, offered_plan, serves_everyone, suggestion_or_plan,
-}
+import ../rules/plan { find_plan, has_no_solution, offered_plan, serves_everyone }
 import ../rules/routing { Route, load_at }
 import ../rules/safety { lost_after, lost_by_definition }
 import ./atlas { Site }
+import ./autopilot { Options, Switches }
 import ./booking { Booking, Refusal, RefusedBooking, times_between }
 import ./forecast { Forecast }
 import ./incidents { Percent }
@@ -357,18 +356,13 @@ pub fn Desk.cancel_booking(edit self) {
 }
 
 // Whether the next tick brings the clock to the booked time.
-fn Desk.is_booking_due(self, is_demand_held: Bool) -> Bool {
-  @can_run() and not is_demand_held and @booking?.minute == @shift.minute + step_minutes
+fn Desk.is_booking_due(self, switches: Switches) -> Bool {
+  @can_run() and not switches.is_demand_held and @booking?.minute == @shift.minute + step_minutes
 }
 
 // All that happens by itself at each beat of the timer. Returns the alarm that it set off, if any.
-pub fn Desk.tick(
-  edit self,
-  is_demand_held: Bool,
-  is_autopilot_on: Bool,
-  follows_plans: Bool = false,
-) -> ignorable Alarm? {
-  spec stepped = after_step(old self, is_demand_held, is_autopilot_on, follows_plans)
+pub fn Desk.tick(edit self, switches: Switches, known: Options? = none) -> ignorable Alarm? {
+  spec stepped = after_step(old self, switches, known)
   claim @draft == old @draft
 
   // Until the clock reads the booked time, a booking does nothing but wait. Then it's gone.
@@ -378,7 +372,7 @@ pub fn Desk.tick(
     @booking == old @booking and identical(self, Desk { ..stepped, booking: @booking })
   }
 
-  claim if not is_autopilot_on and @booking == old @booking {
+  claim if not switches.is_autopilot_on and @booking == old @booking {
     follows(@shift.network.routes, old @shift.network.routes)
   }
 
@@ -444,8 +438,8 @@ pub fn Desk.tick(
   }
 
   before = @shift.network.routes
-  due = if @is_booking_due(is_demand_held) { @booking.take() } else { none }
-  has_alarm = @pass_step(is_demand_held, is_autopilot_on, follows_plans)
+  due = if @is_booking_due(switches) { @booking.take() } else { none }
+  has_alarm = @pass_step(switches, known)
   booking = due else return if has_alarm { :step } else { none }
   if @apply_booking(booking) is some(reason) {
     return :refusal(RefusedBooking { minute: booking.minute, reason })
@@ -460,15 +454,10 @@ pub fn Desk.tick(
   none
 }
 
-spec fn after_step(
-  start: Desk,
-  is_demand_held: Bool,
-  is_autopilot_on: Bool,
-  follows_plans: Bool,
-) -> Desk {
+spec fn after_step(start: Desk, switches: Switches, known: Options?) -> Desk {
   var desk = copy start
-  if desk.is_booking_due(is_demand_held) { desk.booking = none }
-  desk.pass_step(is_demand_held, is_autopilot_on, follows_plans)
+  if desk.is_booking_due(switches) { desk.booking = none }
+  desk.pass_step(switches, known)
   desk
 }
 
@@ -519,13 +508,8 @@ fn Desk.apply_booking(edit self, booking: Booking) -> Refusal? {
 }
 
 // The autopilot's turn, and then a step of the clock. Returns true if that set off an alarm.
-fn Desk.pass_step(
-  edit self,
-  is_demand_held: Bool,
-  is_autopilot_on: Bool,
-  follows_plans: Bool,
-) -> ignorable Bool {
-  proved require not @is_booking_due(is_demand_held)
+fn Desk.pass_step(edit self, switches: Switches, known: Options?) -> ignorable Bool {
+  proved require not @is_booking_due(switches)
   claim @draft == old @draft
   claim keeps_marks(self, old self)
 
@@ -538,21 +522,17 @@ fn Desk.pass_step(
 
   // Apart from the sites that topple, the routes change by the autopilot's one suggestion or plan,
   // or not at all.
-  spec is_following = is_autopilot_on and not is_demand_held
-  claim follows(
-    @shift.network.routes,
-    if is_following { followed_routes(old self, follows_plans) } else { old @shift.network.routes },
-  )
+  claim follows(@shift.network.routes, followed_routes(old self, switches))
 
   claim result or not has_topple(@shift.network.routes, old @shift.network.routes)
 
   // With demand held, only the fuses burn. Anything more would lead away from what was previewed.
-  claim if is_demand_held and (old self).can_run() {
+  claim if switches.is_demand_held and (old self).can_run() {
     stands_still(@shift, old @shift) and is_one_step(@shift.network, old @shift.network)
   }
 
-  if is_autopilot_on and not is_demand_held { @follow_advice(follows_plans: follows_plans) }
-  @step(is_demand_held)
+  @follow_advice(switches, known: known)
+  @step(switches)
 }
 
 // No site has gained a mark, and just those that are toppled have lost one.
@@ -563,9 +543,9 @@ spec fn keeps_marks(later: Desk, earlier: Desk) -> Bool {
   }
 }
 
-spec fn followed_routes(desk: Desk, follows_plans: Bool) -> [Route] {
+spec fn followed_routes(desk: Desk, switches: Switches) -> [Route] {
   routes = desk.shift.network.routes
-  if followed_changes(desk, follows_plans) is some(changes) {
+  if followed_changes(desk, switches) is some(changes) {
     with_changes(routes, changes)
   } else {
     routes
@@ -573,10 +553,10 @@ spec fn followed_routes(desk: Desk, follows_plans: Bool) -> [Route] {
 }
 
 // Its suggestion is the one that comes first if the routes that are set by hand can't be changed.
-spec fn followed_changes(desk: Desk, follows_plans: Bool) -> List<Change>? {
-  if not desk.can_run() { return none }
+spec fn followed_changes(desk: Desk, switches: Switches) -> List<Change>? {
+  if not desk.can_run() or not switches.is_autopilot_on or switches.is_demand_held { return none }
   network = desk.shift.network
-  offered = if follows_plans { desk.offered_plan() } else { none }
+  offered = if switches.follows_plans { desk.offered_plan() } else { none }
   best = suggest(network, fixed: desk.set_by_hand).first() else return offered
   is_losing = lost_by_definition(network.conditions, network.routes) > 0
   saves_everything =
@@ -585,10 +565,11 @@ spec fn followed_changes(desk: Desk, follows_plans: Bool) -> List<Change>? {
 }
 
 // The autopilot's turn: it applies the whole of one suggestion or plan, if any is open to it.
-pub fn Desk.follow_advice(edit self, follows_plans: Bool = false) {
+// `known` only saves it a search, and is ignored if it's out of date.
+pub fn Desk.follow_advice(edit self, switches: Switches, known: Options? = none) {
   spec before = old @shift.network
   claim stands_still(@shift, old @shift) and @draft == old @draft
-  claim if followed_changes(old self, follows_plans) is some(changes) {
+  claim if followed_changes(old self, switches) is some(changes) {
     @shift.network.routes == with_changes(before.routes, changes)
   } else {
     identical(self, old self)
@@ -596,16 +577,19 @@ pub fn Desk.follow_advice(edit self, follows_plans: Bool = false) {
 
   claim every site in @set_by_hand { @shift.network.routes.get(site) == before.routes.get(site) }
 
-  if not @can_run() { return }
-  best = suggest(@shift.network, fixed: @set_by_hand).first()?.changes
-  offered = if follows_plans { @offered_plan() } else { none }
-  changes = suggestion_or_plan(@shift.network, best, offered) else return
+  if not @can_run() or not switches.lets_autopilot_act() { return }
+  options = match known {
+    some(found) if found.are_for(@shift.network, @set_by_hand) => found
+    else => Options(@shift.network, @set_by_hand)
+  }
+
+  changes = options.next_move(switches) else return
   @shift.apply(changes)
 }
 
 // One step of the clock. Returns true if that set off an alarm.
-fn Desk.step(edit self, is_demand_held: Bool) -> ignorable Bool {
-  proved require not @is_booking_due(is_demand_held)
+fn Desk.step(edit self, switches: Switches) -> ignorable Bool {
+  proved require not @is_booking_due(switches)
   claim @draft == old @draft
   claim keeps_marks(self, old self)
   claim if (old self).can_run() {
@@ -614,13 +598,13 @@ fn Desk.step(edit self, is_demand_held: Bool) -> ignorable Bool {
     identical(self, old self)
   }
 
-  claim if is_demand_held { stands_still(@shift, old @shift) }
-  claim if (old self).can_run() and not is_demand_held {
+  claim if switches.is_demand_held { stands_still(@shift, old @shift) }
+  claim if (old self).can_run() and not switches.is_demand_held {
     @shift.minute == old @shift.minute + step_minutes
   }
 
   if not @can_run() { return false }
-  has_alarm = if is_demand_held { @shift.step_in_place() } else { @shift.advance() }
+  has_alarm = if switches.is_demand_held { @shift.step_in_place() } else { @shift.advance() }
   @set_by_hand.retain(site => @shift.network.routes[site] != :toppled)
   has_alarm
 }

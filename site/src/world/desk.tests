@@ -1,14 +1,16 @@
+import ./moves { demand_held, following_plans, following_suggestions, switches_off }
+
 test "while there's a draft, neither the clock nor the autopilot does anything" {
   var desk = Desk(:first_night)
   desk.choose(:karsk, :plus_10)
   waiting = copy desk
-  desk.follow_advice()
-  desk.step(each(false, true))
+  desk.follow_advice(following_suggestions)
+  desk.step(each(switches_off, demand_held))
   expect desk == waiting
 
   desk.discard()
-  desk.follow_advice()
-  desk.step(false)
+  desk.follow_advice(following_suggestions)
+  desk.step(switches_off)
   expect desk.shift.changes_made() == 1 and desk.shift.minute == 65
 }
 
@@ -28,7 +30,7 @@ test "no suggestion replaces a draft of the operator's own" {
 
 test "a shift that's over takes no draft" {
   var desk = Desk(:first_night)
-  for _ in 0..288 { desk.step(false) }
+  for _ in 0..288 { desk.step(switches_off) }
   desk.choose(:karsk, :plus_10)
   desk.draft_all_normal()
   desk.draft_suggestion(0)
@@ -62,7 +64,7 @@ test "putting every site back to normal clears every mark" {
 fn followed_after(drilled: Site, knocked_out: Percent) -> List<Route> {
   var desk = Desk(:first_night)
   desk.drill(drilled, knocked_out)
-  desk.follow_advice(follows_plans: true)
+  desk.follow_advice(following_plans)
   desk.shift.network.routes.filter(route => route != :normal)
 }
 
@@ -81,19 +83,32 @@ test "while nothing is lost, the autopilot follows a plan only once it has no su
     desk.drill(site, if site == :oriel { 60 } else { 20 })
   }
 
-  desk.follow_advice(follows_plans: true)
+  desk.follow_advice(following_plans)
   for site in [Site.solano, Site.oriel] { desk.drill(site, 0) }
   expect not suggest(desk.shift.network).is_empty()
   while suggest(desk.shift.network).first() is some(best) {
     restored = with_changes(desk.shift.network.routes, best.changes)
-    desk.follow_advice(follows_plans: true)
+    desk.follow_advice(following_plans)
     expect desk.shift.network.routes == restored
   }
 
   stuck = copy desk
-  desk.follow_advice()
+  desk.follow_advice(following_suggestions)
   expect desk == stuck
-  desk.follow_advice(follows_plans: true)
+  desk.follow_advice(following_plans)
   expect desk != stuck
     and desk.shift.network.routes.filter(route => route != :normal) == [Route.plus_10]
+}
+
+test "the autopilot does the same with options that are up to date, out of date or missing" {
+  var desk = Desk(:first_night)
+  for_other_marks = Options(desk.shift.network, [Int(Site.brandmoor)])
+  before_drill = Options(desk.shift.network, [])
+  if each(false, true) { desk.drill(:tamarind, 35) }
+  known = each(for_other_marks, before_drill, Options(desk.shift.network, []))
+
+  var searching = copy desk
+  searching.follow_advice(following_suggestions)
+  desk.follow_advice(following_suggestions, known: known)
+  expect desk == searching and desk.shift.changes_made() > 0
 }

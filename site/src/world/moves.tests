@@ -1,8 +1,14 @@
 // What an operator can do at the desk, for tests that generate a run of moves.
 import ../rules/network { Choice }
 import ./atlas { Site }
+import ./autopilot { Switches }
 import ./desk { Desk }
 import ./incidents { Percent }
+
+pub const switches_off = Switches {}
+pub const demand_held = Switches { is_demand_held: true }
+pub const following_suggestions = Switches { is_autopilot_on: true }
+pub const following_plans = Switches { is_autopilot_on: true, follows_plans: true }
 
 pub type Move =
   | choose(Site, Choice)
@@ -12,7 +18,7 @@ pub type Move =
   | complete
   | apply
   | cancel
-  | tick(is_demand_held: Bool, is_autopilot_on: Bool, follows_plans: Bool)
+  | tick(Switches)
 
 pub fn play(edit desk: Desk, moves: [Move]) {
   for move in moves {
@@ -24,8 +30,7 @@ pub fn play(edit desk: Desk, moves: [Move]) {
       :complete => desk.complete_draft()
       :apply => desk.apply()
       :cancel => desk.cancel_booking()
-      :tick(is_demand_held, is_autopilot_on, follows_plans) =>
-        desk.tick(is_demand_held, is_autopilot_on, follows_plans: follows_plans)
+      :tick(switches) => desk.tick(switches)
     }
   }
 }

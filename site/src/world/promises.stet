@@ -6,6 +6,7 @@ import ../rules/cascade
 import ../rules/network { Change, arrives, fuse_steps, keeps_pace, step_keeps_pace }
 import ../rules/preview { preview }
 import ./atlas { Site }
+import ./autopilot { Switches }
 import ./desk { Desk }
 import ./incidents { Percent }
 import ./snapshot { Snapshot, shows }
@@ -13,12 +14,7 @@ import ./snapshot { Snapshot, shows }
 // Apply a preview, and run the clock with demand held, with the autopilot on or off. The console
 // first shows the preview's first picture, and after one fuse for each wave it shows the settled
 // one, for good.
-pub fn applied_preview_comes_true(
-  start: Desk,
-  steps: Size,
-  is_autopilot_on: Bool,
-  follows_plans: Bool,
-) -> Bool {
+pub fn applied_preview_comes_true(start: Desk, steps: Size, switches: Switches) -> Bool {
   claim result
 
   forecast = start.forecast() else return true
@@ -49,7 +45,7 @@ pub fn applied_preview_comes_true(
     invariant keeps_pace(desk.shift.network, changed, promised.waves, step)
 
     spec earlier = desk.shift.network
-    desk.tick(true, is_autopilot_on, follows_plans: follows_plans)
+    desk.tick(Switches { ..switches, is_demand_held: true })
     proof step_keeps_pace(desk.shift.network, earlier, changed, promised.waves, step)
   }
 
@@ -113,11 +109,11 @@ pub fn applied_plan_loses_nothing(start: Desk, drills: [(Site, Percent)], site: 
   not start.set_by_hand.has(site) or route == start.shift.network.routes[site]
 }
 
-pub fn autopilot_swamps_nobody(start: Desk, site: Site, follows_plans: Bool) -> Bool {
+pub fn autopilot_swamps_nobody(start: Desk, site: Site, switches: Switches) -> Bool {
   claim result
 
   var desk = copy start
-  desk.follow_advice(follows_plans: follows_plans)
+  desk.follow_advice(switches)
   stays_healthy(start.shift.snapshot(), desk.shift.snapshot(), site)
 }
 
@@ -141,7 +137,7 @@ pub fn booking_waits(
     invariant cascade.follows(desk.shift.network.routes, start.shift.network.routes)
 
     spec earlier = desk.shift.network.routes
-    desk.tick(false, false)
+    desk.tick(Switches {})
     if not is_cancelled and desk.shift.minute >= minute { return true }
     prove cascade.follows(desk.shift.network.routes, earlier)
   }
@@ -157,8 +153,7 @@ pub fn later_route_outlasts_booking(
   start: Desk,
   change: Change,
   steps: Size,
-  is_autopilot_on: Bool,
-  follows_plans: Bool,
+  switches: Switches,
 ) -> Bool {
   claim result
 
@@ -174,7 +169,7 @@ pub fn later_route_outlasts_booking(
     invariant desk.shift.network.routes.get(site) == change.route and desk.set_by_hand.has(site)
 
     if desk.shift.network.strains[site] == fuse_steps - 1 { return true }
-    desk.tick(false, is_autopilot_on, follows_plans: follows_plans)
+    desk.tick(switches)
   }
 
   desk.shift.network.routes[site] == change.route and desk.set_by_hand.has(site)

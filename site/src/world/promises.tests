@@ -13,15 +13,15 @@ test "the promises hold wherever an operator's moves lead" (
   scenario: Scenario,
   moves: Moves,
   drills: Drills,
-  is_autopilot_on_after: Bool,
+  is_autopilot_on: Bool,
   follows_plans: Bool,
 ) {
   var desk = Desk(scenario)
   play(edit desk, moves)
-  expect applied_preview_comes_true(desk, 6 * 12, is_autopilot_on_after, follows_plans)
+  expect applied_preview_comes_true(desk, 6 * 12, Switches { is_autopilot_on, follows_plans })
   for site in Site.all {
     expect applied_suggestion_swamps_nobody(desk, 0, drills, site)
-    expect autopilot_swamps_nobody(desk, site, follows_plans)
+    expect autopilot_swamps_nobody(desk, site, Switches { is_autopilot_on: true, follows_plans })
     expect applied_plan_loses_nothing(desk, drills, Int(site))
   }
 }
@@ -34,8 +34,9 @@ test "a route that's set by hand stays so until the operator changes it or it to
 ) {
   set_time_limit(120s)
   var desk = Desk(scenario), by_hand = Map<Size, Choice>(), own = List<Change>()
+  tick = Move.tick(Switches { is_autopilot_on: true, follows_plans })
   for moves in turns {
-    for move in moves + [Move.apply] + List.filled(7, Move.tick(false, true, follows_plans)) {
+    for move in moves + [Move.apply] + List.filled(7, tick) {
       if move == :apply and desk.can_apply() {
         for change in desk.draft {
           _ = by_hand.swap_remove(change.site)
