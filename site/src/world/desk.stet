@@ -9,9 +9,10 @@ import ../rules/routing { Route, load_at }
 import ../rules/safety { lost_after, lost_by_definition }
 import ./atlas { Site }
 import ./autopilot { Options, Switches }
-import ./booking { Booking, Refusal, RefusedBooking, times_between }
+import ./booking { Booking, Refusal, RefusedBooking, is_refused, times_between }
 import ./forecast { Forecast }
 import ./incidents { Percent }
+import ./marks { marks_after }
 import ./origin { Origin, are_spoiled, is_made_up_of }
 import ./scenarios { Scenario }
 import ./shift { Shift, has_topple, is_same_but_for_log, stands_still, step_minutes }
@@ -26,8 +27,6 @@ pub type Desk {
   // The sites whose routes came from a draft of the operator's own.
   pub readonly set_by_hand: List<Size> = [],
   pub readonly booking: Booking? = none,
-  // The sites for which the operator has applied a route of their own since they last booked.
-  pub readonly chosen_since_booking: List<Size> = [],
 }
   claim @draft.all_distinct(change => change.site)
   claim @draft.is_empty() or not @shift.is_over()
@@ -57,8 +56,7 @@ pub type Desk {
   claim every method except [apply, apply_booking, change_routes, tick, pass_step, step] {
     @set_by_hand == old @set_by_hand
   }
-  claim every method except [book, cancel_booking, tick] { @booking == old @booking }
-  claim every method except [book, apply] { @chosen_since_booking == old @chosen_since_booking }
+  claim every method except [apply, book, cancel_booking, tick] { @booking == old @booking }
 
 pub fn Desk.new(scenario: Scenario, seed: u64 = 0) -> Desk {
   claim result.set_by_hand.is_empty() and result.booking is none
@@ -253,56 +251,52 @@ pub fn Desk.apply(edit self) {
     }
   }
 
-  claim is_spoiled(old self) or every site: Size {
-    @chosen_since_booking.has(site)
-      == ((old @chosen_since_booking).has(site)
-        or any change in (old self).own_changes() { change.site == site })
-  }
+  claim is_spoiled(old self) or has_noted(@booking, old @booking, (old self).own_changes())
 
   if not @can_apply() { return }
   (changes, origin) = (copy @draft, copy @origin)
-  @chosen_since_booking += @own_changes().map(change => change.site)
+  chosen = @own_changes().map(change => change.site)
+  if edit @booking is some(waiting) { waiting.chosen_since += chosen }
   @discard()
-  @change_routes(changes, origin, [])
+  @change_routes(changes, origin)
 }
 
-// What Apply does with changes that it takes, whether they're drafted or booked. A suggestion
-// leaves the marks of the sites in `kept`.
-fn Desk.change_routes(edit self, changes: [Change], origin: Origin, kept: [Size]) {
+// Any booking is as it was, except that it has noted the sites of the operator's `own` changes.
+spec fn has_noted(later: Booking?, earlier: Booking?, own: [Change]) -> Bool {
+  was = earlier else return later is none
+  now = later else return false
+  now == Booking { ..was, chosen_since: now.chosen_since } and every site: Size {
+    now.chosen_since.has(site)
+      == (was.chosen_since.has(site) or any change in own { change.site == site })
+  }
+}
+
+// What Apply does with changes that it takes, whether they're drafted or booked.
+fn Desk.change_routes(edit self, changes: [Change], origin: Origin, chosen_since: [Size] = []) {
   proved require @draft.is_empty() and is_made_up_of(changes, origin)
   proved require every change in changes {
     origin.own_among(changes).has(change)
       or not @set_by_hand.has(change.site)
-      or (origin == :suggestion and not kept.has(change.site))
+      or (origin == :suggestion and not chosen_since.has(change.site))
       or @shift.network.routes.get(change.site) is none
       or @shift.network.routes[change.site] == change.route
   }
 
-  claim has_applied(self, old self, changes, origin, kept)
+  claim has_applied(self, old self, changes, origin, chosen_since)
 
   @shift.apply(changes)
-
-  // A plan changes no route that's set by hand, so it has no marks to clear.
-  own = origin.own_among(changes)
-  unmarked = if origin == :suggestion { changes } else { own[..] }
-  @set_by_hand.retain(site => {
-    (origin == :suggestion and kept.has(site)) or unmarked.all(change => change.site != site)
-  })
-
-  for change in own {
-    if change.route != :normal { @set_by_hand.push(change.site) }
-  }
+  @set_by_hand = marks_after(@set_by_hand, changes, origin, chosen_since)
 }
 
 // Every change is made and no other, at the same demand. The operator's own are marked unless
-// they're back to normal, a suggestion's lose their marks unless they're `kept`, and all other
-// marks stay.
+// they're back to normal, a suggestion's lose their marks unless they're in `chosen_since`, and all
+// other marks stay.
 spec fn has_applied(
   later: Desk,
   earlier: Desk,
   changes: [Change],
   origin: Origin,
-  kept: [Size],
+  chosen_since: [Size],
 ) -> Bool {
   later.shift.network.routes == with_changes(earlier.shift.network.routes, changes)
     and stands_still(later.shift, earlier.shift)
@@ -313,7 +307,8 @@ spec fn has_applied(
         == if origin.own_among(changes).has(change) {
           change.route != :normal
         } else {
-          earlier.set_by_hand.has(change.site) and (origin != :suggestion or kept.has(change.site))
+          earlier.set_by_hand.has(change.site)
+            and (origin != :suggestion or chosen_since.has(change.site))
         }
     })
     and every site: Size {
@@ -330,9 +325,7 @@ pub fn Desk.book(edit self, minute: Int) {
   spec is_on_offer = old @shift.minute < minute < (old @shift).end() and minute % 30 == 0
   claim is_same_but_for_log(@shift, old @shift)
   claim if is_on_offer and not old @draft.is_empty() and not is_spoiled(old self) {
-    @booking == Booking { minute, changes: old @draft, origin: old @origin }
-      and @draft.is_empty()
-      and @chosen_since_booking.is_empty()
+    @booking == Booking { minute, changes: old @draft, origin: old @origin } and @draft.is_empty()
   } else {
     identical(self, old self)
   }
@@ -343,7 +336,6 @@ pub fn Desk.book(edit self, minute: Int) {
   )
 
   @booking = Booking { minute, changes: @draft, origin: @origin }
-  @chosen_since_booking.clear()
   @discard()
 }
 
@@ -400,7 +392,7 @@ pub fn Desk.tick(edit self, switches: Switches, known: Options? = none) -> ignor
   claim if (old @booking) is some(waiting) {
     own = waiting.origin.own_among(waiting.changes)
     every site in stepped.set_by_hand {
-      if (old @chosen_since_booking).has(site) and own.all(change => change.site != site) {
+      if waiting.chosen_since.has(site) and own.all(change => change.site != site) {
         @shift.network.routes.get(site) == was.routes.get(site) and @set_by_hand.has(site)
       }
     }
@@ -414,7 +406,9 @@ pub fn Desk.tick(edit self, switches: Switches, known: Options? = none) -> ignor
   }
 
   // An alarm tells of a refusal just when there's been one.
-  claim if (old @booking) is some(waiting) and @booking is none and is_refused(waiting, stepped) {
+  claim if (old @booking) is some(waiting)
+      and @booking is none
+      and is_refused(waiting, was, stepped.set_by_hand) {
     result is some(:refusal(refused)) and refused.minute == waiting.minute
   } else {
     result is not some(:refusal(_))
@@ -463,28 +457,10 @@ spec fn after_step(start: Desk, switches: Switches, known: Options?) -> Desk {
 
 // A booking is applied whole, or else it's refused and only the log changes.
 spec fn has_met(later: Desk, earlier: Desk, booking: Booking) -> Bool {
-  if is_refused(booking, earlier) {
+  if is_refused(booking, earlier.shift.network, earlier.set_by_hand) {
     is_same_but_for_log(later.shift, earlier.shift) and later.set_by_hand == earlier.set_by_hand
   } else {
-    has_applied(later, earlier, booking.changes, booking.origin, earlier.chosen_since_booking)
-  }
-}
-
-// Apply would refuse it, or it would change a route that's set by hand: any, if a plan made that
-// change, and one that was set after booking, if a suggestion did.
-spec fn is_refused(booking: Booking, desk: Desk) -> Bool {
-  network = desk.shift.network
-  are_spoiled(booking.changes, booking.origin, network) or any change in booking.changes {
-    has_to_yield = match booking.origin {
-      :operator => false
-      :suggestion => desk.chosen_since_booking.has(change.site)
-      :plan => true
-      :completion(own) => not own.has(change)
-    }
-
-    has_to_yield
-      and desk.set_by_hand.has(change.site)
-      and network.routes.get(change.site) != some(change.route)
+    has_applied(later, earlier, booking.changes, booking.origin, booking.chosen_since)
   }
 }
 
@@ -492,18 +468,15 @@ spec fn is_refused(booking: Booking, desk: Desk) -> Bool {
 fn Desk.apply_booking(edit self, booking: Booking) -> Refusal? {
   proved require @draft.is_empty() and is_made_up_of(booking.changes, booking.origin)
   claim has_met(self, old self, booking) and @draft.is_empty()
-  claim (result is not none) == is_refused(booking, old self)
+  claim (result is not none) == is_refused(booking, old @shift.network, old @set_by_hand)
 
-  // A suggestion was offered with the earlier marks in sight, so it only yields to later ones.
-  kept =
-    @set_by_hand.filter(site => booking.origin != :suggestion or @chosen_since_booking.has(site))
-  if booking.refusal(@shift.network, kept) is some(refusal) {
+  if booking.refusal(@shift.network, @set_by_hand) is some(refusal) {
     @shift.note_booking(:refused(booking.minute, refusal))
     return refusal
   }
 
   @shift.note_booking(:applied(booking.minute))
-  @change_routes(booking.changes, booking.origin, kept)
+  @change_routes(booking.changes, booking.origin, chosen_since: booking.chosen_since)
   none
 }
 

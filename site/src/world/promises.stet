@@ -164,8 +164,12 @@ pub fn later_route_outlasts_booking(
   var desk = copy start
   desk.apply()
   for _ in 0..steps {
-    invariant desk.booking is none or desk.booking == waiting
-    invariant desk.chosen_since_booking.has(site)
+    invariant if desk.booking is some(booking) {
+      booking.changes == waiting.changes
+        and booking.origin == waiting.origin
+        and booking.chosen_since.has(site)
+    }
+
     invariant desk.shift.network.routes.get(site) == change.route and desk.set_by_hand.has(site)
 
     if desk.shift.network.strains[site] == fuse_steps - 1 { return true }
