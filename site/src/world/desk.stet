@@ -7,18 +7,16 @@ import ../rules/network { Change, Choice, changes_add_up, fuse_steps, is_one_ste
 import ../rules/plan { find_plan, has_no_solution, offered_plan, serves_everyone }
 import ../rules/routing { Route, load_at }
 import ../rules/safety { lost_after, lost_by_definition }
+import ./alarm { Alarm, booking_alarm, is_alarming }
 import ./atlas { Site }
 import ./autopilot { Options, Switches }
-import ./booking { Booking, Refusal, RefusedBooking, is_refused, times_between }
+import ./booking { Booking, Refusal, is_refused, times_between }
 import ./forecast { Forecast }
 import ./incidents { Percent }
 import ./marks { marks_after }
 import ./origin { Origin, are_spoiled, is_made_up_of }
 import ./scenarios { Scenario }
 import ./shift { Shift, has_topple, is_same_but_for_log, stands_still, step_minutes }
-
-// What set off an alarm. Only a step with no booking in it may be left to the autopilot.
-pub type Alarm = step | booking | refusal(RefusedBooking)
 
 pub type Desk {
   pub readonly shift: Shift,
@@ -53,9 +51,14 @@ pub type Desk {
   claim every method except [apply, drill, book, cancel_booking] {
     (old self).draft.is_empty() or identical(@shift, (old self).shift)
   }
-  claim every method except [apply, apply_booking, change_routes, tick, pass_step, step] {
-    @set_by_hand == old @set_by_hand
-  }
+  claim every method except [
+    apply,
+    apply_booking,
+    change_routes,
+    tick,
+    follow_advice_and_pass_time,
+    pass_time,
+  ] { @set_by_hand == old @set_by_hand }
   claim every method except [apply, book, cancel_booking, tick] { @booking == old @booking }
 
 pub fn Desk.new(scenario: Scenario, seed: u64 = 0) -> Desk {
@@ -352,106 +355,114 @@ fn Desk.is_booking_due(self, switches: Switches) -> Bool {
   @can_run() and not switches.is_demand_held and @booking?.minute == @shift.minute + step_minutes
 }
 
-// All that happens by itself at each beat of the timer. Returns the alarm that it set off, if any.
+// All that happens by itself at a beat of the page's timer: the autopilot's turn, five minutes of
+// the shift, and then any booking that has come due. Returns the alarm that it set off, if any.
 pub fn Desk.tick(edit self, switches: Switches, known: Options? = none) -> ignorable Alarm? {
-  spec stepped = after_step(old self, switches, known)
+  spec stepped = before_any_booking(old self, switches, known)
+  spec due = came_due(old @booking, stepped.shift.minute)
+  spec before = old @shift.network.routes
   claim @draft == old @draft
+  claim if due is none and not switches.is_autopilot_on { follows(@shift.network.routes, before) }
+  claim if has_topple(@shift.network.routes, before) { result is not none }
 
-  // Until the clock reads the booked time, a booking does nothing but wait. Then it's gone.
-  claim if (old @booking) is some(waiting) and @shift.minute == waiting.minute {
-    @booking is none and has_met(self, stepped, waiting)
-  } else {
-    @booking == old @booking and identical(self, Desk { ..stepped, booking: @booking })
+  // Until it comes due, a booking does nothing but wait.
+  claim if due is none {
+    @booking == old @booking
+      and identical(self, Desk { ..stepped, booking: @booking })
+      and result is none | some(:step)
   }
 
-  claim if not switches.is_autopilot_on and @booking == old @booking {
-    follows(@shift.network.routes, old @shift.network.routes)
+  claim if due is some(booking) {
+    @booking is none
+      and has_met(self, stepped, booking)
+      and is_right_alarm(result, self, stepped, booking, before)
   }
 
-  // However the day has gone, a booked suggestion swamps no healthy site, and a booked plan loses
-  // nothing and moves no route that's set by hand.
-  spec was = stepped.shift.network
-  claim if (old @booking)?.origin == :suggestion {
-    now = @shift.network
-    every site, capacity in now.conditions.capacities {
-      load_at(was.conditions.providers, was.routes, site) > capacity
-        or load_at(now.conditions.providers, now.routes, site) <= capacity
-    }
+  // However the day has gone, a booking does none of these harms.
+  claim if due is some(booking) {
+    suggestion_swamps_nobody(self, stepped, booking)
+      and plan_loses_nothing(self, stepped, booking)
+      and later_marks_stay(self, stepped, booking)
+      and is_never_dropped_quietly(result, self, stepped, booking)
   }
 
-  claim if (old @booking) is some(waiting) and waiting.origin is :plan | :completion(_) {
-    (now, own) = (@shift.network, waiting.origin.own_among(waiting.changes))
-    (now.routes == was.routes or lost_by_definition(now.conditions, now.routes) == 0)
-      and every site in stepped.set_by_hand {
-        now.routes.get(site) == was.routes.get(site) or any change in own { change.site == site }
-      }
-  }
-
-  // Only the operator's own booked changes can change or unmark a route that they set by hand
-  // after booking.
-  claim if (old @booking) is some(waiting) {
-    own = waiting.origin.own_among(waiting.changes)
-    every site in stepped.set_by_hand {
-      if waiting.chosen_since.has(site) and own.all(change => change.site != site) {
-        @shift.network.routes.get(site) == was.routes.get(site) and @set_by_hand.has(site)
-      }
-    }
-  }
-
-  // No booking goes without its changes being made, unless that sets off an alarm that the
-  // autopilot can't take.
-  claim if (old @booking) is some(waiting) and @booking is none {
-    @shift.network.routes == with_changes(was.routes, waiting.changes)
-      or result is not (none | some(:step))
-  }
-
-  // An alarm tells of a refusal just when there's been one.
-  claim if (old @booking) is some(waiting)
-      and @booking is none
-      and is_refused(waiting, was, stepped.set_by_hand) {
-    result is some(:refusal(refused)) and refused.minute == waiting.minute
-  } else {
-    result is not some(:refusal(_))
-  }
-
-  // No beat leaves a site newly toppled without an alarm, and in a booking's step the autopilot
-  // can't take it.
-  claim if has_topple(@shift.network.routes, old @shift.network.routes) {
-    result is not none and (result != some(:step) or @booking == old @booking)
-  }
-
-  // Once a booking is applied, there's an alarm just if a site is over capacity or newly toppled.
-  claim if (old @booking) is not none and @booking is none and result is not some(:refusal(_)) {
-    now = @shift.network
-    is_any_over = any site, capacity in now.conditions.capacities {
-      load_at(now.conditions.providers, now.routes, site) > capacity
-    }
-
-    is_alarming = is_any_over or has_topple(now.routes, old @shift.network.routes)
-    result == if is_alarming { some(:booking) } else { none }
-  }
-
-  before = @shift.network.routes
-  due = if @is_booking_due(switches) { @booking.take() } else { none }
-  has_alarm = @pass_step(switches, known)
-  booking = due else return if has_alarm { :step } else { none }
-  if @apply_booking(booking) is some(reason) {
-    return :refusal(RefusedBooking { minute: booking.minute, reason })
-  }
-
-  // The booking may have dealt with the step's alarm, so all that matters is what it has left.
-  for site, reading in @shift.snapshot().sites {
-    has_toppled = reading.route == :toppled and before[site] != :toppled
-    if reading.is_over() or has_toppled { return :booking }
-  }
-
-  none
+  routes = @shift.network.routes
+  taken = if @is_booking_due(switches) { @booking.take() } else { none }
+  has_alarm = @follow_advice_and_pass_time(switches, known)
+  booking = taken else return if has_alarm { :step } else { none }
+  refusal = @apply_booking(booking)
+  booking_alarm(booking, refusal, routes, @shift)
 }
 
-spec fn after_step(start: Desk, switches: Switches, known: Options?) -> Desk {
+// The booking, if the clock reads its time.
+spec fn came_due(booking: Booking?, minute: Int) -> Booking? {
+  if booking?.minute == minute { booking } else { none }
+}
+
+// A refusal sets off an alarm that gives its time. A booking that's applied sets one off just if a
+// site is then over capacity, or is toppled and wasn't in `before`.
+spec fn is_right_alarm(
+  alarm: Alarm?,
+  later: Desk,
+  earlier: Desk,
+  booking: Booking,
+  before: [Route],
+) -> Bool {
+  if is_refused(booking, earlier.shift.network, earlier.set_by_hand) {
+    alarm is some(:refusal(refused)) and refused.minute == booking.minute
+  } else {
+    alarm == if is_alarming(later.shift.network, before) { some(:booking) } else { none }
+  }
+}
+
+// A booked suggestion pushes no healthy site over capacity.
+spec fn suggestion_swamps_nobody(later: Desk, earlier: Desk, booking: Booking) -> Bool {
+  (now, was) = (later.shift.network, earlier.shift.network)
+  booking.origin != :suggestion or every site, capacity in now.conditions.capacities {
+    load_at(was.conditions.providers, was.routes, site) > capacity
+      or load_at(now.conditions.providers, now.routes, site) <= capacity
+  }
+}
+
+// A booked plan loses nothing, and moves no route that's set by hand.
+spec fn plan_loses_nothing(later: Desk, earlier: Desk, booking: Booking) -> Bool {
+  if booking.origin is :operator | :suggestion { return true }
+  (now, was) = (later.shift.network, earlier.shift.network)
+  own = booking.origin.own_among(booking.changes)
+  (now.routes == was.routes or lost_by_definition(now.conditions, now.routes) == 0)
+    and every site in earlier.set_by_hand {
+      now.routes.get(site) == was.routes.get(site) or any change in own { change.site == site }
+    }
+}
+
+// Only the operator's own booked changes can change or unmark a route that they set by hand after
+// booking.
+spec fn later_marks_stay(later: Desk, earlier: Desk, booking: Booking) -> Bool {
+  (now, was) = (later.shift.network, earlier.shift.network)
+  own = booking.origin.own_among(booking.changes)
+  every site in earlier.set_by_hand {
+    if booking.chosen_since.has(site) and own.all(change => change.site != site) {
+      now.routes.get(site) == was.routes.get(site) and later.set_by_hand.has(site)
+    }
+  }
+}
+
+// Either the booking's changes are made, or there's an alarm that the autopilot can't take.
+spec fn is_never_dropped_quietly(
+  alarm: Alarm?,
+  later: Desk,
+  earlier: Desk,
+  booking: Booking,
+) -> Bool {
+  later.shift.network.routes == with_changes(earlier.shift.network.routes, booking.changes)
+    or alarm is not (none | some(:step))
+}
+
+// The desk as a tick leaves it, short of applying or refusing a booking that has come due.
+spec fn before_any_booking(start: Desk, switches: Switches, known: Options?) -> Desk {
   var desk = copy start
   if desk.is_booking_due(switches) { desk.booking = none }
-  desk.pass_step(switches, known)
+  desk.follow_advice_and_pass_time(switches, known)
   desk
 }
 
@@ -480,8 +491,12 @@ fn Desk.apply_booking(edit self, booking: Booking) -> Refusal? {
   none
 }
 
-// The autopilot's turn, and then a step of the clock. Returns true if that set off an alarm.
-fn Desk.pass_step(edit self, switches: Switches, known: Options?) -> ignorable Bool {
+// All of a tick but its booking. Returns true if that set off an alarm.
+fn Desk.follow_advice_and_pass_time(
+  edit self,
+  switches: Switches,
+  known: Options?,
+) -> ignorable Bool {
   proved require not @is_booking_due(switches)
   claim @draft == old @draft
   claim keeps_marks(self, old self)
@@ -505,7 +520,7 @@ fn Desk.pass_step(edit self, switches: Switches, known: Options?) -> ignorable B
   }
 
   @follow_advice(switches, known: known)
-  @step(switches)
+  @pass_time(switches)
 }
 
 // No site has gained a mark, and just those that are toppled have lost one.
@@ -560,8 +575,9 @@ pub fn Desk.follow_advice(edit self, switches: Switches, known: Options? = none)
   @shift.apply(changes)
 }
 
-// One step of the clock. Returns true if that set off an alarm.
-fn Desk.step(edit self, switches: Switches) -> ignorable Bool {
+// The fuses burn for five minutes, and unless demand is held, the clock moves on by as much.
+// Returns true if that set off an alarm.
+fn Desk.pass_time(edit self, switches: Switches) -> ignorable Bool {
   proved require not @is_booking_due(switches)
   claim @draft == old @draft
   claim keeps_marks(self, old self)

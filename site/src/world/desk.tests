@@ -5,12 +5,12 @@ test "while there's a draft, neither the clock nor the autopilot does anything" 
   desk.choose(:karsk, :plus_10)
   waiting = copy desk
   desk.follow_advice(following_suggestions)
-  desk.step(each(switches_off, demand_held))
+  desk.pass_time(each(switches_off, demand_held))
   expect desk == waiting
 
   desk.discard()
   desk.follow_advice(following_suggestions)
-  desk.step(switches_off)
+  desk.pass_time(switches_off)
   expect desk.shift.changes_made() == 1 and desk.shift.minute == 65
 }
 
@@ -30,7 +30,7 @@ test "no suggestion replaces a draft of the operator's own" {
 
 test "a shift that's over takes no draft" {
   var desk = Desk(:first_night)
-  for _ in 0..288 { desk.step(switches_off) }
+  for _ in 0..288 { desk.pass_time(switches_off) }
   desk.choose(:karsk, :plus_10)
   desk.draft_all_normal()
   desk.draft_suggestion(0)
