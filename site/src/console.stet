@@ -1,9 +1,8 @@
 // The console's state, and everything that an operator can do to it.
-import ./rules/advice { suggest }
 import ./rules/network { Change, Choice }
 import ./rules/routing { Route }
 import ./world/atlas { Site }
-import ./world/autopilot { Options, Switches }
+import ./world/autopilot { Advice, Options, Switches }
 import ./world/booking { RefusedBooking }
 import ./world/desk { Desk }
 import ./world/incidents { Percent }
@@ -40,7 +39,9 @@ live has_own_changes = @desk.has_own_changes()
 live set_by_hand = @desk.set_by_hand
 pub live sites_set_by_hand = Site.all.filter(site => is_set_by_hand(site))
 pub live now = @shift.snapshot()
-pub live offered_plan = @desk.offered_plan()
+live advice = Advice(@shift.network, @set_by_hand)
+pub live suggestions = @advice.suggestions
+pub live offered_plan = @advice.plan
 pub live forecast = @desk.forecast()
 pub live pictured = if @forecast is some(ahead) { ahead.after(@waves_shown) } else { @now }
 
@@ -50,16 +51,9 @@ pub live has_no_completion = @has_asked_to_complete and @desk.completion() is no
 pub live can_run = @desk.can_run()
 pub live is_ticking = @can_run and @pace == :running and @overlay is none
 
-live autopilot_options = Options(@shift.network, @set_by_hand)
+live autopilot_options = Options(@advice)
 live autopilot_move = @autopilot_options.next_move(@switches)
 live is_autopilot_ready = @switches.lets_autopilot_act() and @autopilot_move is not none
-
-// While no route is set by hand, the listed suggestions are the autopilot's, so one search does.
-pub live suggestions = if @set_by_hand.is_empty() {
-  @autopilot_options.suggestions
-} else {
-  suggest(@shift.network)
-}
 
 // There are safe reliefs, but each would change a route that's set by hand, and no plan steps in.
 pub live is_relief_up_to_operator =

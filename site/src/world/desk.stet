@@ -9,7 +9,7 @@ import ../rules/routing { Route, load_at }
 import ../rules/safety { lost_after, lost_by_definition }
 import ./alarm { Alarm, booking_alarm, is_alarming }
 import ./atlas { Site }
-import ./autopilot { Options, Switches }
+import ./autopilot { Advice, Options, Switches }
 import ./booking { Booking, Refusal, is_refused, times_between }
 import ./forecast { Forecast }
 import ./incidents { Percent }

@@ -102,10 +102,10 @@ test "while nothing is lost, the autopilot follows a plan only once it has no su
 
 test "the autopilot does the same with options that are up to date, out of date or missing" {
   var desk = Desk(:first_night)
-  for_other_marks = Options(desk.shift.network, [Int(Site.brandmoor)])
-  before_drill = Options(desk.shift.network, [])
+  for_other_marks = Options(Advice(desk.shift.network, [Int(Site.brandmoor)]))
+  before_drill = Options(Advice(desk.shift.network, []))
   if each(false, true) { desk.drill(:tamarind, 35) }
-  known = each(for_other_marks, before_drill, Options(desk.shift.network, []))
+  known = each(for_other_marks, before_drill, Options(Advice(desk.shift.network, [])))
 
   var searching = copy desk
   searching.follow_advice(following_suggestions)

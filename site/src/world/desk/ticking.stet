@@ -95,7 +95,7 @@ pub fn Desk.follow_advice(edit self, switches: Switches, known: Options? = none)
   if not @can_run() or not switches.lets_autopilot_act() { return }
   options = match known {
     some(found) if found.are_for(@shift.network, @set_by_hand) => found
-    else => Options(@shift.network, @set_by_hand)
+    else => Options(Advice(@shift.network, @set_by_hand))
   }
 
   changes = options.next_move(switches) else return
